@@ -1,0 +1,3 @@
+// Runs a chilled shelf through deliveries, expiry and choosy shoppers.
+
+pub module
