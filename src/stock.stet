@@ -1,0 +1,131 @@
+// One product's packs, on the shelf and in the back room.
+
+import ./numbers { Count, Positive, Total }
+
+// The packs of one delivery. They can be sold up to and including last_day.
+pub data Lot { last_day: Int, on_shelf: Total, in_back: Total }
+
+// How a shopper picks a pack.
+pub data Habit {
+  // Whether they take the freshest pack on the shelf, and not the one at the front.
+  reaches_behind: Bool,
+  // They refuse a pack unless its date is at least this many days after today.
+  min_days_left: Count,
+}
+
+pub type Stock {
+  pub readonly capacity: Total,
+  // For how many days a delivery can be sold, counting the day it arrives.
+  pub readonly life_days: Positive,
+  pub readonly today: Int = 1,
+  pub readonly lots: List<Lot> = [],
+  pub readonly received: Total = 0,
+  pub readonly sold: Total = 0,
+  pub readonly discarded: Total = 0,
+}
+  // Every pack that was received is in stock, sold or discarded.
+  claim @received == @lots.sum(lot => lot.on_shelf + lot.in_back) + @sold + @discarded
+  // Nothing in stock is past its date.
+  claim every lot in @lots { @today <= lot.last_day < @today + @life_days }
+  claim @lots.sum(lot => lot.on_shelf) <= @capacity
+  // The shelf is rotated, with the oldest packs at the front.
+  claim every i in 0..@lots.size, j in 0..i { @lots[j].last_day <= @lots[i].last_day }
+
+pub fn Stock.new(capacity: Total, life_days: Positive) -> Stock { Stock { capacity, life_days } }
+
+pub fn Stock.on_shelf(self) -> Int { @lots.sum(lot => lot.on_shelf) }
+
+pub fn Stock.on_hand(self) -> Int { @lots.sum(lot => lot.on_shelf + lot.in_back) }
+
+// Counts the packs whose date will have passed by that day.
+pub fn Stock.expiring_before(self, day: Int) -> Int {
+  @lots.sum(lot => if lot.last_day < day { lot.on_shelf + lot.in_back } else { 0 })
+}
+
+// Puts a fresh delivery in the back room.
+pub fn Stock.receive(edit self, packs: Total) {
+  claim @received == old @received + packs
+  claim identical(self, Stock { ..old self, lots: @lots, received: @received })
+
+  if packs == 0 { return }
+  @lots.push(Lot { last_day: @today + @life_days - 1, on_shelf: 0, in_back: packs })
+  @received += packs
+}
+
+// Fills the shelf from the back room, oldest packs first.
+pub fn Stock.refill(edit self) {
+  claim @on_shelf() == min(@capacity, @on_hand())
+  claim identical(self, Stock { ..old self, lots: @lots })
+
+  var room = @capacity - @on_shelf()
+  for at, edit lot in @lots {
+    invariant room >= 0 and room == @capacity - @lots.sum(other => other.on_shelf)
+    invariant room == 0 or every i in 0..at { @lots[i].in_back == 0 }
+
+    moved = min(room, lot.in_back)
+    lot.in_back -= moved
+    lot.on_shelf += moved
+    room -= moved
+  }
+}
+
+// Finds the lot that a shopper would take a pack from. One who doesn't reach behind judges the
+// product by the pack at the front, even if there are fresher ones behind it.
+pub fn Stock.pick(self, habit: Habit) -> Int? {
+  claim if result is some(at) {
+    0 <= at < @lots.size
+      and @lots[at].on_shelf > 0
+      and @lots[at].last_day >= @today + habit.min_days_left
+  }
+
+  at = try if habit.reaches_behind {
+    @lots.find_last_where(lot => lot.on_shelf > 0)
+  } else {
+    @lots.find_where(lot => lot.on_shelf > 0)
+  }
+
+  if @lots[at].last_day - @today >= habit.min_days_left { at } else { none }
+}
+
+// Sells one pack and returns its date, or returns none if the shopper finds none to take.
+pub fn Stock.sell(edit self, habit: Habit) -> Int? {
+  claim (result is none) == ((old self).pick(habit) is none)
+  claim if result is some(last_day) {
+    last_day >= @today + habit.min_days_left and @sold == old @sold + 1
+  } else {
+    identical(self, old self)
+  }
+
+  claim if result is some(last_day) {
+    every lot in old @lots {
+      if lot.on_shelf > 0 {
+        if habit.reaches_behind { lot.last_day <= last_day } else { lot.last_day >= last_day }
+      }
+    }
+  }
+
+  claim identical(self, Stock { ..old self, lots: @lots, sold: @sold })
+
+  at = try @pick(habit)
+  @lots[at].on_shelf -= 1
+  @sold += 1
+  @lots[at].last_day
+}
+
+// Discards the packs whose last day this was, and moves on to tomorrow.
+pub fn Stock.end_day(edit self) {
+  claim @today == old @today + 1
+  claim @discarded
+    == old @discarded + (old @lots).sum(lot => if lot.last_day == old @today {
+      lot.on_shelf + lot.in_back
+    } else {
+      0
+    })
+
+  claim identical(self, Stock { ..old self, today: @today, lots: @lots, discarded: @discarded })
+
+  tomorrow = @today + 1
+  @discarded += @expiring_before(tomorrow)
+  @lots.retain(lot => lot.last_day >= tomorrow and lot.on_shelf + lot.in_back > 0)
+  @today = tomorrow
+}
