@@ -1,0 +1,23 @@
+// Expected sales, from a moving average of what the till saw. A shopper who found the shelf empty
+// leaves no trace here, just as in a real store.
+
+import ./numbers { Count, Positive, Total }
+
+pub type Forecast { window_days: Positive, daily_sales: List<Count> }
+
+// Starts from earlier daily sales, oldest first.
+pub fn Forecast.new(window_days: Positive, recent_sales: [Count]) -> Forecast {
+  Forecast { window_days, daily_sales: recent_sales.last_items(window_days) }
+}
+
+pub fn Forecast.observe(edit self, sold: Count) {
+  @daily_sales.push(sold)
+  if @daily_sales.size > @window_days { _ = @daily_sales.remove(0) }
+}
+
+// Returns the packs that would sell in that many days, rounded up.
+pub fn Forecast.over(self, days: Total) -> Total {
+  if @daily_sales.is_empty() { return 0 }
+  @daily_sales.sum().mul_div(days, @daily_sales.size, :ceiling)
+    else panic("an average of 31 bits, times 32 bits of days, fits in an Int")
+}
