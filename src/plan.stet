@@ -1,0 +1,143 @@
+// Checks a scenario, and turns it into a plan whose numbers are in range and whose SKUs have become
+// positions in the list of products.
+
+import ./numbers { Count, Percent, Positive, Total, max_input }
+import ./problem { Problem }
+import ./scenario { Product, Scenario, Segment }
+
+pub data Plan {
+  listings: List<Listing>,
+  profiles: List<Profile>,
+  shoppers_per_day: List<Count>,
+  policy: Policy,
+  seed: Int,
+}
+
+pub data Policy { forecast_days: Positive, safety_days: Count }
+
+// A checked Product.
+pub data Listing {
+  sku: Text,
+  price: Count,
+  cost: Count,
+  // How many packs stand side by side. It's 0 for a product that isn't stocked.
+  facings: Count,
+  packs_per_facing: Positive,
+  case_size: Positive,
+  delivery_days: Positive,
+  life_days: Positive,
+  recent_sales: List<Count>,
+}
+
+// A checked Segment.
+pub data Profile {
+  name: Text,
+  share: Count,
+  favorite: Size,
+  fallbacks: List<Fallback>,
+  reach_percent: Percent,
+  min_days_left: Count,
+}
+
+// A checked Substitute.
+pub data Fallback { product: Size, accept_percent: Percent }
+
+pub fn Plan.new(scenario: Scenario) -> Plan fails Problem {
+  refuse_repeats(scenario.products.map(product => product.sku), "products")
+  refuse_repeats(scenario.segments.map(segment => segment.name), "segments")
+
+  listings = scenario.products.map(product => check_product(product))
+  profiles = scenario.segments.map(segment => check_segment(segment, listings))
+  if not profiles.any(profile => profile.share > 0) {
+    fail Problem { reason: :out_of_range, message: "no segment has a share above 0" }
+  }
+
+  Plan {
+    listings,
+    profiles,
+    shoppers_per_day: scenario.shoppers_per_day.map(n => count(n, "a day's number of shoppers")),
+    policy: Policy {
+      forecast_days: positive(scenario.forecast_days, "the forecast's number of days"),
+      safety_days: count(scenario.safety_days, "the number of safety days"),
+    },
+    seed: scenario.seed,
+  }
+}
+
+fn check_product(product: Product) -> Listing fails Problem {
+  owner = "product \"{product.sku}\""
+  shelf_width = count(product.shelf_width, "{owner}: shelf width")
+  pack_width = positive(product.pack_width, "{owner}: pack width")
+
+  // This is likelier to be a mix-up of units than a way to say that the product isn't stocked.
+  if 0 < shelf_width < pack_width {
+    fail Problem {
+      reason: :out_of_range,
+      message: "{owner}: a pack {pack_width} wide doesn't fit in a shelf width of {shelf_width}",
+    }
+  }
+
+  Listing {
+    sku: product.sku,
+    price: count(product.price, "{owner}: price"),
+    cost: count(product.cost, "{owner}: cost"),
+    facings: shelf_width / pack_width,
+    packs_per_facing: positive(product.packs_per_facing, "{owner}: packs per facing"),
+    case_size: positive(product.case_size, "{owner}: case size"),
+    delivery_days: positive(product.delivery_days, "{owner}: delivery days"),
+    life_days: positive(product.life_days, "{owner}: life days"),
+    recent_sales: product.recent_sales.map(sold => count(sold, "{owner}: a day's recent sales")),
+  }
+}
+
+fn check_segment(segment: Segment, listings: [Listing]) -> Profile fails Problem {
+  owner = "segment \"{segment.name}\""
+  skus = [segment.favorite] + segment.substitutes.map(substitute => substitute.sku)
+  refuse_repeats(skus, "the choices of {owner}")
+
+  Profile {
+    name: segment.name,
+    share: count(segment.share, "{owner}: share"),
+    favorite: find_product(listings, segment.favorite, owner),
+    fallbacks: segment.substitutes.map(substitute => Fallback {
+      product: find_product(listings, substitute.sku, owner),
+      accept_percent: in_range(substitute.accept_percent, 0, 100, "{owner}: accept percent"),
+    }),
+    reach_percent: in_range(segment.reach_percent, 0, 100, "{owner}: reach percent"),
+    min_days_left: count(segment.min_days_left, "{owner}: min days left"),
+  }
+}
+
+fn find_product(listings: [Listing], sku: Str, owner: Str) -> Size fails Problem {
+  claim fails == not listings.any(listing => listing.sku == sku)
+  claim if succeeds { result < listings.size and listings[result].sku == sku }
+
+  listings.find_where(listing => listing.sku == sku)
+    else fail Problem { reason: :unknown_product, message: "{owner}: there's no product \"{sku}\"" }
+}
+
+fn refuse_repeats(names: [Text], place: Str) fails Problem {
+  var seen = Set<Text>()
+  for name in names {
+    if seen.has(name) {
+      fail Problem { reason: :duplicate, message: "\"{name}\" appears twice in {place}" }
+    }
+
+    seen.add(name)
+  }
+}
+
+fn count(value: Int, what: Str) -> Count fails Problem { in_range(value, 0, max_input, what) }
+
+fn positive(value: Int, what: Str) -> Positive fails Problem { in_range(value, 1, max_input, what) }
+
+fn in_range(value: Int, low: Int, high: Int, what: Str) -> Int fails Problem {
+  claim fails == not (low <= value <= high)
+  claim if succeeds { result == value }
+
+  if low <= value <= high { return value }
+  fail Problem {
+    reason: :out_of_range,
+    message: "{what} is {value}, but has to be from {low} to {high}",
+  }
+}

@@ -1,0 +1,43 @@
+// Small scenarios for tests to start from.
+
+import ./scenario { Product, Scenario, Segment, Substitute }
+
+// Twenty packs fit on its shelf, in two facings.
+pub fn yogurt(sku: Str) -> Product {
+  Product {
+    sku,
+    price: 100,
+    cost: 60,
+    shelf_width: 170,
+    pack_width: 80,
+    packs_per_facing: 10,
+    case_size: 6,
+    delivery_days: 2,
+    life_days: 10,
+    recent_sales: [4],
+  }
+}
+
+// Shoppers who all accept each of these substitutes, and don't mind about dates.
+pub fn fans_of(favorite: Str, substitutes: [Text] = []) -> Segment {
+  Segment {
+    name: "{favorite} fans",
+    share: 1,
+    favorite,
+    substitutes: substitutes.map(sku => Substitute { sku, accept_percent: 100 }),
+    reach_percent: 0,
+    min_days_left: 0,
+  }
+}
+
+// A week with four shoppers a day, who want fig and will take plain, but never lime.
+pub fn quiet_week() -> Scenario {
+  Scenario {
+    products: [yogurt("plain"), yogurt("fig"), yogurt("lime")],
+    segments: [fans_of("fig", ["plain"])],
+    shoppers_per_day: List.filled(7, 4),
+    forecast_days: 7,
+    safety_days: 1,
+    seed: 1,
+  }
+}

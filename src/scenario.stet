@@ -1,0 +1,57 @@
+// What the caller supplies, before any of it has been checked. Every number but the seed has to be
+// from 0 to 2,147,483,647, unless its comment says more.
+
+pub data Scenario {
+  products: List<Product>,
+  segments: List<Segment>,
+  // How many shoppers come on each day. The run lasts as many days as this has entries.
+  shoppers_per_day: List<Int>,
+  // How many days of sales the forecast averages. At least 1.
+  forecast_days: Int,
+  // How many days of expected sales to hold as a buffer.
+  safety_days: Int,
+  // The same seed brings the same shoppers, whatever is on the shelf.
+  seed: Int,
+}
+
+pub data Product {
+  sku: Text,
+  // Per pack, in the smallest unit of money.
+  price: Int,
+  cost: Int,
+  // The width that the product is given. With 0 it isn't stocked, and otherwise a pack has to fit.
+  shelf_width: Int,
+  // In the same unit as shelf_width. At least 1.
+  pack_width: Int,
+  // How many packs fit in one row, from front to back. At least 1.
+  packs_per_facing: Int,
+  // At least 1.
+  case_size: Int,
+  // With 1, which is the least, what's ordered tonight comes tomorrow morning.
+  delivery_days: Int,
+  // For how many days a pack can be sold, counting the day it arrives. At least 1.
+  life_days: Int,
+  // Packs sold on each day before the run, oldest first, to start the forecast from.
+  recent_sales: List<Int>,
+}
+
+// A kind of shopper. Each comes for one pack.
+pub data Segment {
+  name: Text,
+  // How common they are, relative to the other segments' shares.
+  share: Int,
+  // The SKU that they come for.
+  favorite: Text,
+  // What they may take instead, best first.
+  substitutes: List<Substitute>,
+  // The percentage who reach behind for the freshest pack.
+  reach_percent: Int,
+  // They refuse a pack unless its date is at least this many days away.
+  min_days_left: Int,
+}
+
+pub data Substitute {
+  sku: Text,
+  // The percentage of the segment who would accept it.
+  accept_percent: Int,
+}
