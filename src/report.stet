@@ -1,5 +1,25 @@
 // What the caller gets back. Money is in the unit of the prices, and stock is in packs.
 
+pub data Report {
+  // The totals over all products.
+  margin: Int,
+  waste_cost: Int,
+  // In the scenario's order.
+  products: List<ProductReport>,
+  // Every shopper is in one row. The rows are in the scenario's order of segments and then of
+  // products, with those who bought nothing last.
+  switches: List<Switch>,
+}
+
+// Shoppers of one segment who all left with the same thing.
+pub data Switch {
+  segment: Text,
+  wanted: Text,
+  // The same as wanted if they found it, and none if they left with nothing.
+  bought: Text?,
+  shoppers: Int,
+}
+
 pub data ProductReport {
   sku: Text,
   // This includes the order that the shelf opens with.

@@ -1,0 +1,61 @@
+import ./src/report { Switch }
+import ./src/samples { fans_of, quiet_week }
+
+fn fig_fans(bought: Text?, shoppers: Int) -> Switch {
+  Switch { segment: "fig fans", wanted: "fig", bought, shoppers }
+}
+
+test "shoppers who find their favorite buy it" {
+  report = simulate(quiet_week())
+  expect report.switches == [fig_fans("fig", 28)]
+  expect report.products.map(product => product.sold) == [0, 28, 0]
+  expect (report.margin, report.waste_cost) == (28 * 40, 0)
+}
+
+test "when it runs out they switch, and then leave, though there's lime on the shelf" {
+  report = simulate(Scenario { ..quiet_week(), shoppers_per_day: [50] })
+  expect report.switches == [fig_fans("plain", 18), fig_fans("fig", 18), fig_fans(none, 14)]
+  expect report.products[2].in_stock == 18
+}
+
+test "they take the better substitute first" {
+  segments = [fans_of("fig", ["lime", "plain"])]
+  report = simulate(Scenario { ..quiet_week(), segments, shoppers_per_day: [40] })
+  expect report.switches == [fig_fans("plain", 4), fig_fans("fig", 18), fig_fans("lime", 18)]
+}
+
+test "a short date sends a choosy shopper to a substitute" {
+  var scenario = quiet_week()
+  scenario.products[1].life_days = 3
+  scenario.segments[0].min_days_left = 2
+  scenario.shoppers_per_day = [4, 4]
+  expect simulate(scenario).switches == [fig_fans("plain", 4), fig_fans("fig", 4)]
+}
+
+test "shoppers who reach behind leave old packs to spoil" {
+  var scenario = Scenario { ..quiet_week(), shoppers_per_day: List.filled(60, 4) }
+  scenario.products[1].life_days = 5
+  expect simulate(scenario).products[1].discarded == 0
+  scenario.segments[0].reach_percent = 100
+  expect simulate(scenario).products[1].discarded > 0
+}
+
+test "a run of no days receives and sells nothing" {
+  report = simulate(Scenario { ..quiet_week(), shoppers_per_day: [] })
+  expect report.switches == [] and report.margin == 0
+  expect report.products.all(product => product.received == 0 and product.days == [])
+}
+
+test "a total too large to count is refused, though each product's fits" {
+  var scenario = Scenario { ..quiet_week(), shoppers_per_day: [0], safety_days: 0 }
+  for edit product in scenario.products {
+    product.cost = 2_000_000_000
+    product.recent_sales = [1_000_000_000]
+    product.life_days = 1
+  }
+
+  expect simulate(scenario) fails Problem {
+    reason: :too_large,
+    message: "the total margin doesn't fit in 64 bits",
+  }
+}
