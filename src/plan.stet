@@ -65,6 +65,11 @@ pub fn Plan.new(scenario: Scenario) -> Plan fails Problem {
 }
 
 fn check_product(product: Product) -> Listing fails Problem {
+  // In Go's tables, the empty SKU stands for leaving with nothing.
+  if product.sku.is_empty() {
+    fail Problem { reason: :out_of_range, message: "a product's SKU is empty" }
+  }
+
   owner = "product \"{product.sku}\""
   shelf_width = count(product.shelf_width, "{owner}: shelf width")
   pack_width = positive(product.pack_width, "{owner}: pack width")

@@ -74,3 +74,9 @@ test "the shoppers have to come from some segment" {
   scenario.segments[0].share = 0
   expect refusal(scenario) == (:out_of_range, "no segment has a share above 0")
 }
+
+test "a product needs a SKU" {
+  var scenario = quiet_week()
+  scenario.products[2].sku = ""
+  expect refusal(scenario) == (:out_of_range, "a product's SKU is empty")
+}

@@ -15,6 +15,7 @@ pub data Scenario {
 }
 
 pub data Product {
+  // Not empty.
   sku: Text,
   // Per pack, in the smallest unit of money.
   price: Int,

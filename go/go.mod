@@ -1,0 +1,3 @@
+module yogurtshelf
+
+go 1.22

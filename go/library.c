@@ -1,0 +1,2 @@
+#include "lib/yogurtshelf_rt.c"
+#include "lib/yogurtshelf_try.c"

@@ -1,0 +1,93 @@
+package yogurtshelf
+
+import "errors"
+
+// Scenario is a shelf and its shoppers. Every number in it but the seed has to be from 0 to
+// 2,147,483,647, unless its comment says more.
+type Scenario struct {
+	Products       []Product
+	Segments       []Segment
+	ShoppersPerDay []int64 // The run lasts as many days as this has entries.
+	ForecastDays   int64   // How many days of sales the forecast averages. At least 1.
+	SafetyDays     int64   // How many days of expected sales to hold as a buffer.
+	Seed           int64   // The same seed brings the same shoppers, whatever is on the shelf.
+}
+
+// Product is one SKU, with its place on the shelf and its supplier's terms.
+type Product struct {
+	SKU            string
+	Price, Cost    int64   // Per pack, in the smallest unit of money.
+	ShelfWidth     int64   // With 0 it isn't stocked, and otherwise a pack has to fit.
+	PackWidth      int64   // In the same unit as ShelfWidth. At least 1.
+	PacksPerFacing int64   // How many packs fit in one row, from front to back. At least 1.
+	CaseSize       int64   // At least 1.
+	DeliveryDays   int64   // With 1, the least, what's ordered tonight comes tomorrow morning.
+	LifeDays       int64   // Days a pack can be sold, counting the day it arrives. At least 1.
+	RecentSales    []int64 // Packs sold on each day before the run, oldest first.
+}
+
+// Segment is a kind of shopper. Each comes for one pack.
+type Segment struct {
+	Name         string
+	Share        int64        // How common they are, relative to the other segments.
+	Favorite     string       // The SKU that they come for.
+	Substitutes  []Substitute // What they may take instead, best first.
+	ReachPercent int64        // The percentage who reach behind for the freshest pack.
+	MinDaysLeft  int64        // They refuse a pack unless its date is at least this many days away.
+}
+
+// Substitute is a product that some of a segment would take in place of their favorite.
+type Substitute struct {
+	SKU           string
+	AcceptPercent int64
+}
+
+// Report is the outcome of a run. Money is in the unit of the prices, and stock is in packs.
+type Report struct {
+	Margin, WasteCost int64           // The totals over all products.
+	Products          []ProductReport // In the scenario's order.
+	Switches          []Switch        // Every shopper is in one row.
+}
+
+// ProductReport is one product's totals for a run.
+type ProductReport struct {
+	SKU           string
+	CasesOrdered  int64 // This includes the order that the shelf opens with.
+	CasesOnTheWay int64 // At the end of the run, as is InStock.
+	Received      int64
+	Sold          int64
+	Discarded     int64
+	InStock       int64
+	Revenue       int64
+	WasteCost     int64 // What the discarded packs cost.
+	Margin        int64 // Revenue, less the cost of the packs that were sold or discarded.
+	Days          []DayReport
+}
+
+// DayReport is one product's day. InStock is counted after that night's discards.
+type DayReport struct {
+	Received, Sold, Discarded, InStock, CasesOrdered int64
+}
+
+// Nothing stands in place of a SKU for shoppers who left empty-handed.
+const Nothing = ""
+
+// Switch counts the shoppers of one segment who left with the same thing.
+type Switch struct {
+	Segment  string
+	Wanted   string
+	Bought   string // The same as Wanted if they found it. It may be Nothing.
+	Shoppers int64
+}
+
+// Each error from this package wraps one of these, for errors.Is.
+var (
+	ErrOutOfRange     = errors.New("value out of range")
+	ErrDuplicate      = errors.New("duplicate name")
+	ErrUnknownProduct = errors.New("unknown product")
+	ErrTooLarge       = errors.New("total too large")
+
+	// ErrStopped means that the call didn't finish: a name wasn't UTF-8, memory ran out, or the
+	// library has a bug.
+	ErrStopped = errors.New("simulation stopped")
+)

@@ -1,0 +1,222 @@
+// Package yogurtshelf runs a chilled shelf through deliveries, expiry and choosy shoppers.
+//
+// It only carries data to and from the Stet library in lib/, which has all of the rules. Any number
+// of goroutines may call it at once.
+package yogurtshelf
+
+// #cgo LDFLAGS: ${SRCDIR}/lib/libyogurtshelf.a
+// #include <stdlib.h>
+// #include "lib/yogurtshelf.h"
+import "C"
+
+import (
+	_ "embed"
+	"fmt"
+	"runtime"
+	"strings"
+	"unicode/utf8"
+	"unsafe"
+)
+
+// Go's build cache ignores an archive in LDFLAGS, so this makes it notice a new build.
+//
+//go:embed lib/libyogurtshelf.a
+var _ string
+
+// Simulate runs the scenario, and reports its margin, its waste and what its shoppers left with.
+func Simulate(scenario Scenario) (Report, error) {
+	c := beginCall()
+	defer c.end()
+
+	input := c.scenario(scenario)
+	var result C.yogurtshelf_ReportOrProblem
+	if C.yogurtshelf_try_simulate(c.heap, &input, &result) != C.yogurtshelf_RETURNED {
+		return Report{}, c.stopped()
+	}
+	payload := unsafe.Pointer(&result.anon0)
+	if result.kind != C.yogurtshelf_ReportOrProblem_ok {
+		return Report{}, goProblem(*(*C.yogurtshelf_Problem)(payload))
+	}
+	return goReport(*(*C.yogurtshelf_Report)(payload)), nil
+}
+
+// A call holds the Go memory that the library is reading, and the heap that its result is in.
+type call struct {
+	pinner  runtime.Pinner
+	heap    *C.yogurtshelf_Heap
+	notUTF8 string // The last name that was passed and isn't UTF-8, if any.
+}
+
+func beginCall() *call {
+	// The reason that a call stopped is kept for each thread.
+	runtime.LockOSThread()
+
+	// The library keeps pointers to the heap, so it can't be in Go's memory.
+	heap := (*C.yogurtshelf_Heap)(C.malloc(C.sizeof_yogurtshelf_Heap))
+	*heap = C.yogurtshelf_Heap{}
+	return &call{heap: heap}
+}
+
+func (c *call) end() {
+	C.yogurtshelf_free_heap(c.heap)
+	C.free(unsafe.Pointer(c.heap))
+	c.pinner.Unpin()
+	runtime.UnlockOSThread()
+}
+
+func (c *call) stopped() error {
+	// The library refuses such a name, but doesn't say which it was.
+	if c.notUTF8 != "" {
+		return fmt.Errorf("%w: %q isn't UTF-8", ErrStopped, c.notUTF8)
+	}
+	return fmt.Errorf("%w: %s", ErrStopped, C.GoString(C.yogurtshelf_stopped()))
+}
+
+var reasons = map[C.yogurtshelf_Reason]error{
+	C.yogurtshelf_Reason_out_of_range:    ErrOutOfRange,
+	C.yogurtshelf_Reason_duplicate:       ErrDuplicate,
+	C.yogurtshelf_Reason_unknown_product: ErrUnknownProduct,
+	C.yogurtshelf_Reason_too_large:       ErrTooLarge,
+}
+
+func goProblem(problem C.yogurtshelf_Problem) error {
+	return fmt.Errorf("%w: %s", reasons[problem.reason], goText(problem.message))
+}
+
+// From Go to C. A capacity of 0 tells the library that a list is only lent to it.
+
+func lend[From, To any](c *call, items []From, convert func(From) To) (*To, C.size_t) {
+	if len(items) == 0 {
+		return nil, 0
+	}
+	converted := make([]To, len(items))
+	for i, item := range items {
+		converted[i] = convert(item)
+	}
+	c.pinner.Pin(&converted[0])
+	return &converted[0], C.size_t(len(items))
+}
+
+func (c *call) text(s string) (text C.yogurtshelf_Text) {
+	if !utf8.ValidString(s) {
+		c.notUTF8 = s
+	}
+	text.data, text.size = lend(c, []byte(s), func(b byte) C.char { return C.char(b) })
+	return text
+}
+
+func (c *call) numbers(numbers []int64) (list C.yogurtshelf_IntList) {
+	list.data, list.size = lend(c, numbers, func(n int64) C.int64_t { return C.int64_t(n) })
+	return list
+}
+
+func (c *call) scenario(s Scenario) C.yogurtshelf_Scenario {
+	scenario := C.yogurtshelf_Scenario{
+		shoppers_per_day: c.numbers(s.ShoppersPerDay),
+		forecast_days:    C.int64_t(s.ForecastDays),
+		safety_days:      C.int64_t(s.SafetyDays),
+		seed:             C.int64_t(s.Seed),
+	}
+	scenario.products.data, scenario.products.size = lend(c, s.Products, c.product)
+	scenario.segments.data, scenario.segments.size = lend(c, s.Segments, c.segment)
+	return scenario
+}
+
+func (c *call) product(p Product) C.yogurtshelf_Product {
+	return C.yogurtshelf_Product{
+		sku:              c.text(p.SKU),
+		price:            C.int64_t(p.Price),
+		cost:             C.int64_t(p.Cost),
+		shelf_width:      C.int64_t(p.ShelfWidth),
+		pack_width:       C.int64_t(p.PackWidth),
+		packs_per_facing: C.int64_t(p.PacksPerFacing),
+		case_size:        C.int64_t(p.CaseSize),
+		delivery_days:    C.int64_t(p.DeliveryDays),
+		life_days:        C.int64_t(p.LifeDays),
+		recent_sales:     c.numbers(p.RecentSales),
+	}
+}
+
+func (c *call) segment(s Segment) C.yogurtshelf_Segment {
+	segment := C.yogurtshelf_Segment{
+		name:          c.text(s.Name),
+		share:         C.int64_t(s.Share),
+		favorite:      c.text(s.Favorite),
+		reach_percent: C.int64_t(s.ReachPercent),
+		min_days_left: C.int64_t(s.MinDaysLeft),
+	}
+	segment.substitutes.data, segment.substitutes.size = lend(c, s.Substitutes, c.substitute)
+	return segment
+}
+
+func (c *call) substitute(s Substitute) C.yogurtshelf_Substitute {
+	return C.yogurtshelf_Substitute{sku: c.text(s.SKU), accept_percent: C.int64_t(s.AcceptPercent)}
+}
+
+// From C to Go. Everything is copied, since the call's heap is about to be freed.
+
+func goList[From, To any](data *From, size C.size_t, convert func(From) To) []To {
+	if size == 0 {
+		return nil
+	}
+	converted := make([]To, size)
+	for i, item := range unsafe.Slice(data, size) {
+		converted[i] = convert(item)
+	}
+	return converted
+}
+
+func goText(text C.yogurtshelf_Text) string {
+	return strings.Clone(unsafe.String((*byte)(unsafe.Pointer(text.data)), text.size))
+}
+
+func goPurchase(sku C.yogurtshelf_TextOrNone) string {
+	if !sku.is_some {
+		return Nothing
+	}
+	return goText(sku.value)
+}
+
+func goReport(r C.yogurtshelf_Report) Report {
+	return Report{
+		Margin:    int64(r.margin),
+		WasteCost: int64(r.waste_cost),
+		Products:  goList(r.products.data, r.products.size, goProductReport),
+		Switches:  goList(r.switches.data, r.switches.size, goSwitch),
+	}
+}
+
+func goProductReport(p C.yogurtshelf_ProductReport) ProductReport {
+	return ProductReport{
+		SKU:           goText(p.sku),
+		CasesOrdered:  int64(p.cases_ordered),
+		CasesOnTheWay: int64(p.cases_on_the_way),
+		Received:      int64(p.received),
+		Sold:          int64(p.sold),
+		Discarded:     int64(p.discarded),
+		InStock:       int64(p.in_stock),
+		Revenue:       int64(p.revenue),
+		WasteCost:     int64(p.waste_cost),
+		Margin:        int64(p.margin),
+		Days:          goList(p.days.data, p.days.size, goDayReport),
+	}
+}
+
+func goDayReport(d C.yogurtshelf_DayReport) DayReport {
+	return DayReport{
+		Received:     int64(d.received),
+		Sold:         int64(d.sold),
+		Discarded:    int64(d.discarded),
+		InStock:      int64(d.in_stock),
+		CasesOrdered: int64(d.cases_ordered),
+	}
+}
+
+func goSwitch(s C.yogurtshelf_Switch) Switch {
+	return Switch{
+		Segment:  goText(s.segment),
+		Wanted:   goText(s.wanted),
+		Bought:   goPurchase(s.bought),
+		Shoppers: int64(s.shoppers),
+	}
+}

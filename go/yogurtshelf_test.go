@@ -1,0 +1,127 @@
+package yogurtshelf
+
+import (
+	"errors"
+	"math"
+	"reflect"
+	"strings"
+	"sync"
+	"testing"
+)
+
+// Ten packs of fig fit on the shelf, and they last two days. Crème has plenty of stock.
+func smallScenario() Scenario {
+	return Scenario{
+		Products: []Product{
+			{SKU: "fig", Price: 100, Cost: 60, ShelfWidth: 170, PackWidth: 80, PacksPerFacing: 5,
+				CaseSize: 7, DeliveryDays: 3, LifeDays: 2, RecentSales: []int64{90, 3, 5}},
+			{SKU: "crème", Price: 50, Cost: 20, ShelfWidth: 80, PackWidth: 80, PacksPerFacing: 4,
+				CaseSize: 100, DeliveryDays: 1, LifeDays: 30},
+		},
+		Segments: []Segment{{Name: "fig fans", Share: 1, Favorite: "fig",
+			Substitutes: []Substitute{{SKU: "crème", AcceptPercent: 100}}}},
+		ShoppersPerDay: []int64{15, 2},
+		ForecastDays:   2,
+		SafetyDays:     1,
+	}
+}
+
+func simulate(t *testing.T, scenario Scenario) Report {
+	t.Helper()
+	report, err := Simulate(scenario)
+	if err != nil {
+		t.Fatal(err)
+	}
+	return report
+}
+
+func expectEqual[T any](t *testing.T, got, want T) {
+	t.Helper()
+	if !reflect.DeepEqual(got, want) {
+		t.Errorf("got  %+v\nwant %+v", got, want)
+	}
+}
+
+func TestAScenarioWorkedByHand(t *testing.T) {
+	// Fig opens with 4 days of 4 packs and a front row of 2, which is 3 cases. On the first night
+	// it wants 32 and has 11, and on the second it wants 26 and has 21 on the way.
+	expectEqual(t, simulate(t, smallScenario()), Report{
+		Margin:    60,
+		WasteCost: 540,
+		Products: []ProductReport{
+			{SKU: "fig", CasesOrdered: 7, CasesOnTheWay: 4, Received: 21, Sold: 12, Discarded: 9,
+				Revenue: 1200, WasteCost: 540, Margin: -60, Days: []DayReport{
+					{Received: 21, Sold: 10, InStock: 11, CasesOrdered: 3},
+					{Sold: 2, Discarded: 9, CasesOrdered: 1},
+				}},
+			{SKU: "crème", CasesOrdered: 1, Received: 100, Sold: 4, InStock: 96,
+				Revenue: 200, Margin: 120, Days: []DayReport{
+					{Received: 100, Sold: 4, InStock: 96},
+					{InStock: 96},
+				}},
+		},
+		Switches: []Switch{
+			{Segment: "fig fans", Wanted: "fig", Bought: "fig", Shoppers: 12},
+			{Segment: "fig fans", Wanted: "fig", Bought: "crème", Shoppers: 4},
+			{Segment: "fig fans", Wanted: "fig", Bought: Nothing, Shoppers: 1},
+		},
+	})
+}
+
+func TestBadScenariosAreRefused(t *testing.T) {
+	for _, test := range []struct {
+		spoil   func(*Scenario)
+		kind    error
+		message string
+	}{
+		{func(s *Scenario) { *s = Scenario{} }, ErrOutOfRange, "no segment has a share"},
+		{func(s *Scenario) { s.Segments[0].ReachPercent = 101 }, ErrOutOfRange, "reach percent is 101"},
+		{func(s *Scenario) { s.Segments[0].MinDaysLeft = -1 }, ErrOutOfRange, "min days left is -1"},
+		{func(s *Scenario) { s.Products[1].SKU = "" }, ErrOutOfRange, "SKU is empty"},
+		{func(s *Scenario) { s.Products[1].SKU = "fig" }, ErrDuplicate, `"fig" appears twice`},
+		{func(s *Scenario) { s.Segments[0].Favorite = "kiwi" }, ErrUnknownProduct, `"kiwi"`},
+		{func(s *Scenario) { s.Segments[0].Name = "\xff" }, ErrStopped, "UTF-8"},
+		{func(s *Scenario) {
+			s.Products[0].RecentSales, s.SafetyDays = []int64{math.MaxInt32}, math.MaxInt32
+		}, ErrTooLarge, `waste of "fig"`},
+	} {
+		scenario := smallScenario()
+		test.spoil(&scenario)
+		_, err := Simulate(scenario)
+		if !errors.Is(err, test.kind) || !strings.Contains(err.Error(), test.message) {
+			t.Errorf("got %v, want %v with %q", err, test.kind, test.message)
+		}
+	}
+}
+
+func TestCallsAtOnceDoNotDisturbEachOther(t *testing.T) {
+	seeded := func(seed int64) Scenario {
+		scenario := smallScenario()
+		scenario.Segments[0].Substitutes[0].AcceptPercent = 50
+		scenario.Products[1].PacksPerFacing = 1000
+		scenario.ShoppersPerDay = []int64{150, 150, 150, 150, 150}
+		scenario.Seed = seed
+		return scenario
+	}
+	if reflect.DeepEqual(simulate(t, seeded(1)), simulate(t, seeded(2))) {
+		t.Error("the seed made no difference")
+	}
+
+	var group sync.WaitGroup
+	for seed := range int64(8) {
+		alone := simulate(t, seeded(seed))
+		group.Add(1)
+		go func() {
+			defer group.Done()
+			for range 100 {
+				if _, err := Simulate(Scenario{Products: []Product{{SKU: "\xff"}}}); !errors.Is(err, ErrStopped) {
+					t.Errorf("got %v, want ErrStopped", err)
+				}
+				report, err := Simulate(seeded(seed))
+				expectEqual(t, err, nil)
+				expectEqual(t, report, alone)
+			}
+		}()
+	}
+	group.Wait()
+}
