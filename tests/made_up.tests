@@ -1,0 +1,59 @@
+// Random scenarios, small enough that sell-outs, expiry and overlapping orders are all common.
+
+import random
+import /src/scenario { Product, Scenario, Segment, Substitute }
+
+pub fn made_up_scenario(seed: Int) -> Scenario {
+  var rng = random.new(seed), products = List<Product>(), segments = List<Segment>()
+  for at in 0..rng.between(1, 5) { products.push(made_up_product(edit rng, "product {at}")) }
+  for at in 0..rng.between(1, 4) {
+    segments.push(made_up_segment(edit rng, "segment {at}", products))
+  }
+
+  Scenario {
+    products,
+    segments,
+    shoppers_per_day: numbers(edit rng, 40, 25),
+    forecast_days: rng.between(1, 8),
+    safety_days: rng.between(0, 3),
+    seed,
+  }
+}
+
+fn made_up_product(edit rng: random.Rng, sku: Str) -> Product {
+  Product {
+    sku,
+    price: rng.between(0, 200),
+    cost: rng.between(0, 150),
+    shelf_width: if rng.below(8) == 0 { 0 } else { rng.between(10, 30) },
+    pack_width: rng.between(6, 10),
+    packs_per_facing: rng.between(1, 6),
+    case_size: rng.between(1, 8),
+    delivery_days: rng.between(1, 5),
+    life_days: rng.between(1, 9),
+    recent_sales: numbers(edit rng, 10, 10),
+  }
+}
+
+fn made_up_segment(edit rng: random.Rng, name: Str, products: [Product]) -> Segment {
+  var skus = products.map(product => product.sku), substitutes = List<Substitute>()
+  rng.shuffle(edit skus)
+  for at in 1..rng.between(1, skus.size) {
+    substitutes.push(Substitute { sku: skus[at], accept_percent: 25 * rng.between(0, 4) })
+  }
+
+  Segment {
+    name,
+    share: rng.between(1, 5),
+    favorite: skus[0],
+    substitutes,
+    reach_percent: 25 * rng.between(0, 4),
+    min_days_left: rng.between(0, 3),
+  }
+}
+
+fn numbers(edit rng: random.Rng, most_items: Int, largest: Int) -> List<Int> {
+  var items = List<Int>()
+  for _ in 0..rng.between(0, most_items) { items.push(rng.between(0, largest)) }
+  items
+}
