@@ -1,4 +1,4 @@
-import ./src/report { Switch }
+import ./src/report { DroppedProduct, Move, Switch }
 import ./src/samples { fans_of, quiet_week }
 
 fn fig_fans(bought: Text?, shoppers: Int) -> Switch {
@@ -58,4 +58,40 @@ test "a total too large to count is refused, though each product's fits" {
     reason: :too_large,
     message: "the total margin doesn't fit in 64 bits",
   }
+}
+
+test "dropping a product moves its sales to a substitute" {
+  comparison = compare(quiet_week(), ["fig"])
+  expect comparison.dropped == [DroppedProduct { sku: "fig", moved: 28, lost: 0 }]
+  expect comparison.moves
+    == [Move { segment: "fig fans", before: "fig", after: "plain", shoppers: 28 }]
+  expect comparison.margin_change == 0
+}
+
+test "dropping the substitute too loses them" {
+  comparison = compare(quiet_week(), ["fig", "plain"])
+  expect comparison.dropped == [
+    DroppedProduct { sku: "fig", moved: 0, lost: 28 },
+    DroppedProduct { sku: "plain", moved: 0, lost: 0 },
+  ]
+  expect comparison.moves
+    == [Move { segment: "fig fans", before: "fig", after: none, shoppers: 28 }]
+  expect comparison.margin_change == -28 * 40
+}
+
+test "dropping a product that nobody buys saves its waste" {
+  comparison = compare(Scenario { ..quiet_week(), shoppers_per_day: List.filled(10, 4) }, ["lime"])
+  expect comparison.moves == []
+  expect comparison.margin_change == 18 * 60
+}
+
+test "a neighbor that sells out sooner loses its own regulars" {
+  segments = [fans_of("plain"), fans_of("fig", ["plain"])]
+  comparison = compare(Scenario { ..quiet_week(), segments, shoppers_per_day: [30] }, ["fig"])
+  expect comparison.moves.any(move => move.segment == "plain fans" and move.after is none)
+}
+
+test "each dropped product has to exist, and be named once" {
+  expect compare(quiet_week(), ["kiwi"]) fails Problem { reason: :unknown_product, .. }
+  expect compare(quiet_week(), ["fig", "fig"]) fails Problem { reason: :duplicate, .. }
 }

@@ -64,6 +64,19 @@ pub fn Plan.new(scenario: Scenario) -> Plan fails Problem {
   }
 }
 
+// Returns the positions of the products that are to be dropped.
+pub fn Plan.find_dropped(self, skus: [Text]) -> List<Size> fails Problem {
+  refuse_repeats(skus, "the products to drop")
+  skus.map(sku => find_product(@listings, sku, "the products to drop"))
+}
+
+// Takes those products off the shelf. Their width stays empty.
+pub fn Plan.without(self, dropped: [Size]) -> Plan {
+  var plan = self
+  for product in dropped { plan.listings[product].facings = 0 }
+  plan
+}
+
 fn check_product(product: Product) -> Listing fails Problem {
   // In Go's tables, the empty SKU stands for leaving with nothing.
   if product.sku.is_empty() {

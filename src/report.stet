@@ -46,3 +46,26 @@ pub data DayReport {
   in_stock: Int = 0,
   cases_ordered: Int = 0,
 }
+
+// The same shoppers at the full shelf, and at one without some of its products.
+pub data Comparison {
+  before: Report,
+  after: Report,
+  margin_change: Int,
+  // In the order that they were given.
+  dropped: List<DroppedProduct>,
+  // Only the shoppers who did something different, in the same order as a report's switches.
+  moves: List<Move>,
+}
+
+// What became of the sales that a product had on the full shelf.
+pub data DroppedProduct {
+  sku: Text,
+  // Its buyers who bought something else, and those who left with nothing.
+  moved: Int,
+  lost: Int,
+}
+
+// Shoppers of one segment who bought one thing before the drop, and another after it. Either may be
+// none. They aren't all a dropped product's buyers, since its neighbors may now sell out sooner.
+pub data Move { segment: Text, before: Text?, after: Text?, shoppers: Int }

@@ -82,7 +82,7 @@ pub fn Shop.report(self) -> Report fails Problem {
 
 fn Shop.switches(self) -> List<Switch> {
   var entries = @outcomes.entry_list()
-  entries.sort_by(entry => (entry.key.segment, entry.key.bought else @lines.size))
+  entries.sort_by(entry => (entry.key.segment, table_position(entry.key.bought)))
   entries.map(entry => Switch {
     segment: @profiles[entry.key.segment].name,
     wanted: @lines[@profiles[entry.key.segment].favorite].listing.sku,
@@ -90,3 +90,6 @@ fn Shop.switches(self) -> List<Switch> {
     shoppers: entry.value,
   })
 }
+
+// A table lists products in the scenario's order, and leaving with nothing comes last.
+pub fn table_position(bought: Size?) -> Int { bought else Int.max_value() }

@@ -5,7 +5,7 @@ import /src/crowd { Crowd, Shopper }
 import /src/plan { Plan }
 import /src/report { DayReport }
 import /src/scenario { Product, Scenario }
-import /yogurtshelf { simulate }
+import /yogurtshelf { compare, simulate }
 import ./made_up { made_up_scenario }
 
 // A pack is just its date.
@@ -145,6 +145,40 @@ test "the table only has purchases that the segment accepts, and agrees with the
     for product in report.products {
       expect product.sold
         == report.switches.sum(row => if row.bought == product.sku { row.shoppers } else { 0 })
+    }
+  }
+}
+
+test "a comparison agrees with two runs of the model, shopper by shopper" {
+  for seed in 0..500 {
+    scenario = made_up_scenario(seed)
+    var reduced = copy scenario, skus = List<Text>()
+    for at, edit product in reduced.products {
+      if (seed >> at) % 2 == 1 {
+        product.shelf_width = 0
+        skus.push(product.sku)
+      }
+    }
+
+    comparison = compare(scenario, skus)
+    expect comparison.before == simulate(scenario) and comparison.after == simulate(reduced)
+    expect comparison.margin_change == comparison.after.margin - comparison.before.margin
+
+    before = run_model(scenario).1
+    after = run_model(reduced).1
+    changes = List
+      .filled_by(before.size, at => (before[at].segment, before[at].bought, after[at].bought))
+      .filter(change => change.1 != change.2)
+    expect comparison.moves.sum(move => move.shoppers) == changes.size
+    for move in comparison.moves {
+      expect move.shoppers
+        == changes.count(change => change == (move.segment, move.before, move.after))
+    }
+
+    expect comparison.dropped.map(product => product.sku) == skus
+    for product in comparison.dropped {
+      expect product.moved + product.lost == before.count(trip => trip.bought == product.sku)
+      expect product.lost == changes.count(change => change.1 == product.sku and change.2 is none)
     }
   }
 }
