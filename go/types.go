@@ -80,6 +80,29 @@ type Switch struct {
 	Shoppers int64
 }
 
+// Comparison is the same shoppers at the full shelf, and at one without some of its products.
+type Comparison struct {
+	Before, After Report
+	MarginChange  int64
+	Dropped       []DroppedProduct // In the order that they were given.
+	Moves         []Move           // Only the shoppers who did something different.
+}
+
+// DroppedProduct says what became of the sales that a product had on the full shelf.
+type DroppedProduct struct {
+	SKU   string
+	Moved int64 // Its buyers who bought something else.
+	Lost  int64 // Its buyers who left with nothing.
+}
+
+// Move counts the shoppers of one segment who bought one thing before the drop, and another after
+// it. They aren't all a dropped product's buyers, since its neighbors may now sell out sooner.
+type Move struct {
+	Segment       string
+	Before, After string // Either may be Nothing.
+	Shoppers      int64
+}
+
 // Each error from this package wraps one of these, for errors.Is.
 var (
 	ErrOutOfRange     = errors.New("value out of range")

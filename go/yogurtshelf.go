@@ -40,6 +40,26 @@ func Simulate(scenario Scenario) (Report, error) {
 	return goReport(*(*C.yogurtshelf_Report)(payload)), nil
 }
 
+// Compare runs the scenario with and without the products whose SKUs are given. Each shopper visits
+// both shelves, so what differs comes from the drop, and not from who happened to come.
+func Compare(scenario Scenario, dropped ...string) (Comparison, error) {
+	c := beginCall()
+	defer c.end()
+
+	input := c.scenario(scenario)
+	var skus C.yogurtshelf_TextSlice
+	skus.data, skus.size = lend(c, dropped, c.text)
+	var result C.yogurtshelf_ComparisonOrProblem
+	if C.yogurtshelf_try_compare(c.heap, &input, skus, &result) != C.yogurtshelf_RETURNED {
+		return Comparison{}, c.stopped()
+	}
+	payload := unsafe.Pointer(&result.anon0)
+	if result.kind != C.yogurtshelf_ComparisonOrProblem_ok {
+		return Comparison{}, goProblem(*(*C.yogurtshelf_Problem)(payload))
+	}
+	return goComparison(*(*C.yogurtshelf_Comparison)(payload)), nil
+}
+
 // A call holds the Go memory that the library is reading, and the heap that its result is in.
 type call struct {
 	pinner  runtime.Pinner
@@ -218,5 +238,28 @@ func goSwitch(s C.yogurtshelf_Switch) Switch {
 		Wanted:   goText(s.wanted),
 		Bought:   goPurchase(s.bought),
 		Shoppers: int64(s.shoppers),
+	}
+}
+
+func goComparison(c C.yogurtshelf_Comparison) Comparison {
+	return Comparison{
+		Before:       goReport(c.before),
+		After:        goReport(c.after),
+		MarginChange: int64(c.margin_change),
+		Dropped:      goList(c.dropped.data, c.dropped.size, goDroppedProduct),
+		Moves:        goList(c.moves.data, c.moves.size, goMove),
+	}
+}
+
+func goDroppedProduct(d C.yogurtshelf_DroppedProduct) DroppedProduct {
+	return DroppedProduct{SKU: goText(d.sku), Moved: int64(d.moved), Lost: int64(d.lost)}
+}
+
+func goMove(m C.yogurtshelf_Move) Move {
+	return Move{
+		Segment:  goText(m.segment),
+		Before:   goPurchase(m.before),
+		After:    goPurchase(m.after),
+		Shoppers: int64(m.shoppers),
 	}
 }

@@ -2,6 +2,7 @@ package yogurtshelf
 
 import (
 	"errors"
+	"fmt"
 	"math"
 	"reflect"
 	"strings"
@@ -124,4 +125,83 @@ func TestCallsAtOnceDoNotDisturbEachOther(t *testing.T) {
 		}()
 	}
 	group.Wait()
+}
+
+func TestDroppingFig(t *testing.T) {
+	withoutFig := smallScenario()
+	withoutFig.Products[0].ShelfWidth = 0
+
+	// Crème's four packs now go to the first four shoppers, and not to those who came after fig
+	// had sold out.
+	comparison, err := Compare(smallScenario(), "fig")
+	expectEqual(t, err, nil)
+	expectEqual(t, comparison, Comparison{
+		Before:       simulate(t, smallScenario()),
+		After:        simulate(t, withoutFig),
+		MarginChange: 6*30 - 60,
+		Dropped:      []DroppedProduct{{SKU: "fig", Moved: 6, Lost: 6}},
+		Moves: []Move{
+			{Segment: "fig fans", Before: "fig", After: "crème", Shoppers: 6},
+			{Segment: "fig fans", Before: "fig", After: Nothing, Shoppers: 6},
+			{Segment: "fig fans", Before: "crème", After: Nothing, Shoppers: 4},
+		},
+	})
+}
+
+func TestDroppingNothingChangesNothing(t *testing.T) {
+	report := simulate(t, smallScenario())
+	comparison, err := Compare(smallScenario())
+	expectEqual(t, err, nil)
+	expectEqual(t, comparison, Comparison{Before: report, After: report})
+}
+
+func TestDroppingAnUnknownProductIsRefused(t *testing.T) {
+	if _, err := Compare(smallScenario(), "kiwi"); !errors.Is(err, ErrUnknownProduct) {
+		t.Errorf("got %v, want ErrUnknownProduct", err)
+	}
+}
+
+// This is 500 products for three years, with 5,000 shoppers a day.
+func TestAWholeDairyAisleAddsUp(t *testing.T) {
+	const products, days, shoppersPerDay = 500, 1095, 5000
+	sku := func(i int64) string { return fmt.Sprint("sku ", i%products) }
+
+	scenario := Scenario{ForecastDays: 28, SafetyDays: 2}
+	for i := range int64(products) {
+		scenario.Products = append(scenario.Products, Product{
+			SKU: sku(i), Price: 100 + i, Cost: 70, ShelfWidth: 160 + i%200, PackWidth: 80,
+			PacksPerFacing: 6, CaseSize: 6 + i%7, DeliveryDays: 1 + i%4, LifeDays: 7 + i%15,
+		})
+		scenario.Segments = append(scenario.Segments, Segment{
+			Name: sku(i), Share: 1 + i%20, Favorite: sku(i), ReachPercent: 40, MinDaysLeft: i % 4,
+			Substitutes: []Substitute{{sku(i + 1), 60}, {sku(i + 2), 40}, {sku(i + 9), 20}},
+		})
+	}
+	for range days {
+		scenario.ShoppersPerDay = append(scenario.ShoppersPerDay, shoppersPerDay)
+	}
+
+	comparison, err := Compare(scenario, sku(0), sku(1), sku(2))
+	if err != nil {
+		t.Fatal(err)
+	}
+	for _, report := range []Report{comparison.Before, comparison.After} {
+		var shoppers int64
+		bought := map[string]int64{}
+		for _, row := range report.Switches {
+			shoppers += row.Shoppers
+			bought[row.Bought] += row.Shoppers
+		}
+		expectEqual(t, shoppers, days*shoppersPerDay)
+		for i, p := range report.Products {
+			expectEqual(t, p.Received, p.InStock+p.Sold+p.Discarded)
+			expectEqual(t, p.Received, (p.CasesOrdered-p.CasesOnTheWay)*scenario.Products[i].CaseSize)
+			expectEqual(t, p.Sold, bought[p.SKU])
+			expectEqual(t, len(p.Days), days)
+		}
+	}
+	for i, dropped := range comparison.Dropped {
+		expectEqual(t, dropped.Moved+dropped.Lost, comparison.Before.Products[i].Sold)
+		expectEqual(t, comparison.After.Products[i].CasesOrdered, 0)
+	}
 }
