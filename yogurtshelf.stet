@@ -1,6 +1,7 @@
 // Runs a chilled shelf through deliveries, expiry and choosy shoppers.
 
 import ./src/crowd { Crowd }
+import ./src/line { adds_up }
 import ./src/moves { Moves }
 import ./src/plan { Plan }
 import ./src/problem { Problem, narrow }
@@ -8,13 +9,40 @@ import ./src/report { Comparison, Report }
 import ./src/scenario { Scenario }
 import ./src/shop { Shop }
 
+// Each product's packs, cases and money add up, on the terms that the caller gave.
+spec fn balances(report: Report, scenario: Scenario) -> Bool {
+  report.products.size == scenario.products.size
+    and report.margin == report.products.sum(product => product.margin)
+    and report.waste_cost == report.products.sum(product => product.waste_cost)
+    and every at, product in scenario.products {
+      report.products[at].sku == product.sku
+        and adds_up(report.products[at], product.price, product.cost, product.case_size)
+    }
+}
+
+spec fn counts_every_shopper(report: Report, scenario: Scenario) -> Bool {
+  report.switches.sum(row => row.shoppers) == scenario.shoppers_per_day.sum()
+}
+
 // Runs the scenario, and reports its margin, its waste and what its shoppers left with.
 export fn simulate(scenario: Scenario) -> Report fails Problem {
+  claim if succeeds { balances(result, scenario) }
+  claim if succeeds { counts_every_shopper(result, scenario) }
+
   plan = Plan.new(scenario)
   var crowd = Crowd.new(plan.profiles, plan.seed), shop = Shop.new(plan)
-  for shoppers in plan.shoppers_per_day {
+  for day, shoppers in plan.shoppers_per_day {
+    invariant shop.lists(plan.listings)
+    invariant shop.shoppers_served() == plan.shoppers_per_day[..day].sum()
+
     shop.open_day()
-    for _ in 0..shoppers { _ = shop.serve(crowd.next()) }
+    for served in 0..shoppers {
+      invariant shop.lists(plan.listings)
+      invariant shop.shoppers_served() == plan.shoppers_per_day[..day].sum() + served
+
+      _ = shop.serve(crowd.next())
+    }
+
     shop.close_day()
   }
 
@@ -24,15 +52,36 @@ export fn simulate(scenario: Scenario) -> Report fails Problem {
 // Runs the scenario with and without the products whose SKUs are given. Each shopper visits both
 // shelves, so what differs comes from the drop, and not from who happened to come.
 export fn compare(scenario: Scenario, dropped_skus: [Text]) -> Comparison fails Problem {
+  claim if succeeds {
+    balances(result.before, scenario) and balances(result.after, scenario)
+  }
+
+  claim if succeeds {
+    counts_every_shopper(result.before, scenario) and counts_every_shopper(result.after, scenario)
+  }
+
+  claim if succeeds {
+    result.margin_change == result.after.margin - result.before.margin
+  }
+
   plan = Plan.new(scenario)
   dropped = plan.find_dropped(dropped_skus)
+  reduced_plan = plan.without(dropped)
 
   var crowd = Crowd.new(plan.profiles, plan.seed), moves = Moves.new()
-  var full = Shop.new(plan), reduced = Shop.new(plan.without(dropped))
-  for shoppers in plan.shoppers_per_day {
+  var full = Shop.new(plan), reduced = Shop.new(reduced_plan)
+  for day, shoppers in plan.shoppers_per_day {
+    invariant full.lists(plan.listings) and reduced.lists(reduced_plan.listings)
+    invariant full.shoppers_served() == plan.shoppers_per_day[..day].sum()
+    invariant reduced.shoppers_served() == full.shoppers_served()
+
     full.open_day()
     reduced.open_day()
-    for _ in 0..shoppers {
+    for served in 0..shoppers {
+      invariant full.lists(plan.listings) and reduced.lists(reduced_plan.listings)
+      invariant full.shoppers_served() == plan.shoppers_per_day[..day].sum() + served
+      invariant reduced.shoppers_served() == full.shoppers_served()
+
       shopper = crowd.next()
       moves.record(shopper.segment, full.serve(shopper), reduced.serve(shopper))
     }

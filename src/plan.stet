@@ -42,7 +42,25 @@ pub data Profile {
 // A checked Substitute.
 pub data Fallback { product: Size, accept_percent: Percent }
 
+// The listing has the terms that a report's sums depend on.
+pub spec fn has_terms_of(listing: Listing, product: Product) -> Bool {
+  listing.sku == product.sku
+    and listing.price == product.price
+    and listing.cost == product.cost
+    and listing.case_size == product.case_size
+}
+
 pub fn Plan.new(scenario: Scenario) -> Plan fails Problem {
+  claim if succeeds {
+    result.listings.size == scenario.products.size and every at in 0..result.listings.size {
+      has_terms_of(result.listings[at], scenario.products[at])
+    }
+  }
+
+  claim if succeeds {
+    result.shoppers_per_day.sum() == scenario.shoppers_per_day.sum()
+  }
+
   refuse_repeats(scenario.products.map(product => product.sku), "products")
   refuse_repeats(scenario.segments.map(segment => segment.name), "segments")
 
@@ -72,12 +90,21 @@ pub fn Plan.find_dropped(self, skus: [Text]) -> List<Size> fails Problem {
 
 // Takes those products off the shelf. Their width stays empty.
 pub fn Plan.without(self, dropped: [Size]) -> Plan {
+  claim result.listings.size == @listings.size
+  claim every at in 0..@listings.size {
+    result.listings[at]
+      == if dropped.has(at) { Listing { ..@listings[at], facings: 0 } } else { @listings[at] }
+  }
+
   var plan = self
   for product in dropped { plan.listings[product].facings = 0 }
   plan
 }
 
 fn check_product(product: Product) -> Listing fails Problem {
+  claim if succeeds { has_terms_of(result, product) }
+  claim if succeeds { result.facings * product.pack_width <= product.shelf_width }
+
   // In Go's tables, the empty SKU stands for leaving with nothing.
   if product.sku.is_empty() {
     fail Problem { reason: :out_of_range, message: "a product's SKU is empty" }

@@ -1,8 +1,8 @@
 // The whole shelf, and what each shopper left with.
 
 import ./crowd { Shopper }
-import ./line { Line }
-import ./plan { Plan, Profile }
+import ./line { Line, adds_up }
+import ./plan { Listing, Plan, Profile }
 import ./problem { Problem, narrow }
 import ./report { Report, Switch }
 
@@ -14,23 +14,46 @@ pub type Shop {
   pub readonly outcomes: Map<Outcome, Int> = Map(),
 }
 
+pub spec fn Shop.lists(self, listings: [Listing]) -> Bool {
+  @lines.size == listings.size
+    and every at in 0..listings.size { @lines[at].listing == listings[at] }
+}
+
+pub spec fn Shop.shoppers_served(self) -> Int { @outcomes.values().sum() }
+
+spec fn have_same_listings(a: [Line], b: [Line]) -> Bool {
+  a.size == b.size and every at in 0..a.size { a[at].listing == b[at].listing }
+}
+
 pub fn Shop.new(plan: Plan) -> Shop fails Problem {
+  claim if succeeds {
+    result.lists(plan.listings) and result.shoppers_served() == 0
+  }
+
   lines = plan.listings.map(listing => Line.new(listing, plan.policy))
   Shop { lines, profiles: plan.profiles }
 }
 
 pub fn Shop.open_day(edit self) {
+  claim have_same_listings(@lines, old @lines) and identical(@outcomes, old @outcomes)
+
   for edit line in @lines { line.open_day() }
 }
 
 pub fn Shop.close_day(edit self) fails Problem {
+  claim have_same_listings(@lines, old @lines) and identical(@outcomes, old @outcomes)
+
   for edit line in @lines { line.close_day() }
 }
 
 // Sells the shopper the best of their choices that's on offer, and returns its position.
 pub fn Shop.serve(edit self, shopper: Shopper) -> Size? {
+  claim if result is some(product) { shopper.choices.has(product) }
+  claim @shoppers_served() == (old self).shoppers_served() + 1
+  claim have_same_listings(@lines, old @lines)
+
   bought = sell_best_choice(edit @lines, shopper)
-  @outcomes.increment(Outcome { segment: shopper.segment, bought })
+  @outcomes.get_or_insert(Outcome { segment: shopper.segment, bought }, 0) += 1
   bought
 }
 
@@ -57,6 +80,8 @@ fn sell_best_choice(edit lines: [Line], shopper: Shopper) -> Size? {
     }
   }
 
+  claim have_same_listings(lines, old lines)
+
   for product in shopper.choices {
     if lines[product].sell(shopper.habit) { return product }
   }
@@ -65,6 +90,27 @@ fn sell_best_choice(edit lines: [Line], shopper: Shopper) -> Size? {
 }
 
 pub fn Shop.report(self) -> Report fails Problem {
+  claim if succeeds {
+    result.products.size == @lines.size and every at in 0..@lines.size {
+      result.products[at].sku == @lines[at].listing.sku
+        and adds_up(
+          result.products[at],
+          @lines[at].listing.price,
+          @lines[at].listing.cost,
+          @lines[at].listing.case_size,
+        )
+    }
+  }
+
+  claim if succeeds {
+    result.margin == result.products.sum(product => product.margin)
+      and result.waste_cost == result.products.sum(product => product.waste_cost)
+  }
+
+  claim if succeeds {
+    result.switches.sum(row => row.shoppers) == @shoppers_served()
+  }
+
   products = @lines.map(line => line.report())
   var margin = i128(0), waste_cost = i128(0)
   for product in products {
@@ -81,6 +127,8 @@ pub fn Shop.report(self) -> Report fails Problem {
 }
 
 fn Shop.switches(self) -> List<Switch> {
+  claim result.sum(row => row.shoppers) == @shoppers_served()
+
   var entries = @outcomes.entry_list()
   entries.sort_by(entry => (entry.key.segment, table_position(entry.key.bought)))
   entries.map(entry => Switch {
