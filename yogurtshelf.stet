@@ -6,7 +6,7 @@ import ./src/moves { Moves }
 import ./src/plan { Plan }
 import ./src/problem { Problem, narrow }
 import ./src/report { Comparison, Report }
-import ./src/scenario { Scenario }
+import ./src/scenario { Scenario, Segment }
 import ./src/shop { Shop }
 
 // Each product's packs, cases and money add up, on the terms that the caller gave.
@@ -24,10 +24,25 @@ spec fn counts_every_shopper(report: Report, scenario: Scenario) -> Bool {
   report.switches.sum(row => row.shoppers) == scenario.shoppers_per_day.sum()
 }
 
+spec fn accepts(segment: Segment, sku: Text) -> Bool {
+  sku == segment.favorite or any substitute in segment.substitutes {
+    substitute.sku == sku and substitute.accept_percent > 0
+  }
+}
+
+spec fn respects_choices(report: Report, scenario: Scenario) -> Bool {
+  every row in report.switches {
+    any segment in scenario.segments {
+      segment.name == row.segment and if row.bought is some(sku) { accepts(segment, sku) }
+    }
+  }
+}
+
 // Runs the scenario, and reports its margin, its waste and what its shoppers left with.
 export fn simulate(scenario: Scenario) -> Report fails Problem {
   claim if succeeds { balances(result, scenario) }
   claim if succeeds { counts_every_shopper(result, scenario) }
+  claim if succeeds { respects_choices(result, scenario) }
 
   plan = Plan.new(scenario)
   var crowd = Crowd.new(plan.profiles, plan.seed), shop = Shop.new(plan)
@@ -62,6 +77,10 @@ export fn compare(scenario: Scenario, dropped_skus: [Text]) -> Comparison fails 
 
   claim if succeeds {
     result.margin_change == result.after.margin - result.before.margin
+  }
+
+  claim if succeeds {
+    respects_choices(result.before, scenario) and respects_choices(result.after, scenario)
   }
 
   plan = Plan.new(scenario)

@@ -11,7 +11,9 @@ pub type Moves { shoppers: Map<Change, Int> }
 pub fn Moves.new() -> Moves { Moves { shoppers: Map() } }
 
 pub fn Moves.record(edit self, segment: Size, before: Size?, after: Size?) {
-  if before != after { @shoppers.get_or_insert(Change { segment, before, after }, 0) += 1 }
+  if before != after {
+    @shoppers.get_or_insert(Change { segment, before, after }, 0) += 1
+  }
 }
 
 // Says where a dropped product's buyers went.

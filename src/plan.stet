@@ -50,7 +50,28 @@ pub spec fn has_terms_of(listing: Listing, product: Product) -> Bool {
     and listing.case_size == product.case_size
 }
 
+spec fn is_listed_at(listings: [Listing], at: Int, sku: Text) -> Bool {
+  0 <= at < listings.size and listings[at].sku == sku
+}
+
+// The profile's positions stand for the SKUs that the segment named.
+pub spec fn has_choices_of(profile: Profile, segment: Segment, listings: [Listing]) -> Bool {
+  profile.name == segment.name
+    and is_listed_at(listings, profile.favorite, segment.favorite)
+    and profile.fallbacks.size == segment.substitutes.size
+    and every rank, fallback in profile.fallbacks {
+      is_listed_at(listings, fallback.product, segment.substitutes[rank].sku)
+        and fallback.accept_percent == segment.substitutes[rank].accept_percent
+    }
+}
+
 pub fn Plan.new(scenario: Scenario) -> Plan fails Problem {
+  claim if succeeds {
+    result.profiles.size == scenario.segments.size and every at in 0..result.profiles.size {
+      has_choices_of(result.profiles[at], scenario.segments[at], result.listings)
+    }
+  }
+
   claim if succeeds {
     result.listings.size == scenario.products.size and every at in 0..result.listings.size {
       has_terms_of(result.listings[at], scenario.products[at])
@@ -90,7 +111,7 @@ pub fn Plan.find_dropped(self, skus: [Text]) -> List<Size> fails Problem {
 
 // Takes those products off the shelf. Their width stays empty.
 pub fn Plan.without(self, dropped: [Size]) -> Plan {
-  claim result.listings.size == @listings.size
+  claim result.profiles == @profiles and result.listings.size == @listings.size
   claim every at in 0..@listings.size {
     result.listings[at]
       == if dropped.has(at) { Listing { ..@listings[at], facings: 0 } } else { @listings[at] }
@@ -136,6 +157,8 @@ fn check_product(product: Product) -> Listing fails Problem {
 }
 
 fn check_segment(segment: Segment, listings: [Listing]) -> Profile fails Problem {
+  claim if succeeds { has_choices_of(result, segment, listings) }
+
   owner = "segment \"{segment.name}\""
   skus = [segment.favorite] + segment.substitutes.map(substitute => substitute.sku)
   refuse_repeats(skus, "the choices of {owner}")

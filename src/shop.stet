@@ -1,6 +1,6 @@
 // The whole shelf, and what each shopper left with.
 
-import ./crowd { Shopper }
+import ./crowd { Shopper, may_buy }
 import ./line { Line, adds_up }
 import ./plan { Listing, Plan, Profile }
 import ./problem { Problem, narrow }
@@ -12,6 +12,23 @@ pub type Shop {
   pub readonly lines: List<Line>,
   pub readonly profiles: List<Profile>,
   pub readonly outcomes: Map<Outcome, Int> = Map(),
+}
+  // Nobody has bought anything that their segment wouldn't.
+  claim every outcome, _ in @outcomes { is_allowed(outcome, @profiles) }
+
+spec fn is_allowed(outcome: Outcome, profiles: [Profile]) -> Bool {
+  outcome.segment < profiles.size
+    and if outcome.bought is some(product) { may_buy(profiles[outcome.segment], product) }
+}
+
+// The row is about this segment, and names nothing that it wouldn't buy.
+pub spec fn is_row_for(row: Switch, profile: Profile, lines: [Line]) -> Bool {
+  row.segment == profile.name
+    and if row.bought is some(sku) {
+      any product in 0..lines.size {
+        lines[product].listing.sku == sku and may_buy(profile, product)
+      }
+    }
 }
 
 pub spec fn Shop.lists(self, listings: [Listing]) -> Bool {
@@ -29,6 +46,8 @@ pub fn Shop.new(plan: Plan) -> Shop fails Problem {
   claim if succeeds {
     result.lists(plan.listings) and result.shoppers_served() == 0
   }
+
+  claim if succeeds { result.profiles == plan.profiles }
 
   lines = plan.listings.map(listing => Line.new(listing, plan.policy))
   Shop { lines, profiles: plan.profiles }
@@ -48,6 +67,8 @@ pub fn Shop.close_day(edit self) fails Problem {
 
 // Sells the shopper the best of their choices that's on offer, and returns its position.
 pub fn Shop.serve(edit self, shopper: Shopper) -> Size? {
+  proved require shopper.segment < @profiles.size
+  proved require every product in shopper.choices { may_buy(@profiles[shopper.segment], product) }
   claim if result is some(product) { shopper.choices.has(product) }
   claim @shoppers_served() == (old self).shoppers_served() + 1
   claim have_same_listings(@lines, old @lines)
@@ -111,6 +132,12 @@ pub fn Shop.report(self) -> Report fails Problem {
     result.switches.sum(row => row.shoppers) == @shoppers_served()
   }
 
+  claim if succeeds {
+    every row in result.switches {
+      any profile in @profiles { is_row_for(row, profile, @lines) }
+    }
+  }
+
   products = @lines.map(line => line.report())
   var margin = i128(0), waste_cost = i128(0)
   for product in products {
@@ -128,6 +155,9 @@ pub fn Shop.report(self) -> Report fails Problem {
 
 fn Shop.switches(self) -> List<Switch> {
   claim result.sum(row => row.shoppers) == @shoppers_served()
+  claim every row in result {
+    any profile in @profiles { is_row_for(row, profile, @lines) }
+  }
 
   var entries = @outcomes.entry_list()
   entries.sort_by(entry => (entry.key.segment, table_position(entry.key.bought)))
