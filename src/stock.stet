@@ -45,6 +45,10 @@ pub fn Stock.expiring_before(self, day: Int) -> Int {
 // Puts a fresh delivery in the back room.
 pub fn Stock.receive(edit self, packs: Total) {
   claim @received == old @received + packs
+  claim if packs > 0 {
+    @lots == old @lots + [Lot { last_day: @today + @life_days - 1, on_shelf: 0, in_back: packs }]
+  }
+
   claim identical(self, Stock { ..old self, lots: @lots, received: @received })
 
   if packs == 0 { return }
@@ -76,6 +80,19 @@ pub fn Stock.pick(self, habit: Habit) -> Int? {
     0 <= at < @lots.size
       and @lots[at].on_shelf > 0
       and @lots[at].last_day >= @today + habit.min_days_left
+  }
+
+  // They only give up on a shelf that has packs if the date of one that they'd look at is too near.
+  claim if result is none and @lots.any(lot => lot.on_shelf > 0) {
+    if habit.reaches_behind {
+      every lot in @lots {
+        lot.on_shelf == 0 or lot.last_day < @today + habit.min_days_left
+      }
+    } else {
+      any lot in @lots {
+        lot.on_shelf > 0 and lot.last_day < @today + habit.min_days_left
+      }
+    }
   }
 
   at = try if habit.reaches_behind {
