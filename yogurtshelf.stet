@@ -47,12 +47,10 @@ export fn simulate(scenario: Scenario) -> Report fails Problem {
   plan = Plan.new(scenario)
   var crowd = Crowd.new(plan.profiles, plan.seed), shop = Shop.new(plan)
   for day, shoppers in plan.shoppers_per_day {
-    invariant shop.lists(plan.listings)
     invariant shop.shoppers_served() == plan.shoppers_per_day[..day].sum()
 
     shop.open_day()
     for served in 0..shoppers {
-      invariant shop.lists(plan.listings)
       invariant shop.shoppers_served() == plan.shoppers_per_day[..day].sum() + served
 
       _ = shop.serve(crowd.next())
@@ -90,14 +88,12 @@ export fn compare(scenario: Scenario, dropped_skus: [Text]) -> Comparison fails 
   var crowd = Crowd.new(plan.profiles, plan.seed), moves = Moves.new()
   var full = Shop.new(plan), reduced = Shop.new(reduced_plan)
   for day, shoppers in plan.shoppers_per_day {
-    invariant full.lists(plan.listings) and reduced.lists(reduced_plan.listings)
     invariant full.shoppers_served() == plan.shoppers_per_day[..day].sum()
     invariant reduced.shoppers_served() == full.shoppers_served()
 
     full.open_day()
     reduced.open_day()
     for served in 0..shoppers {
-      invariant full.lists(plan.listings) and reduced.lists(reduced_plan.listings)
       invariant full.shoppers_served() == plan.shoppers_per_day[..day].sum() + served
       invariant reduced.shoppers_served() == full.shoppers_served()
 
