@@ -3,6 +3,7 @@
 ## Open questions
 - Should a dropped product's width go to its neighbors? The spec doesn't say who would get it, so it stays empty. To try a new layout, run the scenario again with other widths and the same seed.
 - Does a dropped product sell through its last stock? Here it doesn't: it's absent from the first day, so that a clearance doesn't blur the comparison.
+- Is a product whose life is shorter than its delivery delay a real case? It runs, but cases on the way count in full however soon they'll expire, so such a product has gaps and waste that a cleverer buyer could avoid.
 
 ## Rules that must always hold
 1. Every pack that was received is in stock, sold or discarded.
@@ -12,3 +13,14 @@
 5. A shelf never holds more than fits on it.
 6. A comparison sends the very same shoppers to both shelves, and every one of them is counted once.
 7. The margin is what was paid at the till, less the cost of what was sold or thrown away.
+
+## Other rules
+- Each shopper decides on each substitute separately, before seeing the shelf. So a missing second choice doesn't make them less willing to take the third.
+- The forecast averages the days that it has, and expects nothing if it has none. Days when the product was sold out count like any other.
+- A product can order every night, the last included. The supplier is never late or short, and the back room has no limit.
+- Packs in the back room expire too, and nobody can reach them.
+- Stock that's left at the end, or on the way, isn't charged to the margin.
+- Width that's left over after whole facings is unused. A width of 0 means not stocked, and any other width that can't hold a pack is refused.
+- Numbers other than the seed are at most 2,147,483,647. A total that doesn't fit in 64 bits is an error.
+- SKUs are compared exactly, and can't be empty. A product, a segment, a segment's choice or a dropped SKU that's named twice is refused, and so is a scenario in which no segment has a share.
+- The tables leave out rows that have no shoppers.
