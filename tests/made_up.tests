@@ -10,6 +10,14 @@ pub fn made_up_scenario(seed: Int) -> Scenario {
     segments.push(made_up_segment(edit rng, "segment {at}", products))
   }
 
+  if rng.below(3) == 0 {
+    segments.push(Segment { ..made_up_segment(edit rng, "absentees", products), share: 0 })
+  }
+
+  // A table that was sorted by name would otherwise pass for one in the scenario's order.
+  rng.shuffle(edit products)
+  rng.shuffle(edit segments)
+
   Scenario {
     products,
     segments,
@@ -18,6 +26,13 @@ pub fn made_up_scenario(seed: Int) -> Scenario {
     safety_days: rng.between(0, 3),
     seed,
   }
+}
+
+// Any number of its SKUs, from none to all, in any order.
+pub fn made_up_drop(scenario: Scenario) -> List<Text> {
+  var rng = random.stream(scenario.seed, 1)
+  count = rng.between(0, scenario.products.size)
+  rng.sample(scenario.products.map(product => product.sku), count)
 }
 
 fn made_up_product(edit rng: random.Rng, sku: Str) -> Product {

@@ -1,12 +1,29 @@
 // Checks the simulation against a slow model that follows every pack, written from README.md's
-// rules. The model takes its shoppers from the real Crowd, and shares nothing else with the code.
+// rules. It shares only the records and the random number generator with the code, and it has to
+// draw its numbers in the same order.
 
-import /src/crowd { Crowd, Shopper }
-import /src/plan { Plan }
-import /src/report { DayReport }
-import /src/scenario { Product, Scenario }
+import random
+import /src/report { Comparison, DayReport, DroppedProduct, Move, ProductReport, Report, Switch }
+import /src/scenario { Product, Scenario, Segment }
 import /yogurtshelf { compare, simulate }
-import ./made_up { made_up_scenario }
+import ./made_up { made_up_drop, made_up_scenario }
+
+data ModelShopper { segment: Segment, reaches_behind: Bool, skus: List<Text> }
+
+// Each segment has a ticket in the hat for each unit of its share.
+fn draw_shopper(edit rng: random.Rng, segments: [Segment]) -> ModelShopper {
+  hat = segments.flat_map(segment => List.filled(segment.share, segment.name))
+  name = hat[rng.below(hat.size)]
+  segment = segments.first_where(segment => segment.name == name) else panic("it's in the hat")
+
+  reaches_behind = rng.below(100) < segment.reach_percent
+  var skus: List<Text> = [segment.favorite]
+  for substitute in segment.substitutes {
+    if rng.below(100) < substitute.accept_percent { skus.push(substitute.sku) }
+  }
+
+  ModelShopper { segment, reaches_behind, skus }
+}
 
 // A pack is just its date.
 type ModelProduct {
@@ -17,6 +34,9 @@ type ModelProduct {
   cases_due: List<Int> = [],
   sales: List<Int>,
   days: List<DayReport> = [],
+  cases_ordered: Int = 0,
+  revenue: Int = 0,
+  waste_cost: Int = 0,
   margin: Int = 0,
 }
 
@@ -43,6 +63,7 @@ fn ModelProduct.order(edit self, scenario: Scenario, tonight: Int, due: Int) -> 
     cases += 1
   }
 
+  @cases_ordered += cases
   cases
 }
 
@@ -57,12 +78,13 @@ fn ModelProduct.morning(edit self, day: Int) {
   @days.push(DayReport { received })
 }
 
-fn ModelProduct.offer(edit self, shopper: Shopper, day: Int) -> Bool {
+fn ModelProduct.offer(edit self, shopper: ModelShopper, day: Int) -> Bool {
   if @shelf.is_empty() { return false }
-  at = if shopper.habit.reaches_behind { @shelf.size - 1 } else { 0 }
-  if @shelf[at] < day + shopper.habit.min_days_left { return false }
+  at = if shopper.reaches_behind { @shelf.size - 1 } else { 0 }
+  if @shelf[at] < day + shopper.segment.min_days_left { return false }
   _ = @shelf.remove(at)
   @days[day - 1].sold += 1
+  @revenue += @terms.price
   @margin += @terms.price - @terms.cost
   true
 }
@@ -71,6 +93,7 @@ fn ModelProduct.night(edit self, scenario: Scenario, day: Int) {
   discarded = (@shelf + @back_room).count(date => date == day)
   @shelf.retain(date => date != day)
   @back_room.retain(date => date != day)
+  @waste_cost += discarded * @terms.cost
   @margin -= discarded * @terms.cost
   @sales.push(@days[day - 1].sold)
 
@@ -79,23 +102,60 @@ fn ModelProduct.night(edit self, scenario: Scenario, day: Int) {
   @days[day - 1] = DayReport { ..@days[day - 1], discarded, in_stock, cases_ordered }
 }
 
-// What one shopper did.
-data Trip { segment: Text, wanted: Text, bought: Text? }
+fn ModelProduct.report(self) -> ProductReport {
+  ProductReport {
+    sku: @terms.sku,
+    cases_ordered: @cases_ordered,
+    cases_on_the_way: @cases_due.size,
+    received: @days.sum(day => day.received),
+    sold: @days.sum(day => day.sold),
+    discarded: @days.sum(day => day.discarded),
+    in_stock: @shelf.size + @back_room.size,
+    revenue: @revenue,
+    waste_cost: @waste_cost,
+    margin: @margin,
+    days: @days,
+  }
+}
 
-fn run_model(scenario: Scenario) -> (List<ModelProduct>, List<Trip>) {
-  var crowd = Crowd.new(Plan.new(scenario).profiles, scenario.seed), trips = List<Trip>()
+// What one shopper did.
+data Trip { segment: Text, bought: Text? }
+
+// All that a shopper could leave with, in the order that a table lists it.
+fn purchases(scenario: Scenario) -> List<Text?> {
+  var all = List<Text?>()
+  for product in scenario.products { all.push(product.sku) }
+  all.push(none)
+  all
+}
+
+fn model_switches(scenario: Scenario, trips: [Trip]) -> List<Switch> {
+  var rows = List<Switch>()
+  for segment in scenario.segments {
+    for bought in purchases(scenario) {
+      shoppers = trips.count(trip => trip.segment == segment.name and trip.bought == bought)
+      rows.push(Switch { segment: segment.name, wanted: segment.favorite, bought, shoppers })
+    }
+  }
+
+  rows.filter(row => row.shoppers > 0)
+}
+
+fn run_model(scenario: Scenario) -> (Report, List<Trip>) {
+  var rng = random.new(scenario.seed), trips = List<Trip>()
   var products = scenario.products.map(terms => ModelProduct { terms, sales: terms.recent_sales })
   for edit product in products { _ = product.order(scenario, 0, 1) }
 
   for day in 1..=scenario.shoppers_per_day.size {
     for edit product in products { product.morning(day) }
     for _ in 0..scenario.shoppers_per_day[day - 1] {
-      shopper = crowd.next()
-      segment = scenario.segments[shopper.segment]
-      var trip = Trip { segment: segment.name, wanted: segment.favorite, bought: none }
-      for choice in shopper.choices {
-        if trip.bought is none and products[choice].offer(shopper, day) {
-          trip.bought = scenario.products[choice].sku
+      shopper = draw_shopper(edit rng, scenario.segments)
+      var trip = Trip { segment: shopper.segment.name, bought: none }
+      for sku in shopper.skus {
+        for edit product in products {
+          if trip.bought is none and product.terms.sku == sku and product.offer(shopper, day) {
+            trip.bought = sku
+          }
         }
       }
 
@@ -105,28 +165,60 @@ fn run_model(scenario: Scenario) -> (List<ModelProduct>, List<Trip>) {
     for edit product in products { product.night(scenario, day) }
   }
 
-  (products, trips)
+  report = Report {
+    margin: products.sum(product => product.margin),
+    waste_cost: products.sum(product => product.waste_cost),
+    products: products.map(product => product.report()),
+    switches: model_switches(scenario, trips),
+  }
+
+  (report, trips)
 }
 
-test "a run agrees with the model" {
+fn without(scenario: Scenario, skus: [Text]) -> Scenario {
+  var reduced = copy scenario
+  for edit product in reduced.products {
+    if skus.has(product.sku) { product.shelf_width = 0 }
+  }
+
+  reduced
+}
+
+// Runs the model twice, and pairs off the two runs' shoppers.
+fn model_comparison(scenario: Scenario, skus: [Text]) -> Comparison {
+  (before, first) = run_model(scenario)
+  (after, second) = run_model(without(scenario, skus))
+  changes = List
+    .filled_by(first.size, at => (first[at].segment, first[at].bought, second[at].bought))
+    .filter(change => change.1 != change.2)
+
+  var moves = List<Move>()
+  for segment in scenario.segments {
+    own = changes.filter(change => change.0 == segment.name)
+    for from in purchases(scenario) {
+      for to in purchases(scenario) {
+        shoppers = own.count(change => change.1 == from and change.2 == to)
+        moves.push(Move { segment: segment.name, before: from, after: to, shoppers })
+      }
+    }
+  }
+
+  Comparison {
+    margin_change: after.margin - before.margin,
+    before,
+    after,
+    dropped: skus.map(sku => {
+      lost = changes.count(change => change.1 == sku and change.2 is none)
+      DroppedProduct { sku, moved: first.count(trip => trip.bought == sku) - lost, lost }
+    }),
+    moves: moves.filter(move => move.shoppers > 0),
+  }
+}
+
+test "a run agrees with the model, in every figure and in the order of its rows" {
   for seed in 0..500 {
     scenario = made_up_scenario(seed)
-    report = simulate(scenario)
-    (products, trips) = run_model(scenario)
-
-    expect report.products.map(row => row.days) == products.map(product => product.days)
-    expect report.products.map(row => row.margin) == products.map(product => product.margin)
-    expect report.products.map(row => row.cases_on_the_way)
-      == products.map(product => product.cases_due.size)
-    expect report.margin == products.sum(product => product.margin)
-    expect report.waste_cost
-      == products.sum(product => product.days.sum(day => day.discarded) * product.terms.cost)
-
-    expect report.switches.sum(row => row.shoppers) == trips.size
-    for row in report.switches {
-      trip = Trip { segment: row.segment, wanted: row.wanted, bought: row.bought }
-      expect row.shoppers == trips.count(other => other == trip)
-    }
+    expect simulate(scenario) == run_model(scenario).0
   }
 }
 
@@ -152,33 +244,10 @@ test "the table only has purchases that the segment accepts, and agrees with the
 test "a comparison agrees with two runs of the model, shopper by shopper" {
   for seed in 0..500 {
     scenario = made_up_scenario(seed)
-    var reduced = copy scenario, skus = List<Text>()
-    for at, edit product in reduced.products {
-      if (seed >> at) % 2 == 1 {
-        product.shelf_width = 0
-        skus.push(product.sku)
-      }
-    }
-
+    skus = made_up_drop(scenario)
     comparison = compare(scenario, skus)
-    expect comparison.before == simulate(scenario) and comparison.after == simulate(reduced)
-    expect comparison.margin_change == comparison.after.margin - comparison.before.margin
-
-    before = run_model(scenario).1
-    after = run_model(reduced).1
-    changes = List
-      .filled_by(before.size, at => (before[at].segment, before[at].bought, after[at].bought))
-      .filter(change => change.1 != change.2)
-    expect comparison.moves.sum(move => move.shoppers) == changes.size
-    for move in comparison.moves {
-      expect move.shoppers
-        == changes.count(change => change == (move.segment, move.before, move.after))
-    }
-
-    expect comparison.dropped.map(product => product.sku) == skus
-    for product in comparison.dropped {
-      expect product.moved + product.lost == before.count(trip => trip.bought == product.sku)
-      expect product.lost == changes.count(change => change.1 == product.sku and change.2 is none)
-    }
+    expect comparison == model_comparison(scenario, skus)
+    expect comparison.before == simulate(scenario)
+    expect comparison.after == simulate(without(scenario, skus))
   }
 }
