@@ -8,6 +8,7 @@ import ./src/problem { Problem, narrow }
 import ./src/report { Comparison, Report }
 import ./src/scenario { Scenario, Segment }
 import ./src/shop { Shop }
+import ./src/valid { is_valid, is_valid_drop }
 
 // Each product's packs, cases and money add up, on the terms that the caller gave.
 spec fn balances(report: Report, scenario: Scenario) -> Bool {
@@ -40,6 +41,8 @@ spec fn respects_choices(report: Report, scenario: Scenario) -> Bool {
 
 // Runs the scenario, and reports its margin, its waste and what its shoppers left with.
 export fn simulate(scenario: Scenario) -> Report fails Problem {
+  // A valid scenario is only refused for a total that doesn't fit in 64 bits.
+  claim if is_valid(scenario) { succeeds or narrow failed _ } else { fails }
   claim if succeeds { balances(result, scenario) }
   claim if succeeds { counts_every_shopper(result, scenario) }
   claim if succeeds { respects_choices(result, scenario) }
@@ -65,6 +68,12 @@ export fn simulate(scenario: Scenario) -> Report fails Problem {
 // Runs the scenario with and without the products whose SKUs are given. Each shopper visits both
 // shelves, so what differs comes from the drop, and not from who happened to come.
 export fn compare(scenario: Scenario, dropped_skus: [Text]) -> Comparison fails Problem {
+  claim if is_valid(scenario) and is_valid_drop(dropped_skus, scenario) {
+    succeeds or narrow failed _
+  } else {
+    fails
+  }
+
   claim if succeeds {
     balances(result.before, scenario) and balances(result.after, scenario)
   }

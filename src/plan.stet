@@ -3,7 +3,8 @@
 
 import ./numbers { Count, Percent, Positive, Total, max_input }
 import ./problem { Problem }
-import ./scenario { Product, Scenario, Segment }
+import ./scenario { Product, Scenario, Segment, facings_of }
+import ./valid { are_distinct, is_valid, is_valid_product, is_valid_segment }
 
 pub data Plan {
   listings: List<Listing>,
@@ -42,21 +43,30 @@ pub data Profile {
 // A checked Substitute.
 pub data Fallback { product: Size, accept_percent: Percent }
 
-// The listing has the terms that a report's sums depend on.
+// The listing has all of the product's terms, and as many whole facings as fit in its width.
 pub spec fn has_terms_of(listing: Listing, product: Product) -> Bool {
   listing.sku == product.sku
     and listing.price == product.price
     and listing.cost == product.cost
+    and listing.facings == facings_of(product)
+    and listing.packs_per_facing == product.packs_per_facing
     and listing.case_size == product.case_size
+    and listing.delivery_days == product.delivery_days
+    and listing.life_days == product.life_days
+    and listing.recent_sales == product.recent_sales
 }
 
 spec fn is_listed_at(listings: [Listing], at: Int, sku: Text) -> Bool {
   0 <= at < listings.size and listings[at].sku == sku
 }
 
-// The profile's positions stand for the SKUs that the segment named.
+// The profile has all of the segment's numbers, and its positions stand for the SKUs that were
+// named.
 pub spec fn has_choices_of(profile: Profile, segment: Segment, listings: [Listing]) -> Bool {
   profile.name == segment.name
+    and profile.share == segment.share
+    and profile.reach_percent == segment.reach_percent
+    and profile.min_days_left == segment.min_days_left
     and is_listed_at(listings, profile.favorite, segment.favorite)
     and profile.fallbacks.size == segment.substitutes.size
     and every rank, fallback in profile.fallbacks {
@@ -66,6 +76,7 @@ pub spec fn has_choices_of(profile: Profile, segment: Segment, listings: [Listin
 }
 
 pub fn Plan.new(scenario: Scenario) -> Plan fails Problem {
+  claim succeeds == is_valid(scenario)
   claim if succeeds {
     result.profiles.size == scenario.segments.size and every at in 0..result.profiles.size {
       has_choices_of(result.profiles[at], scenario.segments[at], result.listings)
@@ -79,14 +90,21 @@ pub fn Plan.new(scenario: Scenario) -> Plan fails Problem {
   }
 
   claim if succeeds {
-    result.shoppers_per_day.sum() == scenario.shoppers_per_day.sum()
+    result.shoppers_per_day == scenario.shoppers_per_day
+      and result.policy.forecast_days == scenario.forecast_days
+      and result.policy.safety_days == scenario.safety_days
+      and result.seed == scenario.seed
   }
 
   refuse_repeats(scenario.products.map(product => product.sku), "products")
   refuse_repeats(scenario.segments.map(segment => segment.name), "segments")
 
-  listings = scenario.products.map(product => check_product(product))
-  profiles = scenario.segments.map(segment => check_segment(segment, listings))
+  var listings = List<Listing>()
+  for product in scenario.products { listings.push(check_product(product)) }
+  prove listings.map(listing => listing.sku) == scenario.products.map(product => product.sku)
+
+  var profiles = List<Profile>()
+  for segment in scenario.segments { profiles.push(check_segment(segment, listings)) }
   if not profiles.any(profile => profile.share > 0) {
     fail Problem { reason: :out_of_range, message: "no segment has a share above 0" }
   }
@@ -105,13 +123,20 @@ pub fn Plan.new(scenario: Scenario) -> Plan fails Problem {
 
 // Returns the positions of the products that are to be dropped.
 pub fn Plan.find_dropped(self, skus: [Text]) -> List<Size> fails Problem {
+  claim succeeds
+    == (are_distinct(skus) and every sku in skus { @listings.any(listing => listing.sku == sku) })
+  claim if succeeds {
+    result.size == skus.size and every at, sku in skus { is_listed_at(@listings, result[at], sku) }
+  }
+
   refuse_repeats(skus, "the products to drop")
   skus.map(sku => find_product(@listings, sku, "the products to drop"))
 }
 
 // Takes those products off the shelf. Their width stays empty.
 pub fn Plan.without(self, dropped: [Size]) -> Plan {
-  claim result.profiles == @profiles and result.listings.size == @listings.size
+  claim result == Plan { ..self, listings: result.listings }
+  claim result.listings.size == @listings.size
   claim every at in 0..@listings.size {
     result.listings[at]
       == if dropped.has(at) { Listing { ..@listings[at], facings: 0 } } else { @listings[at] }
@@ -123,6 +148,7 @@ pub fn Plan.without(self, dropped: [Size]) -> Plan {
 }
 
 fn check_product(product: Product) -> Listing fails Problem {
+  claim succeeds == is_valid_product(product)
   claim if succeeds { has_terms_of(result, product) }
   claim if succeeds { result.facings * product.pack_width <= product.shelf_width }
 
@@ -157,6 +183,7 @@ fn check_product(product: Product) -> Listing fails Problem {
 }
 
 fn check_segment(segment: Segment, listings: [Listing]) -> Profile fails Problem {
+  claim succeeds == is_valid_segment(segment, listings.map(listing => listing.sku))
   claim if succeeds { has_choices_of(result, segment, listings) }
 
   owner = "segment \"{segment.name}\""
@@ -185,8 +212,14 @@ fn find_product(listings: [Listing], sku: Str, owner: Str) -> Size fails Problem
 }
 
 fn refuse_repeats(names: [Text], place: Str) fails Problem {
+  claim succeeds == are_distinct(names)
+
   var seen = Set<Text>()
-  for name in names {
+  for at, name in names {
+    invariant every other in seen {
+      any earlier in 0..at { names[earlier] == other }
+    }
+
     if seen.has(name) {
       fail Problem { reason: :duplicate, message: "\"{name}\" appears twice in {place}" }
     }

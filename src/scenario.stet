@@ -36,6 +36,11 @@ pub data Product {
   recent_sales: List<Int>,
 }
 
+// How many whole packs fit side by side in the product's width.
+pub spec fn facings_of(product: Product) -> Int {
+  if product.pack_width > 0 { product.shelf_width / product.pack_width } else { 0 }
+}
+
 // A kind of shopper. Each comes for one pack.
 pub data Segment {
   name: Text,
