@@ -19,6 +19,9 @@ pub type Crowd {
   share_totals: List<Int>,
   rng: random.Rng,
 }
+  claim @share_totals.size == @profiles.size and every at in 0..@profiles.size {
+    @share_totals[at] == @profiles[..at + 1].sum(profile => profile.share)
+  }
 
 pub fn Crowd.new(profiles: [Profile], seed: Int) -> Crowd {
   require profiles.any(profile => profile.share > 0)
@@ -40,12 +43,36 @@ pub spec fn may_buy(profile: Profile, product: Int) -> Bool {
   }
 }
 
+// The profile could have produced this shopper.
+pub spec fn is_drawn_from(shopper: Shopper, profile: Profile) -> Bool {
+  profile.share > 0
+    and shopper.habit.min_days_left == profile.min_days_left
+    and (if shopper.habit.reaches_behind {
+      profile.reach_percent > 0
+    } else {
+      profile.reach_percent < 100
+    })
+    and shopper.choices.first() == profile.favorite
+    and every product in shopper.choices { may_buy(profile, product) }
+    and every fallback in profile.fallbacks {
+      if fallback.accept_percent == 100 { shopper.choices.has(fallback.product) }
+    }
+    and keeps_ranking(shopper.choices, profile)
+}
+
+// Any two substitutes come in the order that the profile ranks them.
+spec fn keeps_ranking(choices: [Size], profile: Profile) -> Bool {
+  every later in 2..choices.size, earlier in 1..later {
+    any worse in 0..profile.fallbacks.size, better in 0..worse {
+      profile.fallbacks[better].product == choices[earlier]
+        and profile.fallbacks[worse].product == choices[later]
+    }
+  }
+}
+
 pub fn Crowd.next(edit self) -> Shopper {
   claim @profiles == old @profiles
-  claim result.segment < @profiles.size
-  claim result.choices.first() == @profiles[result.segment].favorite
-  claim every product in result.choices { may_buy(@profiles[result.segment], product) }
-  claim result.habit.min_days_left == @profiles[result.segment].min_days_left
+  claim result.segment < @profiles.size and is_drawn_from(result, @profiles[result.segment])
 
   ticket = @rng.below(@share_totals[@share_totals.size - 1])
   segment = @share_totals.partition_point(total => total <= ticket)
@@ -53,7 +80,13 @@ pub fn Crowd.next(edit self) -> Shopper {
 
   reaches_behind = happens(edit @rng, profile.reach_percent)
   var choices: List<Size> = [profile.favorite]
-  for fallback in profile.fallbacks {
+  for rank, fallback in profile.fallbacks {
+    invariant every at in 1..choices.size {
+      any better in 0..rank { profile.fallbacks[better].product == choices[at] }
+    }
+
+    invariant keeps_ranking(choices, profile)
+
     if happens(edit @rng, fallback.accept_percent) { choices.push(fallback.product) }
   }
 
