@@ -1,59 +1,33 @@
 // Runs a chilled shelf through deliveries, expiry and choosy shoppers.
 
 import ./src/crowd { Crowd }
-import ./src/line { adds_up }
 import ./src/moves { Moves }
 import ./src/plan { Plan }
 import ./src/problem { Problem, narrow }
+import ./src/promises { balances, counts_every_shopper, days_match_totals, respects_choices }
 import ./src/report { Comparison, Report }
-import ./src/scenario { Scenario, Segment }
+import ./src/scenario { Scenario }
 import ./src/shop { Shop }
 import ./src/valid { is_valid, is_valid_drop }
-
-// Each product's packs, cases and money add up, on the terms that the caller gave.
-spec fn balances(report: Report, scenario: Scenario) -> Bool {
-  report.products.size == scenario.products.size
-    and report.margin == report.products.sum(product => product.margin)
-    and report.waste_cost == report.products.sum(product => product.waste_cost)
-    and every at, product in scenario.products {
-      report.products[at].sku == product.sku
-        and adds_up(report.products[at], product.price, product.cost, product.case_size)
-    }
-}
-
-spec fn counts_every_shopper(report: Report, scenario: Scenario) -> Bool {
-  report.switches.sum(row => row.shoppers) == scenario.shoppers_per_day.sum()
-}
-
-spec fn accepts(segment: Segment, sku: Text) -> Bool {
-  sku == segment.favorite or any substitute in segment.substitutes {
-    substitute.sku == sku and substitute.accept_percent > 0
-  }
-}
-
-spec fn respects_choices(report: Report, scenario: Scenario) -> Bool {
-  every row in report.switches {
-    any segment in scenario.segments {
-      segment.name == row.segment and if row.bought is some(sku) { accepts(segment, sku) }
-    }
-  }
-}
 
 // Runs the scenario, and reports its margin, its waste and what its shoppers left with.
 export fn simulate(scenario: Scenario) -> Report fails Problem {
   // A valid scenario is only refused for a total that doesn't fit in 64 bits.
   claim if is_valid(scenario) { succeeds or narrow failed _ } else { fails }
   claim if succeeds { balances(result, scenario) }
+  claim if succeeds { days_match_totals(result, scenario) }
   claim if succeeds { counts_every_shopper(result, scenario) }
   claim if succeeds { respects_choices(result, scenario) }
 
   plan = Plan.new(scenario)
   var crowd = Crowd.new(plan.profiles, plan.seed), shop = Shop.new(plan)
   for day, shoppers in plan.shoppers_per_day {
+    invariant shop.is_closed_after(day)
     invariant shop.shoppers_served() == plan.shoppers_per_day[..day].sum()
 
     shop.open_day()
     for served in 0..shoppers {
+      invariant shop.is_open_after(day)
       invariant shop.shoppers_served() == plan.shoppers_per_day[..day].sum() + served
 
       _ = shop.serve(crowd.next())
@@ -79,6 +53,10 @@ export fn compare(scenario: Scenario, dropped_skus: [Text]) -> Comparison fails 
   }
 
   claim if succeeds {
+    days_match_totals(result.before, scenario) and days_match_totals(result.after, scenario)
+  }
+
+  claim if succeeds {
     counts_every_shopper(result.before, scenario) and counts_every_shopper(result.after, scenario)
   }
 
@@ -97,12 +75,14 @@ export fn compare(scenario: Scenario, dropped_skus: [Text]) -> Comparison fails 
   var crowd = Crowd.new(plan.profiles, plan.seed), moves = Moves.new()
   var full = Shop.new(plan), reduced = Shop.new(reduced_plan)
   for day, shoppers in plan.shoppers_per_day {
+    invariant full.is_closed_after(day) and reduced.is_closed_after(day)
     invariant full.shoppers_served() == plan.shoppers_per_day[..day].sum()
     invariant reduced.shoppers_served() == full.shoppers_served()
 
     full.open_day()
     reduced.open_day()
     for served in 0..shoppers {
+      invariant full.is_open_after(day) and reduced.is_open_after(day)
       invariant full.shoppers_served() == plan.shoppers_per_day[..day].sum() + served
       invariant reduced.shoppers_served() == full.shoppers_served()
 

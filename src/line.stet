@@ -5,6 +5,7 @@ import ./numbers { Count }
 import ./orders { Orders }
 import ./plan { Listing, Policy }
 import ./problem { Problem, narrow }
+import ./promises { adds_up, carries_stock_over, days_add_up, stock_before }
 import ./report { DayReport, ProductReport }
 import ./stock { Habit, Stock }
 
@@ -15,7 +16,10 @@ pub type Line {
   forecast: Forecast,
   safety_days: Count,
   today: DayReport = DayReport {},
-  past_days: List<DayReport> = [],
+  pub readonly past_days: List<DayReport> = [],
+  // Whether it's between open_day and close_day. Callers have to prove that they keep to that
+  // order.
+  pub readonly is_open: ProofOnly<Bool> = proof_only(false),
 }
   // Stock only ever comes from whole cases that were ordered.
   claim @stock.received == @orders.cases_delivered * @listing.case_size
@@ -24,10 +28,20 @@ pub type Line {
   claim @stock.life_days == @listing.life_days
   // A product that isn't stocked is never ordered.
   claim if @listing.facings == 0 { @orders.cases_ordered == 0 }
+  // The daily figures account for every pack.
+  claim @past_days.size == @stock.today - 1 and carries_stock_over(@past_days)
+  claim if @is_open { @today.received >= 0 and @today.sold >= 0 } else { @today == DayReport {} }
+  claim @stock.received == @past_days.sum(day => day.received) + @today.received
+  claim @stock.sold == @past_days.sum(day => day.sold) + @today.sold
+  claim @stock.discarded == @past_days.sum(day => day.discarded)
+  claim @stock.received - @stock.sold - @stock.discarded
+    == stock_before(@past_days, @past_days.size) + @today.received - @today.sold
 
 // Starts with an ordinary order that's due on the first morning, so the shelf doesn't open empty.
 pub fn Line.new(listing: Listing, policy: Policy) -> Line fails Problem {
-  claim if succeeds { result.listing == listing }
+  claim if succeeds {
+    result.listing == listing and result.past_days == [] and not result.is_open
+  }
 
   var line = Line {
     listing,
@@ -37,24 +51,27 @@ pub fn Line.new(listing: Listing, policy: Policy) -> Line fails Problem {
     safety_days: policy.safety_days,
   }
 
-  line.reorder(1)
+  line.orders.cover(line.packs_needed(1), 1)
   line
 }
 
 pub fn Line.open_day(edit self) {
-  claim @listing == old @listing
+  proved require not @is_open
+  claim @is_open and @listing == old @listing and @past_days == old @past_days
 
   packs = @orders.deliver(@stock.today)
   @stock.receive(packs)
   @stock.refill()
   @today = DayReport { received: packs }
+  @is_open = proof_only(true)
 }
 
 // Returns false if the shopper finds no pack to take.
 pub fn Line.sell(edit self, habit: Habit) -> Bool {
+  proved require @is_open
   claim result == ((old @stock).pick(habit) is not none)
   claim if result { @stock.sold == old @stock.sold + 1 } else { identical(self, old self) }
-  claim @listing == old @listing
+  claim @is_open and @listing == old @listing and @past_days == old @past_days
 
   if @stock.sell(habit) is none { return false }
   @today.sold += 1
@@ -62,27 +79,39 @@ pub fn Line.sell(edit self, habit: Habit) -> Bool {
 }
 
 pub fn Line.close_day(edit self) fails Problem {
-  claim @listing == old @listing
+  proved require @is_open
+  claim not @is_open and @listing == old @listing and @past_days.size == old @past_days.size + 1
 
-  discarded_before = @stock.discarded
-  ordered_before = @orders.cases_ordered
   due_day = @stock.today + @listing.delivery_days
+  @end_day()
 
-  @stock.end_day()
-  @forecast.observe(@today.sold)
-  @reorder(due_day)
-
-  @past_days.push(DayReport {
-    ..@today,
-    discarded: @stock.discarded - discarded_before,
-    in_stock: @stock.on_hand(),
-    cases_ordered: @orders.cases_ordered - ordered_before,
-  })
+  ordered_before = @orders.cases_ordered
+  @orders.cover(@packs_needed(due_day), due_day)
+  @past_days[@past_days.size - 1].cases_ordered = @orders.cases_ordered - ordered_before
 }
 
-fn Line.reorder(edit self, due_day: Int) fails Problem {
-  if @listing.facings == 0 { return }
-  @orders.cover(@target_stock() - @usable_stock(due_day), due_day)
+// Discards what has expired, and records the day, as yet without its order.
+fn Line.end_day(edit self) {
+  proved require @is_open
+  claim not @is_open and @listing == old @listing and @past_days.size == old @past_days.size + 1
+
+  discarded_before = @stock.discarded
+  @stock.end_day()
+  @forecast.observe(@today.sold)
+  @past_days.push(DayReport {
+    received: @today.received,
+    sold: @today.sold,
+    discarded: @stock.discarded - discarded_before,
+    in_stock: @stock.on_hand(),
+  })
+
+  @today = DayReport {}
+  @is_open = proof_only(false)
+}
+
+// How many packs should be on the way, if an order placed now would come on that day.
+fn Line.packs_needed(self, due_day: Int) -> Int {
+  if @listing.facings == 0 { 0 } else { @target_stock() - @usable_stock(due_day) }
 }
 
 // Tonight's order has to last until tomorrow night's comes. The front row is on top of that, so a
@@ -97,16 +126,9 @@ fn Line.usable_stock(self, due_day: Int) -> Int {
   @stock.on_hand() - expiring + min(expiring, @forecast.over(due_day - @stock.today))
 }
 
-// The report's packs and money add up.
-pub spec fn adds_up(row: ProductReport, price: Int, cost: Int, case_size: Int) -> Bool {
-  row.received == row.in_stock + row.sold + row.discarded
-    and row.received == (row.cases_ordered - row.cases_on_the_way) * case_size
-    and row.revenue == row.sold * price
-    and row.waste_cost == row.discarded * cost
-    and row.margin == row.revenue - row.sold * cost - row.waste_cost
-}
-
 pub fn Line.report(self) -> ProductReport fails Problem {
+  proved require not @is_open
+  claim if succeeds { result.days == @past_days and days_add_up(result) }
   claim if succeeds {
     result.sku == @listing.sku
       and adds_up(result, @listing.price, @listing.cost, @listing.case_size)

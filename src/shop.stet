@@ -1,9 +1,10 @@
 // The whole shelf, and what each shopper left with.
 
 import ./crowd { Shopper, may_buy }
-import ./line { Line, adds_up }
+import ./line { Line }
 import ./plan { Listing, Plan, Profile }
 import ./problem { Problem, narrow }
+import ./promises { adds_up, days_add_up }
 import ./report { Report, Switch }
 
 pub data Outcome { segment: Size, bought: Size? }
@@ -38,6 +39,15 @@ pub spec fn Shop.lists(self, listings: [Listing]) -> Bool {
 
 pub spec fn Shop.shoppers_served(self) -> Int { @outcomes.values().sum() }
 
+// That many days have ended, and the next one has begun.
+pub spec fn Shop.is_open_after(self, days: Int) -> Bool {
+  every line in @lines { line.is_open and line.past_days.size == days }
+}
+
+pub spec fn Shop.is_closed_after(self, days: Int) -> Bool {
+  every line in @lines { not line.is_open and line.past_days.size == days }
+}
+
 spec fn have_same_listings(a: [Line], b: [Line]) -> Bool {
   a.size == b.size and every at in 0..a.size { a[at].listing == b[at].listing }
 }
@@ -47,19 +57,33 @@ pub fn Shop.new(plan: Plan) -> Shop fails Problem {
     result.lists(plan.listings) and result.shoppers_served() == 0
   }
 
-  claim if succeeds { result.profiles == plan.profiles }
+  claim if succeeds {
+    result.profiles == plan.profiles and result.is_closed_after(0)
+  }
 
   lines = plan.listings.map(listing => Line.new(listing, plan.policy))
   Shop { lines, profiles: plan.profiles }
 }
 
 pub fn Shop.open_day(edit self) {
+  proved require every line in @lines { not line.is_open }
+  claim every at, line in @lines {
+    line.is_open and line.past_days.size == (old @lines)[at].past_days.size
+  }
+
   claim have_same_listings(@lines, old @lines) and identical(@outcomes, old @outcomes)
 
   for edit line in @lines { line.open_day() }
 }
 
 pub fn Shop.close_day(edit self) fails Problem {
+  proved require every line in @lines { line.is_open }
+  claim if succeeds {
+    every at, line in @lines {
+      not line.is_open and line.past_days.size == (old @lines)[at].past_days.size + 1
+    }
+  }
+
   claim have_same_listings(@lines, old @lines) and identical(@outcomes, old @outcomes)
 
   for edit line in @lines { line.close_day() }
@@ -67,11 +91,15 @@ pub fn Shop.close_day(edit self) fails Problem {
 
 // Sells the shopper the best of their choices that's on offer, and returns its position.
 pub fn Shop.serve(edit self, shopper: Shopper) -> Size? {
+  proved require every line in @lines { line.is_open }
   proved require shopper.segment < @profiles.size
   proved require every product in shopper.choices { may_buy(@profiles[shopper.segment], product) }
   claim if result is some(product) { shopper.choices.has(product) }
   claim @shoppers_served() == (old self).shoppers_served() + 1
   claim have_same_listings(@lines, old @lines)
+  claim every at, line in @lines {
+    line.is_open and line.past_days.size == (old @lines)[at].past_days.size
+  }
 
   bought = sell_best_choice(edit @lines, shopper)
   @outcomes.get_or_insert(Outcome { segment: shopper.segment, bought }, 0) += 1
@@ -83,6 +111,7 @@ spec fn is_on_offer(lines: [Line], product: Int, shopper: Shopper) -> Bool {
 }
 
 fn sell_best_choice(edit lines: [Line], shopper: Shopper) -> Size? {
+  proved require every line in lines { line.is_open }
   claim (result is none)
     == every product in shopper.choices { not is_on_offer(old lines, product, shopper) }
   claim if result is some(product) {
@@ -102,6 +131,9 @@ fn sell_best_choice(edit lines: [Line], shopper: Shopper) -> Size? {
   }
 
   claim have_same_listings(lines, old lines)
+  claim every at, line in lines {
+    line.is_open and line.past_days.size == (old lines)[at].past_days.size
+  }
 
   for product in shopper.choices {
     if lines[product].sell(shopper.habit) { return product }
@@ -111,9 +143,12 @@ fn sell_best_choice(edit lines: [Line], shopper: Shopper) -> Size? {
 }
 
 pub fn Shop.report(self) -> Report fails Problem {
+  proved require every line in @lines { not line.is_open }
   claim if succeeds {
     result.products.size == @lines.size and every at in 0..@lines.size {
       result.products[at].sku == @lines[at].listing.sku
+        and result.products[at].days == @lines[at].past_days
+        and days_add_up(result.products[at])
         and adds_up(
           result.products[at],
           @lines[at].listing.price,

@@ -1,0 +1,74 @@
+// What a report promises its caller, for claims. These terms only read what the caller gave and
+// what they get back, and call none of the code that they judge.
+
+import ./report { DayReport, ProductReport, Report }
+import ./scenario { Scenario, Segment }
+
+// The report's packs and money add up.
+pub spec fn adds_up(row: ProductReport, price: Int, cost: Int, case_size: Int) -> Bool {
+  row.received == row.in_stock + row.sold + row.discarded
+    and row.received == (row.cases_ordered - row.cases_on_the_way) * case_size
+    and row.revenue == row.sold * price
+    and row.waste_cost == row.discarded * cost
+    and row.margin == row.revenue - row.sold * cost - row.waste_cost
+}
+
+// Each product's packs, cases and money add up, on the terms that the caller gave.
+pub spec fn balances(report: Report, scenario: Scenario) -> Bool {
+  report.products.size == scenario.products.size
+    and report.margin == report.products.sum(product => product.margin)
+    and report.waste_cost == report.products.sum(product => product.waste_cost)
+    and every at, product in scenario.products {
+      report.products[at].sku == product.sku
+        and adds_up(report.products[at], product.price, product.cost, product.case_size)
+    }
+}
+
+// What was in stock on the night before that day. Days are counted from 0 here.
+pub spec fn stock_before(days: [DayReport], day: Int) -> Int {
+  if 0 < day <= days.size { days[day - 1].in_stock } else { 0 }
+}
+
+// No figure is negative, and each night's stock follows from the last night's.
+pub spec fn carries_stock_over(days: [DayReport]) -> Bool {
+  every at, day in days {
+    day.received >= 0
+      and day.sold >= 0
+      and day.discarded >= 0
+      and day.in_stock >= 0
+      and day.cases_ordered >= 0
+      and day.in_stock == stock_before(days, at) + day.received - day.sold - day.discarded
+  }
+}
+
+pub spec fn days_add_up(row: ProductReport) -> Bool {
+  carries_stock_over(row.days)
+    and row.received == row.days.sum(day => day.received)
+    and row.sold == row.days.sum(day => day.sold)
+    and row.discarded == row.days.sum(day => day.discarded)
+    and row.in_stock == stock_before(row.days, row.days.size)
+}
+
+pub spec fn days_match_totals(report: Report, scenario: Scenario) -> Bool {
+  every row in report.products {
+    row.days.size == scenario.shoppers_per_day.size and days_add_up(row)
+  }
+}
+
+pub spec fn counts_every_shopper(report: Report, scenario: Scenario) -> Bool {
+  report.switches.sum(row => row.shoppers) == scenario.shoppers_per_day.sum()
+}
+
+spec fn accepts(segment: Segment, sku: Text) -> Bool {
+  sku == segment.favorite or any substitute in segment.substitutes {
+    substitute.sku == sku and substitute.accept_percent > 0
+  }
+}
+
+pub spec fn respects_choices(report: Report, scenario: Scenario) -> Bool {
+  every row in report.switches {
+    any segment in scenario.segments {
+      segment.name == row.segment and if row.bought is some(sku) { accepts(segment, sku) }
+    }
+  }
+}
