@@ -3,10 +3,22 @@
 
 import ./numbers { Count, Positive, Total }
 
-pub type Forecast { window_days: Positive, daily_sales: List<Count> }
+pub type Forecast { pub readonly window_days: Positive, pub readonly daily_sales: List<Count> }
+
+pub spec fn last_days(sales: [Int], days: Int) -> [Int] {
+  if 0 <= days < sales.size { sales[sales.size - days..] } else { sales }
+}
+
+// The average of these daily sales, times that many days, rounded up.
+pub spec fn expected_sales(sales: [Int], days: Int) -> Int {
+  if sales.size == 0 { 0 } else { (sales.sum() * days + sales.size - 1) / sales.size }
+}
 
 // Starts from earlier daily sales, oldest first.
 pub fn Forecast.new(window_days: Positive, recent_sales: [Count]) -> Forecast {
+  claim result.window_days == window_days
+  claim result.daily_sales == last_days(recent_sales, window_days)
+
   Forecast { window_days, daily_sales: recent_sales.last_items(window_days) }
 }
 
@@ -17,6 +29,8 @@ pub fn Forecast.observe(edit self, sold: Count) {
 
 // Returns the packs that would sell in that many days, rounded up.
 pub fn Forecast.over(self, days: Total) -> Total {
+  claim result == expected_sales(@daily_sales, days)
+
   if @daily_sales.is_empty() { return 0 }
   @daily_sales.sum().mul_div(days, @daily_sales.size, :ceiling)
     else panic("an average of 31 bits, times 32 bits of days, fits in an Int")

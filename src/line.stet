@@ -1,8 +1,7 @@
 // One product's daily round: take deliveries, refill, sell, discard and reorder.
 
-import ./forecast { Forecast }
-import ./numbers { Count }
-import ./orders { Orders }
+import ./forecast { Forecast, expected_sales, last_days }
+import ./orders { Order, Orders }
 import ./plan { Listing, Policy }
 import ./problem { Problem, narrow }
 import ./promises { adds_up, carries_stock_over, days_add_up, stock_before }
@@ -11,10 +10,10 @@ import ./stock { Habit, Stock }
 
 pub type Line {
   pub readonly listing: Listing,
+  pub readonly policy: Policy,
   pub readonly stock: Stock,
   orders: Orders,
   forecast: Forecast,
-  safety_days: Count,
   today: DayReport = DayReport {},
   pub readonly past_days: List<DayReport> = [],
   // Whether it's between open_day and close_day. Callers have to prove that they keep to that
@@ -36,6 +35,34 @@ pub type Line {
   claim @stock.discarded == @past_days.sum(day => day.discarded)
   claim @stock.received - @stock.sold - @stock.discarded
     == stock_before(@past_days, @past_days.size) + @today.received - @today.sold
+  // The forecast has the latest sales at the till, and nothing else.
+  claim @forecast.window_days == @policy.forecast_days
+  claim @forecast.daily_sales
+    == last_days(@listing.recent_sales + @past_days.map(day => day.sold), @policy.forecast_days)
+
+pub spec fn Line.has_same_terms(self, other: Line) -> Bool {
+  @listing == other.listing and @policy == other.policy
+}
+
+// The reorder rule, in README.md's words. This is how far the usable stock is below its target, if
+// an order would come on that day.
+spec fn Line.shortfall(self, due_day: Int) -> Int {
+  sales = last_days(@listing.recent_sales + @past_days.map(day => day.sold), @policy.forecast_days)
+  target = expected_sales(sales, @listing.delivery_days + @policy.safety_days) + @listing.facings
+  lasting =
+    @stock.lots.sum(lot => if lot.last_day >= due_day { lot.on_shelf + lot.in_back } else { 0 })
+  expiring =
+    @stock.lots.sum(lot => if lot.last_day < due_day { lot.on_shelf + lot.in_back } else { 0 })
+  target - lasting - min(expiring, expected_sales(sales, due_day - @stock.today))
+}
+
+// The latest order was the fewest cases that, with all that's on the way, make up the shortfall.
+spec fn Line.has_ordered_just_enough(self, cases: Int, due_day: Int) -> Bool {
+  coming = @orders.pending.sum(order => order.cases)
+  if @listing.facings == 0 { return cases == 0 }
+  coming * @listing.case_size >= @shortfall(due_day)
+    and (cases == 0 or (coming - 1) * @listing.case_size < @shortfall(due_day))
+}
 
 // Starts with an ordinary order that's due on the first morning, so the shelf doesn't open empty.
 pub fn Line.new(listing: Listing, policy: Policy) -> Line fails Problem {
@@ -45,10 +72,10 @@ pub fn Line.new(listing: Listing, policy: Policy) -> Line fails Problem {
 
   var line = Line {
     listing,
+    policy,
     stock: Stock.new(listing.facings * listing.packs_per_facing, listing.life_days),
     orders: Orders.new(listing.case_size),
     forecast: Forecast.new(policy.forecast_days, listing.recent_sales),
-    safety_days: policy.safety_days,
   }
 
   line.orders.cover(line.packs_needed(1), 1)
@@ -57,7 +84,7 @@ pub fn Line.new(listing: Listing, policy: Policy) -> Line fails Problem {
 
 pub fn Line.open_day(edit self) {
   proved require not @is_open
-  claim @is_open and @listing == old @listing and @past_days == old @past_days
+  claim @is_open and @has_same_terms(old self) and @past_days == old @past_days
 
   packs = @orders.deliver(@stock.today)
   @stock.receive(packs)
@@ -71,7 +98,7 @@ pub fn Line.sell(edit self, habit: Habit) -> Bool {
   proved require @is_open
   claim result == ((old @stock).pick(habit) is not none)
   claim if result { @stock.sold == old @stock.sold + 1 } else { identical(self, old self) }
-  claim @is_open and @listing == old @listing and @past_days == old @past_days
+  claim @is_open and @has_same_terms(old self) and @past_days == old @past_days
 
   if @stock.sell(habit) is none { return false }
   @today.sold += 1
@@ -80,7 +107,15 @@ pub fn Line.sell(edit self, habit: Habit) -> Bool {
 
 pub fn Line.close_day(edit self) fails Problem {
   proved require @is_open
-  claim not @is_open and @listing == old @listing and @past_days.size == old @past_days.size + 1
+  claim not @is_open and @has_same_terms(old self) and @past_days.size == old @past_days.size + 1
+  claim if succeeds {
+    cases = @orders.cases_ordered - old @orders.cases_ordered
+    due_day = old @stock.today + @listing.delivery_days
+    @has_ordered_just_enough(cases, due_day)
+      and @past_days[@past_days.size - 1].cases_ordered == cases
+      and @orders.pending
+        == old @orders.pending + if cases == 0 { [] } else { [Order { due_day, cases }] }
+  }
 
   due_day = @stock.today + @listing.delivery_days
   @end_day()
@@ -93,7 +128,8 @@ pub fn Line.close_day(edit self) fails Problem {
 // Discards what has expired, and records the day, as yet without its order.
 fn Line.end_day(edit self) {
   proved require @is_open
-  claim not @is_open and @listing == old @listing and @past_days.size == old @past_days.size + 1
+  claim not @is_open and @has_same_terms(old self) and @past_days.size == old @past_days.size + 1
+  claim @orders == old @orders
 
   discarded_before = @stock.discarded
   @stock.end_day()
@@ -111,13 +147,15 @@ fn Line.end_day(edit self) {
 
 // How many packs should be on the way, if an order placed now would come on that day.
 fn Line.packs_needed(self, due_day: Int) -> Int {
+  claim result == if @listing.facings == 0 { 0 } else { @shortfall(due_day) }
+
   if @listing.facings == 0 { 0 } else { @target_stock() - @usable_stock(due_day) }
 }
 
 // Tonight's order has to last until tomorrow night's comes. The front row is on top of that, so a
 // product that has sold nothing lately is still on the shelf, where its sales can recover.
 fn Line.target_stock(self) -> Int {
-  @forecast.over(@listing.delivery_days + @safety_days) + @listing.facings
+  @forecast.over(@listing.delivery_days + @policy.safety_days) + @listing.facings
 }
 
 // Packs that expire before the order is due only count as far as they're expected to sell by then.

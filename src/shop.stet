@@ -2,7 +2,7 @@
 
 import ./crowd { Shopper, may_buy }
 import ./line { Line }
-import ./plan { Listing, Plan, Profile }
+import ./plan { Plan, Profile }
 import ./problem { Problem, narrow }
 import ./promises { adds_up, days_add_up }
 import ./report { Report, Switch }
@@ -32,9 +32,10 @@ pub spec fn is_row_for(row: Switch, profile: Profile, lines: [Line]) -> Bool {
     }
 }
 
-pub spec fn Shop.lists(self, listings: [Listing]) -> Bool {
-  @lines.size == listings.size
-    and every at in 0..listings.size { @lines[at].listing == listings[at] }
+pub spec fn Shop.follows(self, plan: Plan) -> Bool {
+  @profiles == plan.profiles and @lines.size == plan.listings.size and every at, line in @lines {
+    line.listing == plan.listings[at] and line.policy == plan.policy
+  }
 }
 
 pub spec fn Shop.shoppers_served(self) -> Int { @outcomes.values().sum() }
@@ -48,18 +49,14 @@ pub spec fn Shop.is_closed_after(self, days: Int) -> Bool {
   every line in @lines { not line.is_open and line.past_days.size == days }
 }
 
-spec fn have_same_listings(a: [Line], b: [Line]) -> Bool {
-  a.size == b.size and every at in 0..a.size { a[at].listing == b[at].listing }
+spec fn have_same_terms(a: [Line], b: [Line]) -> Bool {
+  a.size == b.size and every at in 0..a.size { a[at].has_same_terms(b[at]) }
 }
 
 pub fn Shop.new(plan: Plan) -> Shop fails Problem {
-  claim if succeeds {
-    result.lists(plan.listings) and result.shoppers_served() == 0
-  }
+  claim if succeeds { result.follows(plan) and result.shoppers_served() == 0 }
 
-  claim if succeeds {
-    result.profiles == plan.profiles and result.is_closed_after(0)
-  }
+  claim if succeeds { result.is_closed_after(0) }
 
   lines = plan.listings.map(listing => Line.new(listing, plan.policy))
   Shop { lines, profiles: plan.profiles }
@@ -71,7 +68,7 @@ pub fn Shop.open_day(edit self) {
     line.is_open and line.past_days.size == (old @lines)[at].past_days.size
   }
 
-  claim have_same_listings(@lines, old @lines) and identical(@outcomes, old @outcomes)
+  claim have_same_terms(@lines, old @lines) and identical(@outcomes, old @outcomes)
 
   for edit line in @lines { line.open_day() }
 }
@@ -84,7 +81,7 @@ pub fn Shop.close_day(edit self) fails Problem {
     }
   }
 
-  claim have_same_listings(@lines, old @lines) and identical(@outcomes, old @outcomes)
+  claim have_same_terms(@lines, old @lines) and identical(@outcomes, old @outcomes)
 
   for edit line in @lines { line.close_day() }
 }
@@ -96,7 +93,7 @@ pub fn Shop.serve(edit self, shopper: Shopper) -> Size? {
   proved require every product in shopper.choices { may_buy(@profiles[shopper.segment], product) }
   claim if result is some(product) { shopper.choices.has(product) }
   claim @shoppers_served() == (old self).shoppers_served() + 1
-  claim have_same_listings(@lines, old @lines)
+  claim have_same_terms(@lines, old @lines)
   claim every at, line in @lines {
     line.is_open and line.past_days.size == (old @lines)[at].past_days.size
   }
@@ -130,7 +127,7 @@ fn sell_best_choice(edit lines: [Line], shopper: Shopper) -> Size? {
     }
   }
 
-  claim have_same_listings(lines, old lines)
+  claim have_same_terms(lines, old lines)
   claim every at, line in lines {
     line.is_open and line.past_days.size == (old lines)[at].past_days.size
   }
