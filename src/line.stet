@@ -1,10 +1,13 @@
 // One product's daily round: take deliveries, refill, sell, discard and reorder.
 
 import ./forecast { Forecast, expected_sales, last_days }
+import ./numbers { Total }
 import ./orders { Order, Orders }
 import ./plan { Listing, Policy }
 import ./problem { Problem, narrow }
-import ./promises { adds_up, carries_stock_over, days_add_up, stock_before }
+import ./promises {
+  adds_up, arrives_on_time, cases_due, carries_stock_over, days_add_up, stock_before,
+}
 import ./report { DayReport, ProductReport }
 import ./stock { Habit, Stock }
 
@@ -14,6 +17,7 @@ pub type Line {
   pub readonly stock: Stock,
   orders: Orders,
   forecast: Forecast,
+  opening_cases: ProofOnly<Total> = proof_only(0),
   today: DayReport = DayReport {},
   pub readonly past_days: List<DayReport> = [],
   // Whether it's between open_day and close_day. Callers have to prove that they keep to that
@@ -39,6 +43,28 @@ pub type Line {
   claim @forecast.window_days == @policy.forecast_days
   claim @forecast.daily_sales
     == last_days(@listing.recent_sales + @past_days.map(day => day.sold), @policy.forecast_days)
+  // Each order has come on its day, or is still due on it.
+  claim @orders.cases_ordered == @opening_cases + @past_days.sum(day => day.cases_ordered)
+  claim every at, day in @past_days {
+    day.received
+      == cases_due(@past_days, @opening_cases, @listing.delivery_days, at) * @listing.case_size
+  }
+  claim if @is_open {
+    @today.received
+      == cases_due(@past_days, @opening_cases, @listing.delivery_days, @past_days.size)
+        * @listing.case_size
+  }
+  claim every order in @orders.pending { order.due_day >= @next_morning() }
+  claim every day: Int {
+    if day >= @next_morning() {
+      @orders.cases_due_on(day)
+        == cases_due(@past_days, @opening_cases, @listing.delivery_days, day - 1)
+    }
+  }
+
+spec fn Line.next_morning(self) -> Int {
+  if @is_open { @stock.today + 1 } else { @stock.today }
+}
 
 pub spec fn Line.has_same_terms(self, other: Line) -> Bool {
   @listing == other.listing and @policy == other.policy
@@ -79,6 +105,7 @@ pub fn Line.new(listing: Listing, policy: Policy) -> Line fails Problem {
   }
 
   line.orders.cover(line.packs_needed(1), 1)
+  line.opening_cases = proof_only(line.orders.cases_ordered)
   line
 }
 
@@ -167,6 +194,10 @@ fn Line.usable_stock(self, due_day: Int) -> Int {
 pub fn Line.report(self) -> ProductReport fails Problem {
   proved require not @is_open
   claim if succeeds { result.days == @past_days and days_add_up(result) }
+  claim if succeeds {
+    arrives_on_time(result, @listing.case_size, @listing.delivery_days)
+  }
+
   claim if succeeds {
     result.sku == @listing.sku
       and adds_up(result, @listing.price, @listing.cost, @listing.case_size)

@@ -22,6 +22,10 @@ pub fn Orders.cases_on_the_way(self) -> Total {
   @cases_ordered - @cases_delivered
 }
 
+pub spec fn Orders.cases_due_on(self, day: Int) -> Int {
+  @pending.sum(order => if order.due_day == day { order.cases } else { 0 })
+}
+
 // Orders the fewest cases that, with those already on the way, bring this many packs.
 pub fn Orders.cover(edit self, packs: Int, due_day: Int) fails Problem {
   claim if succeeds { @cases_on_the_way() * @case_size >= packs }
@@ -48,6 +52,14 @@ pub fn Orders.cover(edit self, packs: Int, due_day: Int) fails Problem {
 pub fn Orders.deliver(edit self, today: Int) -> Total {
   claim result == (@cases_delivered - old @cases_delivered) * @case_size
   claim @pending == (old @pending).filter(order => order.due_day > today)
+  claim if every order in old @pending { order.due_day >= today } {
+    result == (old self).cases_due_on(today) * @case_size
+  }
+
+  claim every day: Int {
+    day <= today or @cases_due_on(day) == (old self).cases_due_on(day)
+  }
+
   claim @case_size == old @case_size and @cases_ordered == old @cases_ordered
 
   cases = @pending.sum(order => if order.due_day > today { 0 } else { order.cases })

@@ -13,7 +13,8 @@ pub spec fn adds_up(row: ProductReport, price: Int, cost: Int, case_size: Int) -
     and row.margin == row.revenue - row.sold * cost - row.waste_cost
 }
 
-// Each product's packs, cases and money add up, on the terms that the caller gave.
+// Each product's packs, cases and money add up, and its orders come on time, on the terms that the
+// caller gave.
 pub spec fn balances(report: Report, scenario: Scenario) -> Bool {
   report.products.size == scenario.products.size
     and report.margin == report.products.sum(product => product.margin)
@@ -21,6 +22,7 @@ pub spec fn balances(report: Report, scenario: Scenario) -> Bool {
     and every at, product in scenario.products {
       report.products[at].sku == product.sku
         and adds_up(report.products[at], product.price, product.cost, product.case_size)
+        and arrives_on_time(report.products[at], product.case_size, product.delivery_days)
     }
 }
 
@@ -52,6 +54,25 @@ pub spec fn days_add_up(row: ProductReport) -> Bool {
 pub spec fn days_match_totals(report: Report, scenario: Scenario) -> Bool {
   every row in report.products {
     row.days.size == scenario.shoppers_per_day.size and days_add_up(row)
+  }
+}
+
+// The cases that should come on that day: the opening order, or that of an earlier night.
+pub spec fn cases_due(days: [DayReport], opening_cases: Int, delivery_days: Int, day: Int) -> Int {
+  night = day - delivery_days
+  if day == 0 {
+    opening_cases
+  } else if 0 <= night < days.size {
+    days[night].cases_ordered
+  } else {
+    0
+  }
+}
+
+pub spec fn arrives_on_time(row: ProductReport, case_size: Int, delivery_days: Int) -> Bool {
+  opening_cases = row.cases_ordered - row.days.sum(day => day.cases_ordered)
+  opening_cases >= 0 and every at, day in row.days {
+    day.received == cases_due(row.days, opening_cases, delivery_days, at) * case_size
   }
 }
 

@@ -4,7 +4,7 @@ import ./crowd { Shopper, may_buy }
 import ./line { Line }
 import ./plan { Plan, Profile }
 import ./problem { Problem, narrow }
-import ./promises { adds_up, days_add_up }
+import ./promises { adds_up, arrives_on_time, days_add_up }
 import ./report { Report, Switch }
 
 pub data Outcome { segment: Size, bought: Size? }
@@ -146,6 +146,11 @@ pub fn Shop.report(self) -> Report fails Problem {
       result.products[at].sku == @lines[at].listing.sku
         and result.products[at].days == @lines[at].past_days
         and days_add_up(result.products[at])
+        and arrives_on_time(
+          result.products[at],
+          @lines[at].listing.case_size,
+          @lines[at].listing.delivery_days,
+        )
         and adds_up(
           result.products[at],
           @lines[at].listing.price,
