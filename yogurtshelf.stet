@@ -4,7 +4,9 @@ import ./src/crowd { Crowd }
 import ./src/moves { Moves }
 import ./src/plan { Plan }
 import ./src/problem { Problem, narrow }
-import ./src/promises { balances, counts_every_shopper, days_match_totals, respects_choices }
+import ./src/promises {
+  balances, counts_every_shopper, days_match_totals, respects_choices, respects_dates_and_space,
+}
 import ./src/report { Comparison, Report }
 import ./src/scenario { Scenario }
 import ./src/shop { Shop }
@@ -16,6 +18,7 @@ export fn simulate(scenario: Scenario) -> Report fails Problem {
   claim if is_valid(scenario) { succeeds or narrow failed _ } else { fails }
   claim if succeeds { balances(result, scenario) }
   claim if succeeds { days_match_totals(result, scenario) }
+  claim if succeeds { respects_dates_and_space(result, scenario) }
   claim if succeeds { counts_every_shopper(result, scenario) }
   claim if succeeds { respects_choices(result, scenario) }
 
@@ -54,6 +57,11 @@ export fn compare(scenario: Scenario, dropped_skus: [Text]) -> Comparison fails 
 
   claim if succeeds {
     days_match_totals(result.before, scenario) and days_match_totals(result.after, scenario)
+  }
+
+  claim if succeeds {
+    respects_dates_and_space(result.before, scenario)
+      and respects_dates_and_space(result.after, scenario)
   }
 
   claim if succeeds {

@@ -4,9 +4,15 @@
 import ./numbers { Count, Positive, Total }
 
 pub type Forecast { pub readonly window_days: Positive, pub readonly daily_sales: List<Count> }
+  claim @daily_sales.size <= @window_days
 
 pub spec fn last_days(sales: [Int], days: Int) -> [Int] {
   if 0 <= days < sales.size { sales[sales.size - days..] } else { sales }
+}
+
+pub proof fn window_slides(sales: [Int], sold: Int, days: Int) {
+  require days >= 1
+  claim last_days(last_days(sales, days) + [sold], days) == last_days(sales + [sold], days)
 }
 
 // The average of these daily sales, times that many days, rounded up.
@@ -23,6 +29,9 @@ pub fn Forecast.new(window_days: Positive, recent_sales: [Count]) -> Forecast {
 }
 
 pub fn Forecast.observe(edit self, sold: Count) {
+  claim @window_days == old @window_days
+  claim @daily_sales == last_days(old @daily_sales + [sold], @window_days)
+
   @daily_sales.push(sold)
   if @daily_sales.size > @window_days { _ = @daily_sales.remove(0) }
 }

@@ -1,12 +1,15 @@
 // One product's daily round: take deliveries, refill, sell, discard and reorder.
 
-import ./forecast { Forecast, expected_sales, last_days }
+part proofs/line
+
+import ./forecast { Forecast, expected_sales, last_days, window_slides }
 import ./numbers { Total }
 import ./orders { Order, Orders }
 import ./plan { Listing, Policy }
 import ./problem { Problem, narrow }
 import ./promises {
-  adds_up, arrives_on_time, cases_due, carries_stock_over, days_add_up, stock_before,
+  adds_up, arrives_on_time, cases_due, carries_stock_over, days_add_up, fits_shelf, keeps_dates,
+  keeps_dates_on, received_between, stock_before,
 }
 import ./report { DayReport, ProductReport }
 import ./stock { Habit, Stock }
@@ -41,8 +44,7 @@ pub type Line {
     == stock_before(@past_days, @past_days.size) + @today.received - @today.sold
   // The forecast has the latest sales at the till, and nothing else.
   claim @forecast.window_days == @policy.forecast_days
-  claim @forecast.daily_sales
-    == last_days(@listing.recent_sales + @past_days.map(day => day.sold), @policy.forecast_days)
+  claim @forecast.daily_sales == last_days(all_sales(@listing, @past_days), @policy.forecast_days)
   // Each order has come on its day, or is still due on it.
   claim @orders.cases_ordered == @opening_cases + @past_days.sum(day => day.cases_ordered)
   claim every at, day in @past_days {
@@ -61,6 +63,25 @@ pub type Line {
         == cases_due(@past_days, @opening_cases, @listing.delivery_days, day - 1)
     }
   }
+  // A day's sales all come from that morning's shelf.
+  claim fits_shelf(@past_days, @stock.capacity)
+  claim @today.sold + @stock.lots.sum(lot => lot.on_shelf) <= @stock.capacity
+  // Each pack is dated by the day that it came.
+  claim keeps_dates(@past_days, @listing.life_days)
+  claim is_dated_by_arrival(@stock, @past_days + [@today])
+
+// Over any stretch of days, there are no more packs with those days' dates than came on them.
+spec fn is_dated_by_arrival(stock: Stock, days: [DayReport]) -> Bool {
+  opaque
+  life = stock.life_days
+  every to in -life..=days.size, from in -life..=to {
+    stock.packs_dated(from + life, to + life) <= received_between(days, from, to)
+  }
+}
+
+spec fn all_sales(listing: Listing, days: [DayReport]) -> [Int] {
+  listing.recent_sales + days.map(day => day.sold)
+}
 
 spec fn Line.next_morning(self) -> Int {
   if @is_open { @stock.today + 1 } else { @stock.today }
@@ -73,7 +94,7 @@ pub spec fn Line.has_same_terms(self, other: Line) -> Bool {
 // The reorder rule, in README.md's words. This is how far the usable stock is below its target, if
 // an order would come on that day.
 spec fn Line.shortfall(self, due_day: Int) -> Int {
-  sales = last_days(@listing.recent_sales + @past_days.map(day => day.sold), @policy.forecast_days)
+  sales = last_days(all_sales(@listing, @past_days), @policy.forecast_days)
   target = expected_sales(sales, @listing.delivery_days + @policy.safety_days) + @listing.facings
   lasting =
     @stock.lots.sum(lot => if lot.last_day >= due_day { lot.on_shelf + lot.in_back } else { 0 })
@@ -115,9 +136,11 @@ pub fn Line.open_day(edit self) {
 
   packs = @orders.deliver(@stock.today)
   @stock.receive(packs)
+  spec delivered = @stock
   @stock.refill()
   @today = DayReport { received: packs }
   @is_open = proof_only(true)
+  proof morning_keeps_dates(old @stock, delivered, @stock, @past_days, @today)
 }
 
 // Returns false if the shopper finds no pack to take.
@@ -129,6 +152,7 @@ pub fn Line.sell(edit self, habit: Habit) -> Bool {
 
   if @stock.sell(habit) is none { return false }
   @today.sold += 1
+  proof stays_dated(old @stock, @stock, @past_days + [old @today], @past_days + [@today])
   true
 }
 
@@ -147,9 +171,12 @@ pub fn Line.close_day(edit self) fails Problem {
   due_day = @stock.today + @listing.delivery_days
   @end_day()
 
+  spec recorded = @past_days
   ordered_before = @orders.cases_ordered
   @orders.cover(@packs_needed(due_day), due_day)
   @past_days[@past_days.size - 1].cases_ordered = @orders.cases_ordered - ordered_before
+  proof order_keeps_dates(recorded, @past_days, @listing.life_days)
+  proof stays_dated(@stock, @stock, recorded + [@today], @past_days + [@today])
 }
 
 // Discards what has expired, and records the day, as yet without its order.
@@ -167,6 +194,11 @@ fn Line.end_day(edit self) {
     discarded: @stock.discarded - discarded_before,
     in_stock: @stock.on_hand(),
   })
+
+  spec tonight = @past_days[@past_days.size - 1]
+  proof night_keeps_dates(old @stock, @stock, old @past_days, @today, tonight)
+  prove all_sales(@listing, @past_days) == all_sales(@listing, old @past_days) + [@today.sold]
+  proof window_slides(all_sales(@listing, old @past_days), @today.sold, @policy.forecast_days)
 
   @today = DayReport {}
   @is_open = proof_only(false)

@@ -2,7 +2,7 @@
 // what they get back, and call none of the code that they judge.
 
 import ./report { DayReport, ProductReport, Report }
-import ./scenario { Scenario, Segment }
+import ./scenario { Scenario, Segment, facings_of }
 
 // The report's packs and money add up.
 pub spec fn adds_up(row: ProductReport, price: Int, cost: Int, case_size: Int) -> Bool {
@@ -73,6 +73,39 @@ pub spec fn arrives_on_time(row: ProductReport, case_size: Int, delivery_days: I
   opening_cases = row.cases_ordered - row.days.sum(day => day.cases_ordered)
   opening_cases >= 0 and every at, day in row.days {
     day.received == cases_due(row.days, opening_cases, delivery_days, at) * case_size
+  }
+}
+
+// The packs that came from the first of these days up to, but not on, the other.
+pub spec fn received_between(days: [DayReport], from: Int, to: Int) -> Int {
+  start = max(from, 0)
+  if start <= to <= days.size { days[start..to].sum(day => day.received) } else { 0 }
+}
+
+// A day only sells packs that are young enough, only discards those whose last day it is, and keeps
+// none of those overnight.
+pub spec fn keeps_dates_on(days: [DayReport], at: Int, life_days: Int) -> Bool {
+  oldest = at + 1 - life_days
+  0 <= at < days.size
+    and days[at].sold <= received_between(days, oldest, at + 1)
+    and days[at].discarded <= received_between(days, oldest, oldest + 1)
+    and days[at].in_stock <= received_between(days, oldest + 1, at + 1)
+}
+
+pub spec fn keeps_dates(days: [DayReport], life_days: Int) -> Bool {
+  opaque
+  every at in 0..days.size { keeps_dates_on(days, at, life_days) }
+}
+
+// The shelf is only filled in the morning, so no day can sell more than it holds.
+pub spec fn fits_shelf(days: [DayReport], capacity: Int) -> Bool {
+  every day in days { day.sold <= capacity }
+}
+
+pub spec fn respects_dates_and_space(report: Report, scenario: Scenario) -> Bool {
+  report.products.size == scenario.products.size and every at, product in scenario.products {
+    keeps_dates(report.products[at].days, product.life_days)
+      and fits_shelf(report.products[at].days, facings_of(product) * product.packs_per_facing)
   }
 }
 

@@ -42,11 +42,23 @@ pub fn Stock.expiring_before(self, day: Int) -> Int {
   @lots.sum(lot => if lot.last_day < day { lot.on_shelf + lot.in_back } else { 0 })
 }
 
+// The packs whose date is at least `from`, and before `to`.
+pub spec fn Stock.packs_dated(self, from: Int, to: Int) -> Int {
+  @lots.sum(lot => if from <= lot.last_day < to { lot.on_shelf + lot.in_back } else { 0 })
+}
+
+// No pack has been added, or given another date.
+pub spec fn Stock.is_within(self, earlier: Stock) -> Bool {
+  every from: Int, to: Int { @packs_dated(from, to) <= earlier.packs_dated(from, to) }
+}
+
 // Puts a fresh delivery in the back room.
 pub fn Stock.receive(edit self, packs: Total) {
   claim @received == old @received + packs
   claim if packs > 0 {
     @lots == old @lots + [Lot { last_day: @today + @life_days - 1, on_shelf: 0, in_back: packs }]
+  } else {
+    @lots == old @lots
   }
 
   claim identical(self, Stock { ..old self, lots: @lots, received: @received })
@@ -59,6 +71,7 @@ pub fn Stock.receive(edit self, packs: Total) {
 // Fills the shelf from the back room, oldest packs first.
 pub fn Stock.refill(edit self) {
   claim @on_shelf() == min(@capacity, @on_hand())
+  claim @is_within(old self)
   claim identical(self, Stock { ..old self, lots: @lots })
 
   var room = @capacity - @on_shelf()
@@ -121,6 +134,7 @@ pub fn Stock.sell(edit self, habit: Habit) -> Int? {
     }
   }
 
+  claim @is_within(old self)
   claim identical(self, Stock { ..old self, lots: @lots, sold: @sold })
 
   at = try @pick(habit)
@@ -139,6 +153,7 @@ pub fn Stock.end_day(edit self) {
       0
     })
 
+  claim @is_within(old self)
   claim identical(self, Stock { ..old self, today: @today, lots: @lots, discarded: @discarded })
 
   tomorrow = @today + 1

@@ -1,0 +1,142 @@
+// Why each step of a day leaves the daily figures in step with the packs' dates.
+
+part of line
+
+spec fn have_same_deliveries(a: [DayReport], b: [DayReport]) -> Bool {
+  a.size == b.size and every at in 0..a.size { a[at].received == b[at].received }
+}
+
+proof fn same_deliveries_same_sums(a: [DayReport], b: [DayReport], from: Int, to: Int) {
+  require have_same_deliveries(a, b)
+  claim received_between(a, from, to) == received_between(b, from, to)
+}
+
+proof fn stays_dated(was: Stock, now: Stock, days: [DayReport], later: [DayReport]) {
+  spec life = was.life_days
+
+  require is_dated_by_arrival(was, days), have_same_deliveries(days, later)
+  require now.life_days == life, now.is_within(was)
+
+  claim is_dated_by_arrival(now, later)
+
+  prove every to in -life..=days.size, from in -life..=to {
+    now.packs_dated(from + life, to + life) <= received_between(later, from, to)
+  } by {
+    same_deliveries_same_sums(days, later, from, to)
+  }
+}
+
+proof fn order_keeps_dates(days: [DayReport], later: [DayReport], life: Int) {
+  require keeps_dates(days, life), days.size == later.size
+  require every at, day in days {
+    later[at] == DayReport { ..day, cases_ordered: later[at].cases_ordered }
+  }
+
+  claim keeps_dates(later, life)
+
+  prove every at in 0..days.size { keeps_dates_on(later, at, life) } by {
+    prove keeps_dates_on(days, at, life)
+    same_deliveries_same_sums(days, later, at + 1 - life, at + 1)
+    same_deliveries_same_sums(days, later, at + 1 - life, at + 2 - life)
+    same_deliveries_same_sums(days, later, at + 2 - life, at + 1)
+  }
+}
+
+proof fn morning_keeps_dates(
+  night: Stock,
+  delivered: Stock,
+  refilled: Stock,
+  days: [DayReport],
+  today: DayReport,
+) {
+  spec life = night.life_days
+
+  require is_dated_by_arrival(night, days + [DayReport {}]), night.today == days.size + 1
+  require delivered.life_days == life, refilled.life_days == life, refilled.is_within(delivered)
+  require today.received >= 0
+  require every to in -life..=night.today, from in -life..=to {
+    delivered.packs_dated(from + life, to + life)
+      == night.packs_dated(from + life, to + life)
+        + if from <= days.size < to { today.received } else { 0 }
+  }
+
+  claim is_dated_by_arrival(refilled, days + [today])
+
+  prove every to in -life..=night.today, from in -life..=to {
+    refilled.packs_dated(from + life, to + life) <= received_between(days + [today], from, to)
+  } by {
+    prove refilled.packs_dated(from + life, to + life)
+      <= delivered.packs_dated(from + life, to + life)
+    prove received_between(days + [today], from, to)
+      == received_between(days + [DayReport {}], from, to)
+        + if from <= days.size < to { today.received } else { 0 }
+  }
+}
+
+// The stock goes from `evening` to `morning`, and the day's figures from `today` to `tonight`.
+proof fn night_keeps_dates(
+  evening: Stock,
+  morning: Stock,
+  days: [DayReport],
+  today: DayReport,
+  tonight: DayReport,
+) {
+  spec life = evening.life_days
+  spec oldest = evening.today - life
+  spec so_far = days + [today]
+  spec next = days + [tonight] + [DayReport {}]
+
+  require evening.today == days.size + 1, morning.today == evening.today + 1
+  require morning.life_days == life, morning.is_within(evening)
+  require keeps_dates(days, life), is_dated_by_arrival(evening, so_far)
+  require tonight.received == today.received
+  require tonight.sold <= stock_before(days, days.size) + tonight.received
+  require tonight.discarded == evening.packs_dated(evening.today, evening.today + 1)
+  require tonight.in_stock == morning.lots.sum(lot => lot.on_shelf + lot.in_back)
+
+  claim keeps_dates(days + [tonight], life) and is_dated_by_arrival(morning, next)
+
+  prove evening.packs_dated(oldest + life, oldest + 1 + life)
+    <= received_between(so_far, oldest, oldest + 1)
+  prove tonight.in_stock == morning.packs_dated(oldest + 1 + life, morning.today + life)
+  prove every to in -life..=evening.today, from in -life..=to {
+    morning.packs_dated(from + life, to + life) <= received_between(next, from, to)
+  } by {
+    prove morning.packs_dated(from + life, to + life) <= evening.packs_dated(from + life, to + life)
+    same_deliveries_same_sums(so_far, days + [tonight], from, to)
+    prove received_between(next, from, to) == received_between(so_far, from, to)
+  }
+
+  prove every from in -life..=evening.today {
+    morning.packs_dated(from + life, morning.today + life)
+      <= received_between(next, from, morning.today)
+  } by {
+    prove morning.packs_dated(from + life, morning.today + life)
+      <= evening.packs_dated(from + life, morning.today + life)
+    prove evening.packs_dated(from + life, morning.today + life)
+      == evening.packs_dated(from + life, evening.today + life)
+    prove received_between(next, from, morning.today)
+      == received_between(so_far, from, evening.today)
+  }
+
+  prove tonight.in_stock <= received_between(next, oldest + 1, morning.today)
+  prove tonight.in_stock <= received_between(so_far, oldest + 1, evening.today)
+  keeps_dates_tonight(days, today, tonight, life)
+}
+
+proof fn keeps_dates_tonight(days: [DayReport], today: DayReport, tonight: DayReport, life: Int) {
+  spec oldest = days.size + 1 - life
+
+  require life >= 1, keeps_dates(days, life), tonight.received == today.received
+  require tonight.sold <= stock_before(days, days.size) + tonight.received
+  require tonight.discarded <= received_between(days + [today], oldest, oldest + 1)
+  require tonight.in_stock <= received_between(days + [today], oldest + 1, days.size + 1)
+
+  claim keeps_dates(days + [tonight], life)
+
+  same_deliveries_same_sums(days + [today], days + [tonight], oldest, oldest + 1)
+  same_deliveries_same_sums(days + [today], days + [tonight], oldest + 1, days.size + 1)
+  prove every at in 0..days.size { keeps_dates_on(days + [tonight], at, life) }
+  prove days.size == 0 or keeps_dates_on(days, days.size - 1, life)
+  prove keeps_dates_on(days + [tonight], days.size, life)
+}
