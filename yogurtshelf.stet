@@ -22,6 +22,9 @@ export fn simulate(scenario: Scenario) -> Report fails Problem {
   claim if succeeds { counts_every_shopper(result, scenario) }
   claim if succeeds { respects_choices(result, scenario) }
 
+  // So all that's claimed of a Shop's steps is about the caller's own numbers.
+  claim before Shop.new(set_up) { set_up.is_for(scenario, []) }
+
   plan = Plan.new(scenario)
   var crowd = Crowd.new(plan.profiles, plan.seed), shop = Shop.new(plan)
   for day, shoppers in plan.shoppers_per_day {
@@ -74,6 +77,10 @@ export fn compare(scenario: Scenario, dropped_skus: [Text]) -> Comparison fails 
 
   claim if succeeds {
     respects_choices(result.before, scenario) and respects_choices(result.after, scenario)
+  }
+
+  claim before Shop.new(set_up) {
+    set_up.is_for(scenario, []) or set_up.is_for(scenario, dropped_skus)
   }
 
   plan = Plan.new(scenario)

@@ -111,6 +111,11 @@ spec fn Line.has_ordered_just_enough(self, cases: Int, due_day: Int) -> Bool {
     and (cases == 0 or (coming - 1) * @listing.case_size < @shortfall(due_day))
 }
 
+pub spec fn Line.has_ordered_tonight(self) -> Bool {
+  @past_days.last() is some(tonight)
+    and @has_ordered_just_enough(tonight.cases_ordered, @past_days.size + @listing.delivery_days)
+}
+
 // Starts with an ordinary order that's due on the first morning, so the shelf doesn't open empty.
 pub fn Line.new(listing: Listing, policy: Policy) -> Line fails Problem {
   claim if succeeds {
@@ -133,6 +138,7 @@ pub fn Line.new(listing: Listing, policy: Policy) -> Line fails Problem {
 pub fn Line.open_day(edit self) {
   proved require not @is_open
   claim @is_open and @has_same_terms(old self) and @past_days == old @past_days
+  claim @stock.is_refilled()
 
   packs = @orders.deliver(@stock.today)
   @stock.receive(packs)
@@ -147,7 +153,7 @@ pub fn Line.open_day(edit self) {
 pub fn Line.sell(edit self, habit: Habit) -> Bool {
   proved require @is_open
   claim result == ((old @stock).pick(habit) is not none)
-  claim if result { @stock.sold == old @stock.sold + 1 } else { identical(self, old self) }
+  claim if result { @stock.has_sold_pick(old @stock, habit) } else { identical(self, old self) }
   claim @is_open and @has_same_terms(old self) and @past_days == old @past_days
 
   if @stock.sell(habit) is none { return false }
@@ -162,7 +168,7 @@ pub fn Line.close_day(edit self) fails Problem {
   claim if succeeds {
     cases = @orders.cases_ordered - old @orders.cases_ordered
     due_day = old @stock.today + @listing.delivery_days
-    @has_ordered_just_enough(cases, due_day)
+    @has_ordered_tonight()
       and @past_days[@past_days.size - 1].cases_ordered == cases
       and @orders.pending
         == old @orders.pending + if cases == 0 { [] } else { [Order { due_day, cases }] }

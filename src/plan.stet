@@ -44,11 +44,11 @@ pub data Profile {
 pub data Fallback { product: Size, accept_percent: Percent }
 
 // The listing has all of the product's terms, and as many whole facings as fit in its width.
-pub spec fn has_terms_of(listing: Listing, product: Product) -> Bool {
+pub spec fn has_terms_of(listing: Listing, product: Product, is_dropped: Bool) -> Bool {
   listing.sku == product.sku
     and listing.price == product.price
     and listing.cost == product.cost
-    and listing.facings == facings_of(product)
+    and listing.facings == (if is_dropped { 0 } else { facings_of(product) })
     and listing.packs_per_facing == product.packs_per_facing
     and listing.case_size == product.case_size
     and listing.delivery_days == product.delivery_days
@@ -75,36 +75,30 @@ pub spec fn has_choices_of(profile: Profile, segment: Segment, listings: [Listin
     }
 }
 
+// The plan has the caller's own numbers, except that the dropped products have no width.
+pub spec fn Plan.is_for(self, scenario: Scenario, dropped_skus: [Text]) -> Bool {
+  @listings.size == scenario.products.size
+    and every at, product in scenario.products {
+      has_terms_of(@listings[at], product, dropped_skus.has(product.sku))
+    }
+    and @profiles.size == scenario.segments.size
+    and every at, segment in scenario.segments { has_choices_of(@profiles[at], segment, @listings) }
+    and @shoppers_per_day == scenario.shoppers_per_day
+    and @policy.forecast_days == scenario.forecast_days
+    and @policy.safety_days == scenario.safety_days
+    and @seed == scenario.seed
+}
+
 pub fn Plan.new(scenario: Scenario) -> Plan fails Problem {
   claim succeeds == is_valid(scenario)
-  claim if succeeds {
-    result.profiles.size == scenario.segments.size and every at in 0..result.profiles.size {
-      has_choices_of(result.profiles[at], scenario.segments[at], result.listings)
-    }
-  }
-
-  claim if succeeds {
-    result.listings.size == scenario.products.size and every at in 0..result.listings.size {
-      has_terms_of(result.listings[at], scenario.products[at])
-    }
-  }
-
-  claim if succeeds {
-    result.shoppers_per_day == scenario.shoppers_per_day
-      and result.policy.forecast_days == scenario.forecast_days
-      and result.policy.safety_days == scenario.safety_days
-      and result.seed == scenario.seed
-  }
+  claim if succeeds { result.is_for(scenario, []) }
 
   refuse_repeats(scenario.products.map(product => product.sku), "products")
   refuse_repeats(scenario.segments.map(segment => segment.name), "segments")
 
-  var listings = List<Listing>()
-  for product in scenario.products { listings.push(check_product(product)) }
+  listings = check_products(scenario.products)
   prove listings.map(listing => listing.sku) == scenario.products.map(product => product.sku)
-
-  var profiles = List<Profile>()
-  for segment in scenario.segments { profiles.push(check_segment(segment, listings)) }
+  profiles = check_segments(scenario.segments, listings)
   if not profiles.any(profile => profile.share > 0) {
     fail Problem { reason: :out_of_range, message: "no segment has a share above 0" }
   }
@@ -147,9 +141,21 @@ pub fn Plan.without(self, dropped: [Size]) -> Plan {
   plan
 }
 
+fn check_products(products: [Product]) -> List<Listing> fails Problem {
+  claim succeeds == every product in products { is_valid_product(product) }
+  claim if succeeds {
+    result.size == products.size
+      and every at, product in products { has_terms_of(result[at], product, is_dropped: false) }
+  }
+
+  var listings = List<Listing>()
+  for product in products { listings.push(check_product(product)) }
+  listings
+}
+
 fn check_product(product: Product) -> Listing fails Problem {
   claim succeeds == is_valid_product(product)
-  claim if succeeds { has_terms_of(result, product) }
+  claim if succeeds { has_terms_of(result, product, is_dropped: false) }
   claim if succeeds { result.facings * product.pack_width <= product.shelf_width }
 
   // In Go's tables, the empty SKU stands for leaving with nothing.
@@ -180,6 +186,21 @@ fn check_product(product: Product) -> Listing fails Problem {
     life_days: positive(product.life_days, "{owner}: life days"),
     recent_sales: product.recent_sales.map(sold => count(sold, "{owner}: a day's recent sales")),
   }
+}
+
+fn check_segments(segments: [Segment], listings: [Listing]) -> List<Profile> fails Problem {
+  claim succeeds == every segment in segments {
+    is_valid_segment(segment, listings.map(listing => listing.sku))
+  }
+
+  claim if succeeds {
+    result.size == segments.size
+      and every at, segment in segments { has_choices_of(result[at], segment, listings) }
+  }
+
+  var profiles = List<Profile>()
+  for segment in segments { profiles.push(check_segment(segment, listings)) }
+  profiles
 }
 
 fn check_segment(segment: Segment, listings: [Listing]) -> Profile fails Problem {

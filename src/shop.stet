@@ -1,6 +1,6 @@
 // The whole shelf, and what each shopper left with.
 
-import ./crowd { Shopper, may_buy }
+import ./crowd { Shopper, is_drawn_from, may_buy }
 import ./line { Line }
 import ./plan { Plan, Profile }
 import ./problem { Problem, narrow }
@@ -16,6 +16,10 @@ pub type Shop {
 }
   // Nobody has bought anything that their segment wouldn't.
   claim every outcome, _ in @outcomes { is_allowed(outcome, @profiles) }
+  // It keeps the terms that it was set up with.
+  claim every method {
+    @profiles == old @profiles and have_same_terms(@lines, old @lines)
+  }
 
 spec fn is_allowed(outcome: Outcome, profiles: [Profile]) -> Bool {
   outcome.segment < profiles.size
@@ -68,7 +72,8 @@ pub fn Shop.open_day(edit self) {
     line.is_open and line.past_days.size == (old @lines)[at].past_days.size
   }
 
-  claim have_same_terms(@lines, old @lines) and identical(@outcomes, old @outcomes)
+  claim every line in @lines { line.stock.is_refilled() }
+  claim identical(@outcomes, old @outcomes)
 
   for edit line in @lines { line.open_day() }
 }
@@ -81,7 +86,11 @@ pub fn Shop.close_day(edit self) fails Problem {
     }
   }
 
-  claim have_same_terms(@lines, old @lines) and identical(@outcomes, old @outcomes)
+  claim if succeeds {
+    every line in @lines { line.has_ordered_tonight() }
+  }
+
+  claim identical(@outcomes, old @outcomes)
 
   for edit line in @lines { line.close_day() }
 }
@@ -90,10 +99,10 @@ pub fn Shop.close_day(edit self) fails Problem {
 pub fn Shop.serve(edit self, shopper: Shopper) -> Size? {
   proved require every line in @lines { line.is_open }
   proved require shopper.segment < @profiles.size
-  proved require every product in shopper.choices { may_buy(@profiles[shopper.segment], product) }
-  claim if result is some(product) { shopper.choices.has(product) }
+  proved require is_drawn_from(shopper, @profiles[shopper.segment])
+  claim is_best_choice(result, old @lines, shopper)
+  claim has_sold_only(result, @lines, old @lines, shopper)
   claim @shoppers_served() == (old self).shoppers_served() + 1
-  claim have_same_terms(@lines, old @lines)
   claim every at, line in @lines {
     line.is_open and line.past_days.size == (old @lines)[at].past_days.size
   }
@@ -107,32 +116,44 @@ spec fn is_on_offer(lines: [Line], product: Int, shopper: Shopper) -> Bool {
   0 <= product < lines.size and lines[product].stock.pick(shopper.habit) is not none
 }
 
-fn sell_best_choice(edit lines: [Line], shopper: Shopper) -> Size? {
-  proved require every line in lines { line.is_open }
-  claim (result is none)
-    == every product in shopper.choices { not is_on_offer(old lines, product, shopper) }
-  claim if result is some(product) {
+// It's the first of the shopper's choices that's on offer, and it's none only if none of them is.
+spec fn is_best_choice(bought: Size?, lines: [Line], shopper: Shopper) -> Bool {
+  if bought is some(product) {
     any rank in 0..shopper.choices.size {
       shopper.choices[rank] == product
-        and is_on_offer(old lines, product, shopper)
-        and every better in 0..rank { not is_on_offer(old lines, shopper.choices[better], shopper) }
+        and is_on_offer(lines, product, shopper)
+        and every better in 0..rank { not is_on_offer(lines, shopper.choices[better], shopper) }
     }
+  } else {
+    every product in shopper.choices { not is_on_offer(lines, product, shopper) }
   }
+}
 
-  claim every product in 0..lines.size {
-    if result == product {
-      lines[product].stock.sold == (old lines)[product].stock.sold + 1
+spec fn has_sold_only(bought: Size?, lines: [Line], earlier: [Line], shopper: Shopper) -> Bool {
+  lines.size == earlier.size and every product in 0..lines.size {
+    if bought == product {
+      lines[product].stock.has_sold_pick(earlier[product].stock, shopper.habit)
     } else {
-      identical(lines[product], (old lines)[product])
+      identical(lines[product], earlier[product])
     }
   }
+}
 
+fn sell_best_choice(edit lines: [Line], shopper: Shopper) -> Size? {
+  proved require every line in lines { line.is_open }
+  claim is_best_choice(result, old lines, shopper)
+  claim has_sold_only(result, lines, old lines, shopper)
   claim have_same_terms(lines, old lines)
   claim every at, line in lines {
     line.is_open and line.past_days.size == (old lines)[at].past_days.size
   }
 
-  for product in shopper.choices {
+  for rank, product in shopper.choices {
+    invariant identical(lines, old lines)
+    invariant every better in 0..rank {
+      not is_on_offer(old lines, shopper.choices[better], shopper)
+    }
+
     if lines[product].sell(shopper.habit) { return product }
   }
 

@@ -68,9 +68,14 @@ pub fn Stock.receive(edit self, packs: Total) {
   @received += packs
 }
 
+// The shelf is as full as the stock allows.
+pub spec fn Stock.is_refilled(self) -> Bool {
+  @lots.sum(lot => lot.on_shelf) == min(@capacity, @lots.sum(lot => lot.on_shelf + lot.in_back))
+}
+
 // Fills the shelf from the back room, oldest packs first.
 pub fn Stock.refill(edit self) {
-  claim @on_shelf() == min(@capacity, @on_hand())
+  claim @is_refilled()
   claim @is_within(old self)
   claim identical(self, Stock { ..old self, lots: @lots })
 
@@ -95,6 +100,19 @@ pub fn Stock.pick(self, habit: Habit) -> Int? {
       and @lots[at].last_day >= @today + habit.min_days_left
   }
 
+  // It's the oldest on the shelf, or the freshest if they reach behind.
+  claim if result is some(at) {
+    every lot in @lots {
+      if lot.on_shelf > 0 {
+        if habit.reaches_behind {
+          lot.last_day <= @lots[at].last_day
+        } else {
+          lot.last_day >= @lots[at].last_day
+        }
+      }
+    }
+  }
+
   // They only give up on a shelf that has packs if the date of one that they'd look at is too near.
   claim if result is none and @lots.any(lot => lot.on_shelf > 0) {
     if habit.reaches_behind {
@@ -117,6 +135,18 @@ pub fn Stock.pick(self, habit: Habit) -> Int? {
   if @lots[at].last_day - @today >= habit.min_days_left { at } else { none }
 }
 
+// The pack that this shopper picked has been sold, and no other has moved.
+pub spec fn Stock.has_sold_pick(self, earlier: Stock, habit: Habit) -> Bool {
+  earlier.pick(habit) is some(picked)
+    and @sold == earlier.sold + 1
+    and @lots.size == earlier.lots.size
+    and every at, was in earlier.lots {
+      @lots[at].last_day == was.last_day
+        and @lots[at].in_back == was.in_back
+        and @lots[at].on_shelf == was.on_shelf - if at == picked { 1 } else { 0 }
+    }
+}
+
 // Sells one pack and returns its date, or returns none if the shopper finds none to take.
 pub fn Stock.sell(edit self, habit: Habit) -> Int? {
   claim (result is none) == ((old self).pick(habit) is none)
@@ -134,6 +164,7 @@ pub fn Stock.sell(edit self, habit: Habit) -> Int? {
     }
   }
 
+  claim result is none or @has_sold_pick(old self, habit)
   claim @is_within(old self)
   claim identical(self, Stock { ..old self, lots: @lots, sold: @sold })
 
