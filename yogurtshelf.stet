@@ -4,9 +4,7 @@ import ./src/crowd { Crowd }
 import ./src/moves { Moves }
 import ./src/plan { Plan }
 import ./src/problem { Problem, narrow }
-import ./src/promises {
-  balances, counts_every_shopper, days_match_totals, respects_choices, respects_dates_and_space,
-}
+import ./src/promises { is_sound }
 import ./src/report { Comparison, Report }
 import ./src/scenario { Scenario }
 import ./src/shop { Shop }
@@ -16,11 +14,7 @@ import ./src/valid { is_valid, is_valid_drop }
 export fn simulate(scenario: Scenario) -> Report fails Problem {
   // A valid scenario is only refused for a total that doesn't fit in 64 bits.
   claim if is_valid(scenario) { succeeds or narrow failed _ } else { fails }
-  claim if succeeds { balances(result, scenario) }
-  claim if succeeds { days_match_totals(result, scenario) }
-  claim if succeeds { respects_dates_and_space(result, scenario) }
-  claim if succeeds { counts_every_shopper(result, scenario) }
-  claim if succeeds { respects_choices(result, scenario) }
+  claim if succeeds { is_sound(result, scenario) }
 
   // So all that's claimed of a Shop's steps is about the caller's own numbers.
   claim before Shop.new(set_up) { set_up.is_for(scenario, []) }
@@ -55,28 +49,11 @@ export fn compare(scenario: Scenario, dropped_skus: [Text]) -> Comparison fails 
   }
 
   claim if succeeds {
-    balances(result.before, scenario) and balances(result.after, scenario)
-  }
-
-  claim if succeeds {
-    days_match_totals(result.before, scenario) and days_match_totals(result.after, scenario)
-  }
-
-  claim if succeeds {
-    respects_dates_and_space(result.before, scenario)
-      and respects_dates_and_space(result.after, scenario)
-  }
-
-  claim if succeeds {
-    counts_every_shopper(result.before, scenario) and counts_every_shopper(result.after, scenario)
+    is_sound(result.before, scenario) and is_sound(result.after, scenario)
   }
 
   claim if succeeds {
     result.margin_change == result.after.margin - result.before.margin
-  }
-
-  claim if succeeds {
-    respects_choices(result.before, scenario) and respects_choices(result.after, scenario)
   }
 
   claim before Shop.new(set_up) {

@@ -138,7 +138,7 @@ pub fn Line.new(listing: Listing, policy: Policy) -> Line fails Problem {
 pub fn Line.open_day(edit self) {
   proved require not @is_open
   claim @is_open and @has_same_terms(old self) and @past_days == old @past_days
-  claim @stock.is_refilled()
+  claim @stock.is_refilled() and @stock.sold == old @stock.sold
 
   packs = @orders.deliver(@stock.today)
   @stock.receive(packs)
@@ -165,6 +165,7 @@ pub fn Line.sell(edit self, habit: Habit) -> Bool {
 pub fn Line.close_day(edit self) fails Problem {
   proved require @is_open
   claim not @is_open and @has_same_terms(old self) and @past_days.size == old @past_days.size + 1
+  claim @stock.sold == old @stock.sold
   claim if succeeds {
     cases = @orders.cases_ordered - old @orders.cases_ordered
     due_day = old @stock.today + @listing.delivery_days
@@ -189,7 +190,7 @@ pub fn Line.close_day(edit self) fails Problem {
 fn Line.end_day(edit self) {
   proved require @is_open
   claim not @is_open and @has_same_terms(old self) and @past_days.size == old @past_days.size + 1
-  claim @orders == old @orders
+  claim @orders == old @orders and @stock.sold == old @stock.sold
 
   discarded_before = @stock.discarded
   @stock.end_day()
@@ -231,7 +232,10 @@ fn Line.usable_stock(self, due_day: Int) -> Int {
 
 pub fn Line.report(self) -> ProductReport fails Problem {
   proved require not @is_open
-  claim if succeeds { result.days == @past_days and days_add_up(result) }
+  claim if succeeds {
+    result.sold == @stock.sold and result.days == @past_days and days_add_up(result)
+  }
+
   claim if succeeds {
     arrives_on_time(result, @listing.case_size, @listing.delivery_days)
   }

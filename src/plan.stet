@@ -89,9 +89,15 @@ pub spec fn Plan.is_for(self, scenario: Scenario, dropped_skus: [Text]) -> Bool 
     and @seed == scenario.seed
 }
 
+// So a row's names say which segment and product it's about.
+pub spec fn Plan.has_distinct_names(self) -> Bool {
+  every i in 0..@listings.size, j in 0..i { @listings[i].sku != @listings[j].sku }
+    and every i in 0..@profiles.size, j in 0..i { @profiles[i].name != @profiles[j].name }
+}
+
 pub fn Plan.new(scenario: Scenario) -> Plan fails Problem {
   claim succeeds == is_valid(scenario)
-  claim if succeeds { result.is_for(scenario, []) }
+  claim if succeeds { result.is_for(scenario, []) and result.has_distinct_names() }
 
   refuse_repeats(scenario.products.map(product => product.sku), "products")
   refuse_repeats(scenario.segments.map(segment => segment.name), "segments")

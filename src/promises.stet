@@ -1,8 +1,17 @@
 // What a report promises its caller, for claims. These terms only read what the caller gave and
 // what they get back, and call none of the code that they judge.
 
-import ./report { DayReport, ProductReport, Report }
+import ./report { DayReport, ProductReport, Report, Switch }
 import ./scenario { Scenario, Segment, facings_of }
+
+pub spec fn is_sound(report: Report, scenario: Scenario) -> Bool {
+  balances(report, scenario)
+    and days_match_totals(report, scenario)
+    and respects_dates_and_space(report, scenario)
+    and counts_every_shopper(report, scenario)
+    and table_matches_till(report)
+    and respects_choices(report, scenario)
+}
 
 // The report's packs and money add up.
 pub spec fn adds_up(row: ProductReport, price: Int, cost: Int, case_size: Int) -> Bool {
@@ -15,7 +24,7 @@ pub spec fn adds_up(row: ProductReport, price: Int, cost: Int, case_size: Int) -
 
 // Each product's packs, cases and money add up, and its orders come on time, on the terms that the
 // caller gave.
-pub spec fn balances(report: Report, scenario: Scenario) -> Bool {
+spec fn balances(report: Report, scenario: Scenario) -> Bool {
   report.products.size == scenario.products.size
     and report.margin == report.products.sum(product => product.margin)
     and report.waste_cost == report.products.sum(product => product.waste_cost)
@@ -51,7 +60,7 @@ pub spec fn days_add_up(row: ProductReport) -> Bool {
     and row.in_stock == stock_before(row.days, row.days.size)
 }
 
-pub spec fn days_match_totals(report: Report, scenario: Scenario) -> Bool {
+spec fn days_match_totals(report: Report, scenario: Scenario) -> Bool {
   every row in report.products {
     row.days.size == scenario.shoppers_per_day.size and days_add_up(row)
   }
@@ -102,15 +111,24 @@ pub spec fn fits_shelf(days: [DayReport], capacity: Int) -> Bool {
   every day in days { day.sold <= capacity }
 }
 
-pub spec fn respects_dates_and_space(report: Report, scenario: Scenario) -> Bool {
+spec fn respects_dates_and_space(report: Report, scenario: Scenario) -> Bool {
   report.products.size == scenario.products.size and every at, product in scenario.products {
     keeps_dates(report.products[at].days, product.life_days)
       and fits_shelf(report.products[at].days, facings_of(product) * product.packs_per_facing)
   }
 }
 
-pub spec fn counts_every_shopper(report: Report, scenario: Scenario) -> Bool {
+spec fn counts_every_shopper(report: Report, scenario: Scenario) -> Bool {
   report.switches.sum(row => row.shoppers) == scenario.shoppers_per_day.sum()
+    and every row in report.switches { row.shoppers > 0 }
+}
+
+pub spec fn buyers_of(switches: [Switch], sku: Text) -> Int {
+  switches.sum(row => if row.bought == sku { row.shoppers } else { 0 })
+}
+
+pub spec fn table_matches_till(report: Report) -> Bool {
+  every product in report.products { product.sold == buyers_of(report.switches, product.sku) }
 }
 
 spec fn accepts(segment: Segment, sku: Text) -> Bool {
@@ -119,10 +137,22 @@ spec fn accepts(segment: Segment, sku: Text) -> Bool {
   }
 }
 
-pub spec fn respects_choices(report: Report, scenario: Scenario) -> Bool {
+// A pack that had just come would have the days left that the segment insists on.
+spec fn lasts_long_enough(sku: Text, segment: Segment, scenario: Scenario) -> Bool {
+  any product in scenario.products {
+    product.sku == sku and product.life_days > segment.min_days_left
+  }
+}
+
+spec fn respects_choices(report: Report, scenario: Scenario) -> Bool {
   every row in report.switches {
     any segment in scenario.segments {
-      segment.name == row.segment and if row.bought is some(sku) { accepts(segment, sku) }
+      segment.name == row.segment
+        and segment.favorite == row.wanted
+        and segment.share > 0
+        and if row.bought is some(sku) {
+          accepts(segment, sku) and lasts_long_enough(sku, segment, scenario)
+        }
     }
   }
 }

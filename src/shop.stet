@@ -4,7 +4,7 @@ import ./crowd { Shopper, is_drawn_from, may_buy }
 import ./line { Line }
 import ./plan { Plan, Profile }
 import ./problem { Problem, narrow }
-import ./promises { adds_up, arrives_on_time, days_add_up }
+import ./promises { adds_up, arrives_on_time, buyers_of, days_add_up, table_matches_till }
 import ./report { Report, Switch }
 
 pub data Outcome { segment: Size, bought: Size? }
@@ -15,23 +15,41 @@ pub type Shop {
   pub readonly outcomes: Map<Outcome, Int> = Map(),
 }
   // Nobody has bought anything that their segment wouldn't.
-  claim every outcome, _ in @outcomes { is_allowed(outcome, @profiles) }
+  claim every outcome, _ in @outcomes { is_allowed(outcome, @profiles, @lines) }
+  claim every _, shoppers in @outcomes { shoppers > 0 }
+  // Each pack that was sold has its buyer in the table.
+  claim every product, line in @lines { line.stock.sold == count_buyers(@outcomes, product) }
+  claim every i in 0..@lines.size, j in 0..i { @lines[i].listing.sku != @lines[j].listing.sku }
   // It keeps the terms that it was set up with.
   claim every method {
     @profiles == old @profiles and have_same_terms(@lines, old @lines)
   }
 
-spec fn is_allowed(outcome: Outcome, profiles: [Profile]) -> Bool {
+spec fn count_buyers(outcomes: Map<Outcome, Int>, product: Int) -> Int {
+  outcomes.entry_list().sum(entry => if entry.key.bought == product { entry.value } else { 0 })
+}
+
+spec fn would_buy(profile: Profile, product: Int, lines: [Line]) -> Bool {
+  0 <= product < lines.size
+    and may_buy(profile, product)
+    and lines[product].listing.life_days > profile.min_days_left
+}
+
+spec fn is_allowed(outcome: Outcome, profiles: [Profile], lines: [Line]) -> Bool {
   outcome.segment < profiles.size
-    and if outcome.bought is some(product) { may_buy(profiles[outcome.segment], product) }
+    and profiles[outcome.segment].share > 0
+    and if outcome.bought is some(product) { would_buy(profiles[outcome.segment], product, lines) }
 }
 
 // The row is about this segment, and names nothing that it wouldn't buy.
 pub spec fn is_row_for(row: Switch, profile: Profile, lines: [Line]) -> Bool {
   row.segment == profile.name
+    and profile.share > 0
+    and profile.favorite < lines.size
+    and row.wanted == lines[profile.favorite].listing.sku
     and if row.bought is some(sku) {
       any product in 0..lines.size {
-        lines[product].listing.sku == sku and may_buy(profile, product)
+        lines[product].listing.sku == sku and would_buy(profile, product, lines)
       }
     }
 }
@@ -58,6 +76,7 @@ spec fn have_same_terms(a: [Line], b: [Line]) -> Bool {
 }
 
 pub fn Shop.new(plan: Plan) -> Shop fails Problem {
+  proved require plan.has_distinct_names()
   claim if succeeds { result.follows(plan) and result.shoppers_served() == 0 }
 
   claim if succeeds { result.is_closed_after(0) }
@@ -188,7 +207,10 @@ pub fn Shop.report(self) -> Report fails Problem {
 
   claim if succeeds {
     result.switches.sum(row => row.shoppers) == @shoppers_served()
+      and every row in result.switches { row.shoppers > 0 }
   }
+
+  claim if succeeds { table_matches_till(result) }
 
   claim if succeeds {
     every row in result.switches {
@@ -213,18 +235,31 @@ pub fn Shop.report(self) -> Report fails Problem {
 
 fn Shop.switches(self) -> List<Switch> {
   claim result.sum(row => row.shoppers) == @shoppers_served()
+  claim every row in result { row.shoppers > 0 }
+  claim every line in @lines { line.stock.sold == buyers_of(result, line.listing.sku) }
   claim every row in result {
     any profile in @profiles { is_row_for(row, profile, @lines) }
   }
 
   var entries = @outcomes.entry_list()
   entries.sort_by(entry => (entry.key.segment, table_position(entry.key.bought)))
-  entries.map(entry => Switch {
+  rows = entries.map(entry => Switch {
     segment: @profiles[entry.key.segment].name,
     wanted: @lines[@profiles[entry.key.segment].favorite].listing.sku,
     bought: entry.key.bought.map(product => @lines[product].listing.sku),
     shoppers: entry.value,
   })
+
+  prove every product, line in @lines { line.stock.sold == buyers_of(rows, line.listing.sku) } by {
+    prove every at, entry in entries {
+      (rows[at].bought == line.listing.sku) == (entry.key.bought == product)
+    }
+
+    prove buyers_of(rows, line.listing.sku)
+      == entries.sum(entry => if entry.key.bought == product { entry.value } else { 0 })
+  }
+
+  rows
 }
 
 // A table lists products in the scenario's order, and leaving with nothing comes last.
