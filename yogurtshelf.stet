@@ -4,7 +4,7 @@ import ./src/crowd { Crowd }
 import ./src/moves { Moves }
 import ./src/plan { Plan }
 import ./src/problem { Problem, narrow }
-import ./src/promises { is_sound }
+import ./src/promises { is_sound, moves_explain_tables }
 import ./src/report { Comparison, Report }
 import ./src/scenario { Scenario }
 import ./src/shop { Shop }
@@ -53,6 +53,10 @@ export fn compare(scenario: Scenario, dropped_skus: [Text]) -> Comparison fails 
   }
 
   claim if succeeds {
+    moves_explain_tables(result.before.switches, result.moves, result.after.switches)
+  }
+
+  claim if succeeds {
     result.margin_change == result.after.margin - result.before.margin
   }
 
@@ -70,6 +74,7 @@ export fn compare(scenario: Scenario, dropped_skus: [Text]) -> Comparison fails 
     invariant full.is_closed_after(day) and reduced.is_closed_after(day)
     invariant full.shoppers_served() == plan.shoppers_per_day[..day].sum()
     invariant reduced.shoppers_served() == full.shoppers_served()
+    invariant moves.lead(full.outcomes, reduced.outcomes, plan)
 
     full.open_day()
     reduced.open_day()
@@ -77,6 +82,7 @@ export fn compare(scenario: Scenario, dropped_skus: [Text]) -> Comparison fails 
       invariant full.is_open_after(day) and reduced.is_open_after(day)
       invariant full.shoppers_served() == plan.shoppers_per_day[..day].sum() + served
       invariant reduced.shoppers_served() == full.shoppers_served()
+      invariant moves.lead(full.outcomes, reduced.outcomes, plan)
 
       shopper = crowd.next()
       moves.record(shopper.segment, full.serve(shopper), reduced.serve(shopper))

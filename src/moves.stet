@@ -1,16 +1,57 @@
 // The shoppers who bought one thing from the full shelf, and another from the reduced one.
 
 import ./plan { Plan }
+import ./promises { moved_from, moved_to }
 import ./report { DroppedProduct, Move }
-import ./shop { table_position }
+import ./shop { Outcome, count_row, table_position }
 
 data Change { segment: Size, before: Size?, after: Size? }
 
 pub type Moves { shoppers: Map<Change, Int> }
+  claim every change, shoppers in @shoppers { shoppers > 0 and change.before != change.after }
+
+// The shoppers who left the row that has these names.
+pub spec fn Moves.leaving(self, plan: Plan, name: Text, sku: Text?) -> Int {
+  @shoppers.entry_list()
+    .sum(entry => if plan.is_named(entry.key.segment, entry.key.before, name, sku) {
+      entry.value
+    } else {
+      0
+    })
+}
+
+pub spec fn Moves.joining(self, plan: Plan, name: Text, sku: Text?) -> Int {
+  @shoppers.entry_list()
+    .sum(entry => if plan.is_named(entry.key.segment, entry.key.after, name, sku) {
+      entry.value
+    } else {
+      0
+    })
+}
+
+// They account for all that differs between the two shelves' outcomes.
+pub spec fn Moves.lead(self, from: Map<Outcome, Int>, to: Map<Outcome, Int>, plan: Plan) -> Bool {
+  every name: Text, sku: Text? {
+    stayed = count_row(from, plan, name, sku) - @leaving(plan, name, sku)
+    stayed >= 0 and count_row(to, plan, name, sku) == stayed + @joining(plan, name, sku)
+  }
+}
 
 pub fn Moves.new() -> Moves { Moves { shoppers: Map() } }
 
 pub fn Moves.record(edit self, segment: Size, before: Size?, after: Size?) {
+  claim every plan: Plan, name: Text, sku: Text? {
+    @leaving(plan, name, sku)
+      == (old self).leaving(plan, name, sku)
+        + if before != after and plan.is_named(segment, before, name, sku) { 1 } else { 0 }
+  }
+
+  claim every plan: Plan, name: Text, sku: Text? {
+    @joining(plan, name, sku)
+      == (old self).joining(plan, name, sku)
+        + if before != after and plan.is_named(segment, after, name, sku) { 1 } else { 0 }
+  }
+
   if before != after {
     @shoppers.get_or_insert(Change { segment, before, after }, 0) += 1
   }
@@ -28,14 +69,51 @@ pub fn Moves.fate_of(self, product: Size, plan: Plan) -> DroppedProduct {
 }
 
 pub fn Moves.rows(self, plan: Plan) -> List<Move> {
+  proved require plan.has_distinct_names()
+  claim every row in result { row.shoppers > 0 and row.before != row.after }
+  claim every name: Text, sku: Text? { moved_from(result, name, sku) == @leaving(plan, name, sku) }
+  claim every name: Text, sku: Text? { moved_to(result, name, sku) == @joining(plan, name, sku) }
+
   var entries = @shoppers.entry_list()
   entries.sort_by(
     entry => (entry.key.segment, table_position(entry.key.before), table_position(entry.key.after))
   )
-  entries.map(entry => Move {
+  rows = entries.map(entry => Move {
     segment: plan.profiles[entry.key.segment].name,
     before: entry.key.before.map(product => plan.listings[product].sku),
     after: entry.key.after.map(product => plan.listings[product].sku),
     shoppers: entry.value,
   })
+
+  prove every name: Text, sku: Text? {
+    moved_from(rows, name, sku) == @leaving(plan, name, sku)
+  } by {
+    prove every at, entry in entries {
+      (rows[at].segment == name and rows[at].before == sku)
+        == plan.is_named(entry.key.segment, entry.key.before, name, sku)
+    }
+
+    prove moved_from(rows, name, sku)
+      == entries.sum(entry => if plan.is_named(entry.key.segment, entry.key.before, name, sku) {
+        entry.value
+      } else {
+        0
+      })
+  }
+
+  prove every name: Text, sku: Text? { moved_to(rows, name, sku) == @joining(plan, name, sku) } by {
+    prove every at, entry in entries {
+      (rows[at].segment == name and rows[at].after == sku)
+        == plan.is_named(entry.key.segment, entry.key.after, name, sku)
+    }
+
+    prove moved_to(rows, name, sku)
+      == entries.sum(entry => if plan.is_named(entry.key.segment, entry.key.after, name, sku) {
+        entry.value
+      } else {
+        0
+      })
+  }
+
+  rows
 }

@@ -95,6 +95,17 @@ pub spec fn Plan.has_distinct_names(self) -> Bool {
     and every i in 0..@profiles.size, j in 0..i { @profiles[i].name != @profiles[j].name }
 }
 
+// A segment's position and a product's have these names in a table. None is leaving with nothing.
+pub spec fn Plan.is_named(self, segment: Size, bought: Size?, name: Text, sku: Text?) -> Bool {
+  segment < @profiles.size
+    and @profiles[segment].name == name
+    and if bought is some(product) {
+      product < @listings.size and sku == @listings[product].sku
+    } else {
+      sku is none
+    }
+}
+
 pub fn Plan.new(scenario: Scenario) -> Plan fails Problem {
   claim succeeds == is_valid(scenario)
   claim if succeeds { result.is_for(scenario, []) and result.has_distinct_names() }

@@ -1,7 +1,7 @@
 // What a report promises its caller, for claims. These terms only read what the caller gave and
 // what they get back, and call none of the code that they judge.
 
-import ./report { DayReport, ProductReport, Report, Switch }
+import ./report { Comparison, DayReport, Move, ProductReport, Report, Switch }
 import ./scenario { Scenario, Segment, facings_of }
 
 pub spec fn is_sound(report: Report, scenario: Scenario) -> Bool {
@@ -155,4 +155,38 @@ spec fn respects_choices(report: Report, scenario: Scenario) -> Bool {
         }
     }
   }
+}
+
+pub spec fn shoppers_with(switches: [Switch], segment: Text, bought: Text?) -> Int {
+  switches.sum(row => if row.segment == segment and row.bought == bought {
+    row.shoppers
+  } else {
+    0
+  })
+}
+
+pub spec fn moved_from(moves: [Move], segment: Text, bought: Text?) -> Int {
+  moves.sum(row => if row.segment == segment and row.before == bought { row.shoppers } else { 0 })
+}
+
+pub spec fn moved_to(moves: [Move], segment: Text, bought: Text?) -> Int {
+  moves.sum(row => if row.segment == segment and row.after == bought { row.shoppers } else { 0 })
+}
+
+// The moves take no more shoppers from this row than it had, and leave it with those that it has
+// now.
+pub spec fn explains_row(
+  before: [Switch],
+  moves: [Move],
+  after: [Switch],
+  segment: Text,
+  bought: Text?,
+) -> Bool {
+  stayed = shoppers_with(before, segment, bought) - moved_from(moves, segment, bought)
+  stayed >= 0 and shoppers_with(after, segment, bought) == stayed + moved_to(moves, segment, bought)
+}
+
+pub spec fn moves_explain_tables(before: [Switch], moves: [Move], after: [Switch]) -> Bool {
+  every row in moves { row.shoppers > 0 and row.before != row.after }
+    and every segment: Text, bought: Text? { explains_row(before, moves, after, segment, bought) }
 }

@@ -4,7 +4,9 @@ import ./crowd { Shopper, is_drawn_from, may_buy }
 import ./line { Line }
 import ./plan { Plan, Profile }
 import ./problem { Problem, narrow }
-import ./promises { adds_up, arrives_on_time, buyers_of, days_add_up, table_matches_till }
+import ./promises {
+  adds_up, arrives_on_time, buyers_of, days_add_up, shoppers_with, table_matches_till,
+}
 import ./report { Report, Switch }
 
 pub data Outcome { segment: Size, bought: Size? }
@@ -60,6 +62,30 @@ pub spec fn Shop.follows(self, plan: Plan) -> Bool {
   }
 }
 
+pub spec fn Shop.has_names_of(self, plan: Plan) -> Bool {
+  @profiles == plan.profiles
+    and @lines.size == plan.listings.size
+    and every at, line in @lines { line.listing.sku == plan.listings[at].sku }
+}
+
+// The shoppers who belong in the row that has these names.
+pub spec fn count_row(outcomes: Map<Outcome, Int>, plan: Plan, name: Text, sku: Text?) -> Int {
+  outcomes.entry_list()
+    .sum(entry => if plan.is_named(entry.key.segment, entry.key.bought, name, sku) {
+      entry.value
+    } else {
+      0
+    })
+}
+
+pub spec fn Shop.is_tabled_in(self, rows: [Switch]) -> Bool {
+  every plan: Plan, name: Text, sku: Text? {
+    if @has_names_of(plan) {
+      shoppers_with(rows, name, sku) == count_row(@outcomes, plan, name, sku)
+    }
+  }
+}
+
 pub spec fn Shop.shoppers_served(self) -> Int { @outcomes.values().sum() }
 
 // That many days have ended, and the next one has begun.
@@ -79,7 +105,7 @@ pub fn Shop.new(plan: Plan) -> Shop fails Problem {
   proved require plan.has_distinct_names()
   claim if succeeds { result.follows(plan) and result.shoppers_served() == 0 }
 
-  claim if succeeds { result.is_closed_after(0) }
+  claim if succeeds { result.is_closed_after(0) and result.outcomes.is_empty() }
 
   lines = plan.listings.map(listing => Line.new(listing, plan.policy))
   Shop { lines, profiles: plan.profiles }
@@ -122,6 +148,12 @@ pub fn Shop.serve(edit self, shopper: Shopper) -> Size? {
   claim is_best_choice(result, old @lines, shopper)
   claim has_sold_only(result, @lines, old @lines, shopper)
   claim @shoppers_served() == (old self).shoppers_served() + 1
+  claim every plan: Plan, name: Text, sku: Text? {
+    count_row(@outcomes, plan, name, sku)
+      == count_row(old @outcomes, plan, name, sku)
+        + if plan.is_named(shopper.segment, result, name, sku) { 1 } else { 0 }
+  }
+
   claim every at, line in @lines {
     line.is_open and line.past_days.size == (old @lines)[at].past_days.size
   }
@@ -210,7 +242,9 @@ pub fn Shop.report(self) -> Report fails Problem {
       and every row in result.switches { row.shoppers > 0 }
   }
 
-  claim if succeeds { table_matches_till(result) }
+  claim if succeeds {
+    table_matches_till(result) and @is_tabled_in(result.switches)
+  }
 
   claim if succeeds {
     every row in result.switches {
@@ -236,6 +270,7 @@ pub fn Shop.report(self) -> Report fails Problem {
 fn Shop.switches(self) -> List<Switch> {
   claim result.sum(row => row.shoppers) == @shoppers_served()
   claim every row in result { row.shoppers > 0 }
+  claim @is_tabled_in(result)
   claim every line in @lines { line.stock.sold == buyers_of(result, line.listing.sku) }
   claim every row in result {
     any profile in @profiles { is_row_for(row, profile, @lines) }
@@ -257,6 +292,24 @@ fn Shop.switches(self) -> List<Switch> {
 
     prove buyers_of(rows, line.listing.sku)
       == entries.sum(entry => if entry.key.bought == product { entry.value } else { 0 })
+  }
+
+  prove every plan: Plan, name: Text, sku: Text? {
+    if @has_names_of(plan) {
+      shoppers_with(rows, name, sku) == count_row(@outcomes, plan, name, sku)
+    }
+  } by {
+    prove every at, entry in entries {
+      (rows[at].segment == name and rows[at].bought == sku)
+        == plan.is_named(entry.key.segment, entry.key.bought, name, sku)
+    }
+
+    prove shoppers_with(rows, name, sku)
+      == entries.sum(entry => if plan.is_named(entry.key.segment, entry.key.bought, name, sku) {
+        entry.value
+      } else {
+        0
+      })
   }
 
   rows
