@@ -4,7 +4,8 @@ import ./src/crowd { Crowd }
 import ./src/moves { Moves }
 import ./src/plan { Plan }
 import ./src/problem { Problem, narrow }
-import ./src/promises { is_sound, moves_explain_tables }
+import ./src/promises { accounts_for_drop, is_sound, moves_explain_tables }
+import ./src/proofs/reports { drop_is_accounted_for, report_is_sound }
 import ./src/report { Comparison, Report }
 import ./src/scenario { Scenario }
 import ./src/shop { Shop }
@@ -14,7 +15,7 @@ import ./src/valid { is_valid, is_valid_drop }
 export fn simulate(scenario: Scenario) -> Report fails Problem {
   // A valid scenario is only refused for a total that doesn't fit in 64 bits.
   claim if is_valid(scenario) { succeeds or narrow failed _ } else { fails }
-  claim if succeeds { is_sound(result, scenario) }
+  claim if succeeds { is_sound(result, scenario, []) }
 
   // So all that's claimed of a Shop's steps is about the caller's own numbers.
   claim before Shop.new(set_up) { set_up.is_for(scenario, []) }
@@ -36,7 +37,9 @@ export fn simulate(scenario: Scenario) -> Report fails Problem {
     shop.close_day()
   }
 
-  shop.report()
+  report = shop.report()
+  proof report_is_sound(report, shop, plan, scenario, [])
+  report
 }
 
 // Runs the scenario with and without the products whose SKUs are given. Each shopper visits both
@@ -49,13 +52,14 @@ export fn compare(scenario: Scenario, dropped_skus: [Text]) -> Comparison fails 
   }
 
   claim if succeeds {
-    is_sound(result.before, scenario) and is_sound(result.after, scenario)
+    is_sound(result.before, scenario, []) and is_sound(result.after, scenario, dropped_skus)
   }
 
   claim if succeeds {
     moves_explain_tables(result.before.switches, result.moves, result.after.switches)
   }
 
+  claim if succeeds { accounts_for_drop(result, dropped_skus) }
   claim if succeeds {
     result.margin_change == result.after.margin - result.before.margin
   }
@@ -67,6 +71,7 @@ export fn compare(scenario: Scenario, dropped_skus: [Text]) -> Comparison fails 
   plan = Plan.new(scenario)
   dropped = plan.find_dropped(dropped_skus)
   reduced_plan = plan.without(dropped)
+  prove reduced_plan.is_for(scenario, dropped_skus)
 
   var crowd = Crowd.new(plan.profiles, plan.seed), moves = Moves.new()
   var full = Shop.new(plan), reduced = Shop.new(reduced_plan)
@@ -75,6 +80,7 @@ export fn compare(scenario: Scenario, dropped_skus: [Text]) -> Comparison fails 
     invariant full.shoppers_served() == plan.shoppers_per_day[..day].sum()
     invariant reduced.shoppers_served() == full.shoppers_served()
     invariant moves.lead(full.outcomes, reduced.outcomes, plan)
+    invariant moves.include_buyers(dropped, full.outcomes)
 
     full.open_day()
     reduced.open_day()
@@ -83,6 +89,7 @@ export fn compare(scenario: Scenario, dropped_skus: [Text]) -> Comparison fails 
       invariant full.shoppers_served() == plan.shoppers_per_day[..day].sum() + served
       invariant reduced.shoppers_served() == full.shoppers_served()
       invariant moves.lead(full.outcomes, reduced.outcomes, plan)
+      invariant moves.include_buyers(dropped, full.outcomes)
 
       shopper = crowd.next()
       moves.record(shopper.segment, full.serve(shopper), reduced.serve(shopper))
@@ -94,11 +101,17 @@ export fn compare(scenario: Scenario, dropped_skus: [Text]) -> Comparison fails 
 
   before = full.report()
   after = reduced.report()
-  Comparison {
+  proof report_is_sound(before, full, plan, scenario, [])
+  proof report_is_sound(after, reduced, reduced_plan, scenario, dropped_skus)
+
+  comparison = Comparison {
     margin_change: narrow(i128(after.margin) - before.margin, "the change in margin"),
     before,
     after,
     dropped: dropped.map(product => moves.fate_of(product, plan)),
     moves: moves.rows(plan),
   }
+
+  proof drop_is_accounted_for(comparison, full, moves, plan, dropped, dropped_skus)
+  comparison
 }

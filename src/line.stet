@@ -20,7 +20,7 @@ pub type Line {
   pub readonly stock: Stock,
   orders: Orders,
   forecast: Forecast,
-  opening_cases: ProofOnly<Total> = proof_only(0),
+  pub readonly opening_cases: ProofOnly<Total> = proof_only(0),
   today: DayReport = DayReport {},
   pub readonly past_days: List<DayReport> = [],
   // Whether it's between open_day and close_day. Callers have to prove that they keep to that
@@ -88,7 +88,7 @@ spec fn Line.next_morning(self) -> Int {
 }
 
 pub spec fn Line.has_same_terms(self, other: Line) -> Bool {
-  @listing == other.listing and @policy == other.policy
+  @listing == other.listing and @policy == other.policy and @opening_cases == other.opening_cases
 }
 
 // The reorder rule, in README.md's words. This is how far the usable stock is below its target, if
@@ -230,20 +230,21 @@ fn Line.usable_stock(self, due_day: Int) -> Int {
   @stock.on_hand() - expiring + min(expiring, @forecast.over(due_day - @stock.today))
 }
 
+// The row has this product's own figures, and they hang together.
+pub spec fn Line.is_reported_in(self, row: ProductReport) -> Bool {
+  row.sku == @listing.sku
+    and row.sold == @stock.sold
+    and row.days == @past_days
+    and row.cases_ordered >= @opening_cases
+    and (@listing.facings > 0 or (row.cases_ordered == 0 and row.received == 0 and row.sold == 0))
+    and adds_up(row, @listing.price, @listing.cost, @listing.case_size)
+    and days_add_up(row)
+    and arrives_on_time(row, @listing.case_size, @listing.delivery_days)
+}
+
 pub fn Line.report(self) -> ProductReport fails Problem {
   proved require not @is_open
-  claim if succeeds {
-    result.sold == @stock.sold and result.days == @past_days and days_add_up(result)
-  }
-
-  claim if succeeds {
-    arrives_on_time(result, @listing.case_size, @listing.delivery_days)
-  }
-
-  claim if succeeds {
-    result.sku == @listing.sku
-      and adds_up(result, @listing.price, @listing.cost, @listing.case_size)
-  }
+  claim if succeeds { @is_reported_in(result) }
 
   revenue = i128(@stock.sold) * @listing.price
   waste_cost = i128(@stock.discarded) * @listing.cost

@@ -1,9 +1,9 @@
 // The shoppers who bought one thing from the full shelf, and another from the reduced one.
 
 import ./plan { Plan }
-import ./promises { moved_from, moved_to }
+import ./promises { former_buyers, moved_from, moved_to }
 import ./report { DroppedProduct, Move }
-import ./shop { Outcome, count_row, table_position }
+import ./shop { Outcome, count_buyers, count_row, table_position }
 
 data Change { segment: Size, before: Size?, after: Size? }
 
@@ -37,6 +37,24 @@ pub spec fn Moves.lead(self, from: Map<Outcome, Int>, to: Map<Outcome, Int>, pla
   }
 }
 
+// The product's buyers who now buy something else, or with is_lost, nothing.
+pub spec fn Moves.giving_up(self, product: Int, is_lost: Bool) -> Int {
+  @shoppers.entry_list()
+    .sum(entry => if entry.key.before == product and (entry.key.after is none) == is_lost {
+      entry.value
+    } else {
+      0
+    })
+}
+
+// Every buyer of these products on the full shelf did something else on the reduced one.
+pub spec fn Moves.include_buyers(self, dropped: [Size], full: Map<Outcome, Int>) -> Bool {
+  every product in dropped {
+    @giving_up(product, is_lost: false) + @giving_up(product, is_lost: true)
+      == count_buyers(full, product)
+  }
+}
+
 pub fn Moves.new() -> Moves { Moves { shoppers: Map() } }
 
 pub fn Moves.record(edit self, segment: Size, before: Size?, after: Size?) {
@@ -52,6 +70,12 @@ pub fn Moves.record(edit self, segment: Size, before: Size?, after: Size?) {
         + if before != after and plan.is_named(segment, after, name, sku) { 1 } else { 0 }
   }
 
+  claim every product: Size, is_lost: Bool {
+    @giving_up(product, is_lost)
+      == (old self).giving_up(product, is_lost)
+        + if before != after and before == product and (after is none) == is_lost { 1 } else { 0 }
+  }
+
   if before != after {
     @shoppers.get_or_insert(Change { segment, before, after }, 0) += 1
   }
@@ -59,6 +83,10 @@ pub fn Moves.record(edit self, segment: Size, before: Size?, after: Size?) {
 
 // Says where a dropped product's buyers went.
 pub fn Moves.fate_of(self, product: Size, plan: Plan) -> DroppedProduct {
+  claim product < plan.listings.size and result.sku == plan.listings[product].sku
+  claim result.moved == @giving_up(product, is_lost: false)
+  claim result.lost == @giving_up(product, is_lost: true)
+
   var fate = DroppedProduct { sku: plan.listings[product].sku, moved: 0, lost: 0 }
   for change, shoppers in @shoppers {
     if change.before != product { continue }
@@ -73,6 +101,10 @@ pub fn Moves.rows(self, plan: Plan) -> List<Move> {
   claim every row in result { row.shoppers > 0 and row.before != row.after }
   claim every name: Text, sku: Text? { moved_from(result, name, sku) == @leaving(plan, name, sku) }
   claim every name: Text, sku: Text? { moved_to(result, name, sku) == @joining(plan, name, sku) }
+
+  claim every product in 0..plan.listings.size, is_lost: Bool {
+    former_buyers(result, plan.listings[product].sku, is_lost) == @giving_up(product, is_lost)
+  }
 
   var entries = @shoppers.entry_list()
   entries.sort_by(
@@ -113,6 +145,24 @@ pub fn Moves.rows(self, plan: Plan) -> List<Move> {
       } else {
         0
       })
+  }
+
+  prove every product in 0..plan.listings.size, is_lost: Bool {
+    former_buyers(rows, plan.listings[product].sku, is_lost) == @giving_up(product, is_lost)
+  } by {
+    prove every at, entry in entries {
+      (rows[at].before == plan.listings[product].sku) == (entry.key.before == product)
+        and (rows[at].after is none) == (entry.key.after is none)
+    }
+
+    prove former_buyers(rows, plan.listings[product].sku, is_lost)
+      == entries.sum(
+        entry => if entry.key.before == product and (entry.key.after is none) == is_lost {
+          entry.value
+        } else {
+          0
+        }
+      )
   }
 
   rows

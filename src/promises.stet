@@ -4,8 +4,10 @@
 import ./report { Comparison, DayReport, Move, ProductReport, Report, Switch }
 import ./scenario { Scenario, Segment, facings_of }
 
-pub spec fn is_sound(report: Report, scenario: Scenario) -> Bool {
+pub spec fn is_sound(report: Report, scenario: Scenario, dropped_skus: [Text]) -> Bool {
+  opaque
   balances(report, scenario)
+    and stocks_the_range(report, scenario, dropped_skus)
     and days_match_totals(report, scenario)
     and respects_dates_and_space(report, scenario)
     and counts_every_shopper(report, scenario)
@@ -33,6 +35,18 @@ spec fn balances(report: Report, scenario: Scenario) -> Bool {
         and adds_up(report.products[at], product.price, product.cost, product.case_size)
         and arrives_on_time(report.products[at], product.case_size, product.delivery_days)
     }
+}
+
+// A product that has no width, or was dropped, is never ordered or sold. Every other is ordered.
+spec fn stocks_the_range(report: Report, scenario: Scenario, dropped_skus: [Text]) -> Bool {
+  report.products.size == scenario.products.size and every at, product in scenario.products {
+    row = report.products[at]
+    if product.shelf_width == 0 or dropped_skus.has(product.sku) {
+      row.cases_ordered == 0 and row.received == 0 and row.sold == 0
+    } else {
+      row.cases_ordered > 0
+    }
+  }
 }
 
 // What was in stock on the night before that day. Days are counted from 0 here.
@@ -189,4 +203,26 @@ pub spec fn explains_row(
 pub spec fn moves_explain_tables(before: [Switch], moves: [Move], after: [Switch]) -> Bool {
   every row in moves { row.shoppers > 0 and row.before != row.after }
     and every segment: Text, bought: Text? { explains_row(before, moves, after, segment, bought) }
+}
+
+// The product's buyers who now buy something else, or with is_lost, nothing.
+pub spec fn former_buyers(moves: [Move], sku: Text, is_lost: Bool) -> Int {
+  moves.sum(row => if row.before == sku and (row.after is none) == is_lost {
+    row.shoppers
+  } else {
+    0
+  })
+}
+
+// Each of a dropped product's sales has either moved or been lost, as the moves say.
+pub spec fn accounts_for_drop(comparison: Comparison, dropped_skus: [Text]) -> Bool {
+  opaque
+  comparison.dropped.size == dropped_skus.size and every at, fate in comparison.dropped {
+    fate.sku == dropped_skus[at]
+      and fate.moved == former_buyers(comparison.moves, fate.sku, is_lost: false)
+      and fate.lost == former_buyers(comparison.moves, fate.sku, is_lost: true)
+      and any product in comparison.before.products {
+        product.sku == fate.sku and product.sold == fate.moved + fate.lost
+      }
+  }
 }

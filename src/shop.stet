@@ -4,9 +4,7 @@ import ./crowd { Shopper, is_drawn_from, may_buy }
 import ./line { Line }
 import ./plan { Plan, Profile }
 import ./problem { Problem, narrow }
-import ./promises {
-  adds_up, arrives_on_time, buyers_of, days_add_up, shoppers_with, table_matches_till,
-}
+import ./promises { buyers_of, shoppers_with, table_matches_till }
 import ./report { Report, Switch }
 
 pub data Outcome { segment: Size, bought: Size? }
@@ -22,12 +20,14 @@ pub type Shop {
   // Each pack that was sold has its buyer in the table.
   claim every product, line in @lines { line.stock.sold == count_buyers(@outcomes, product) }
   claim every i in 0..@lines.size, j in 0..i { @lines[i].listing.sku != @lines[j].listing.sku }
+  // Each product that has a width opened with an order.
+  claim every line in @lines { line.listing.facings == 0 or line.opening_cases > 0 }
   // It keeps the terms that it was set up with.
   claim every method {
     @profiles == old @profiles and have_same_terms(@lines, old @lines)
   }
 
-spec fn count_buyers(outcomes: Map<Outcome, Int>, product: Int) -> Int {
+pub spec fn count_buyers(outcomes: Map<Outcome, Int>, product: Int) -> Int {
   outcomes.entry_list().sum(entry => if entry.key.bought == product { entry.value } else { 0 })
 }
 
@@ -147,6 +147,15 @@ pub fn Shop.serve(edit self, shopper: Shopper) -> Size? {
   proved require is_drawn_from(shopper, @profiles[shopper.segment])
   claim is_best_choice(result, old @lines, shopper)
   claim has_sold_only(result, @lines, old @lines, shopper)
+  claim if result is some(product) {
+    product < @lines.size and @lines[product].listing.facings > 0
+  }
+
+  claim every product: Size {
+    count_buyers(@outcomes, product)
+      == count_buyers(old @outcomes, product) + if result == product { 1 } else { 0 }
+  }
+
   claim @shoppers_served() == (old self).shoppers_served() + 1
   claim every plan: Plan, name: Text, sku: Text? {
     count_row(@outcomes, plan, name, sku)
@@ -211,46 +220,22 @@ fn sell_best_choice(edit lines: [Line], shopper: Shopper) -> Size? {
   none
 }
 
+pub spec fn Shop.is_reported_in(self, report: Report) -> Bool {
+  opaque
+  report.products.size == @lines.size
+    and every at, line in @lines { line.is_reported_in(report.products[at]) }
+    and report.margin == report.products.sum(product => product.margin)
+    and report.waste_cost == report.products.sum(product => product.waste_cost)
+    and report.switches.sum(row => row.shoppers) == @shoppers_served()
+    and table_matches_till(report)
+    and every row in report.switches {
+      row.shoppers > 0 and any profile in @profiles { is_row_for(row, profile, @lines) }
+    }
+}
+
 pub fn Shop.report(self) -> Report fails Problem {
   proved require every line in @lines { not line.is_open }
-  claim if succeeds {
-    result.products.size == @lines.size and every at in 0..@lines.size {
-      result.products[at].sku == @lines[at].listing.sku
-        and result.products[at].days == @lines[at].past_days
-        and days_add_up(result.products[at])
-        and arrives_on_time(
-          result.products[at],
-          @lines[at].listing.case_size,
-          @lines[at].listing.delivery_days,
-        )
-        and adds_up(
-          result.products[at],
-          @lines[at].listing.price,
-          @lines[at].listing.cost,
-          @lines[at].listing.case_size,
-        )
-    }
-  }
-
-  claim if succeeds {
-    result.margin == result.products.sum(product => product.margin)
-      and result.waste_cost == result.products.sum(product => product.waste_cost)
-  }
-
-  claim if succeeds {
-    result.switches.sum(row => row.shoppers) == @shoppers_served()
-      and every row in result.switches { row.shoppers > 0 }
-  }
-
-  claim if succeeds {
-    table_matches_till(result) and @is_tabled_in(result.switches)
-  }
-
-  claim if succeeds {
-    every row in result.switches {
-      any profile in @profiles { is_row_for(row, profile, @lines) }
-    }
-  }
+  claim if succeeds { @is_reported_in(result) and @is_tabled_in(result.switches) }
 
   products = @lines.map(line => line.report())
   var margin = i128(0), waste_cost = i128(0)
