@@ -68,6 +68,10 @@ export fn compare(scenario: Scenario, dropped_skus: [Text]) -> Comparison fails 
     set_up.is_for(scenario, []) or set_up.is_for(scenario, dropped_skus)
   }
 
+  // Each shelf gets the shopper who has just come, and no other.
+  claim before Shop.serve(_, visitor) { last Crowd.next returned drawn and drawn == visitor }
+  claim before Crowd.next(_) { Shop.serve.calls.size == 2 * Crowd.next.calls.size }
+
   plan = Plan.new(scenario)
   dropped = plan.find_dropped(dropped_skus)
   reduced_plan = plan.without(dropped)
