@@ -73,9 +73,9 @@ pub type Line {
 // Over any stretch of days, there are no more packs with those days' dates than came on them.
 spec fn is_dated_by_arrival(stock: Stock, days: [DayReport]) -> Bool {
   opaque
-  life = stock.life_days
-  every to in -life..=days.size, from in -life..=to {
-    stock.packs_dated(from + life, to + life) <= received_between(days, from, to)
+  every from: Int, to: Int {
+    stock.packs_dated(from, to)
+      <= received_between(days, from - stock.life_days, to - stock.life_days)
   }
 }
 

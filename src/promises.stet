@@ -102,7 +102,8 @@ pub spec fn arrives_on_time(row: ProductReport, case_size: Int, delivery_days: I
 // The packs that came from the first of these days up to, but not on, the other.
 pub spec fn received_between(days: [DayReport], from: Int, to: Int) -> Int {
   start = max(from, 0)
-  if start <= to <= days.size { days[start..to].sum(day => day.received) } else { 0 }
+  end = min(to, days.size)
+  if start <= end { days[start..end].sum(day => day.received) } else { 0 }
 }
 
 // A day only sells packs that are young enough, only discards those whose last day it is, and keeps

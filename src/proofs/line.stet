@@ -11,6 +11,11 @@ proof fn same_deliveries_same_sums(a: [DayReport], b: [DayReport], from: Int, to
   claim received_between(a, from, to) == received_between(b, from, to)
 }
 
+proof fn one_more_delivery(days: [DayReport], day: DayReport, from: Int, to: Int) {
+  claim received_between(days + [day], from, to)
+    == received_between(days, from, to) + if from <= days.size < to { day.received } else { 0 }
+}
+
 proof fn stays_dated(was: Stock, now: Stock, days: [DayReport], later: [DayReport]) {
   spec life = was.life_days
 
@@ -19,10 +24,10 @@ proof fn stays_dated(was: Stock, now: Stock, days: [DayReport], later: [DayRepor
 
   claim is_dated_by_arrival(now, later)
 
-  prove every to in -life..=days.size, from in -life..=to {
-    now.packs_dated(from + life, to + life) <= received_between(later, from, to)
+  prove every from: Int, to: Int {
+    now.packs_dated(from, to) <= received_between(later, from - life, to - life)
   } by {
-    same_deliveries_same_sums(days, later, from, to)
+    same_deliveries_same_sums(days, later, from - life, to - life)
   }
 }
 
@@ -54,22 +59,19 @@ proof fn morning_keeps_dates(
   require is_dated_by_arrival(night, days + [DayReport {}]), night.today == days.size + 1
   require delivered.life_days == life, refilled.life_days == life, refilled.is_within(delivered)
   require today.received >= 0
-  require every to in -life..=night.today, from in -life..=to {
-    delivered.packs_dated(from + life, to + life)
-      == night.packs_dated(from + life, to + life)
-        + if from <= days.size < to { today.received } else { 0 }
+  require every from: Int, to: Int {
+    delivered.packs_dated(from, to)
+      == night.packs_dated(from, to)
+        + if from <= days.size + life < to { today.received } else { 0 }
   }
 
   claim is_dated_by_arrival(refilled, days + [today])
 
-  prove every to in -life..=night.today, from in -life..=to {
-    refilled.packs_dated(from + life, to + life) <= received_between(days + [today], from, to)
+  prove every from: Int, to: Int {
+    refilled.packs_dated(from, to) <= received_between(days + [today], from - life, to - life)
   } by {
-    prove refilled.packs_dated(from + life, to + life)
-      <= delivered.packs_dated(from + life, to + life)
-    prove received_between(days + [today], from, to)
-      == received_between(days + [DayReport {}], from, to)
-        + if from <= days.size < to { today.received } else { 0 }
+    one_more_delivery(days, DayReport {}, from - life, to - life)
+    one_more_delivery(days, today, from - life, to - life)
   }
 }
 
@@ -86,7 +88,7 @@ proof fn night_keeps_dates(
   spec so_far = days + [today]
   spec next = days + [tonight] + [DayReport {}]
 
-  require evening.today == days.size + 1, morning.today == evening.today + 1
+  require days.size <= 1 << 56, evening.today == days.size + 1, morning.today == evening.today + 1
   require morning.life_days == life, morning.is_within(evening)
   require keeps_dates(days, life), is_dated_by_arrival(evening, so_far)
   require tonight.received == today.received
@@ -96,31 +98,17 @@ proof fn night_keeps_dates(
 
   claim keeps_dates(days + [tonight], life) and is_dated_by_arrival(morning, next)
 
-  prove evening.packs_dated(oldest + life, oldest + 1 + life)
-    <= received_between(so_far, oldest, oldest + 1)
-  prove tonight.in_stock == morning.packs_dated(oldest + 1 + life, morning.today + life)
-  prove every to in -life..=evening.today, from in -life..=to {
-    morning.packs_dated(from + life, to + life) <= received_between(next, from, to)
+  prove every from: Int, to: Int {
+    morning.packs_dated(from, to) <= received_between(next, from - life, to - life)
   } by {
-    prove morning.packs_dated(from + life, to + life) <= evening.packs_dated(from + life, to + life)
-    same_deliveries_same_sums(so_far, days + [tonight], from, to)
-    prove received_between(next, from, to) == received_between(so_far, from, to)
+    same_deliveries_same_sums(so_far, days + [tonight], from - life, to - life)
+    one_more_delivery(days + [tonight], DayReport {}, from - life, to - life)
   }
 
-  prove every from in -life..=evening.today {
-    morning.packs_dated(from + life, morning.today + life)
-      <= received_between(next, from, morning.today)
-  } by {
-    prove morning.packs_dated(from + life, morning.today + life)
-      <= evening.packs_dated(from + life, morning.today + life)
-    prove evening.packs_dated(from + life, morning.today + life)
-      == evening.packs_dated(from + life, evening.today + life)
-    prove received_between(next, from, morning.today)
-      == received_between(so_far, from, evening.today)
-  }
-
-  prove tonight.in_stock <= received_between(next, oldest + 1, morning.today)
-  prove tonight.in_stock <= received_between(so_far, oldest + 1, evening.today)
+  prove tonight.discarded <= received_between(so_far, oldest, oldest + 1)
+  prove tonight.in_stock == morning.packs_dated(morning.today, morning.today + life)
+  prove tonight.in_stock <= evening.packs_dated(morning.today, morning.today + life)
+  prove tonight.in_stock <= received_between(so_far, oldest + 1, morning.today)
   keeps_dates_tonight(days, today, tonight, life)
 }
 
@@ -136,7 +124,15 @@ proof fn keeps_dates_tonight(days: [DayReport], today: DayReport, tonight: DayRe
 
   same_deliveries_same_sums(days + [today], days + [tonight], oldest, oldest + 1)
   same_deliveries_same_sums(days + [today], days + [tonight], oldest + 1, days.size + 1)
-  prove every at in 0..days.size { keeps_dates_on(days + [tonight], at, life) }
+  prove every at in 0..days.size { keeps_dates_on(days + [tonight], at, life) } by {
+    prove keeps_dates_on(days, at, life)
+    one_more_delivery(days, tonight, at + 1 - life, at + 1)
+    one_more_delivery(days, tonight, at + 1 - life, at + 2 - life)
+    one_more_delivery(days, tonight, at + 2 - life, at + 1)
+  }
+
+  one_more_delivery(days, tonight, oldest, days.size + 1)
+
   prove days.size == 0 or keeps_dates_on(days, days.size - 1, life)
   prove keeps_dates_on(days + [tonight], days.size, life)
 }
