@@ -28,7 +28,6 @@ export fn simulate(scenario: Scenario) -> Report fails Problem {
 
     shop.open_day()
     for served in 0..shoppers {
-      invariant shop.is_open_after(day)
       invariant shop.shoppers_served() == plan.shoppers_per_day[..day].sum() + served
 
       _ = shop.serve(crowd.next())

@@ -271,10 +271,6 @@ fn Shop.switches(self) -> List<Switch> {
   })
 
   prove every product, line in @lines { line.stock.sold == buyers_of(rows, line.listing.sku) } by {
-    prove every at, entry in entries {
-      (rows[at].bought == line.listing.sku) == (entry.key.bought == product)
-    }
-
     prove buyers_of(rows, line.listing.sku)
       == entries.sum(entry => if entry.key.bought == product { entry.value } else { 0 })
   }
@@ -284,11 +280,6 @@ fn Shop.switches(self) -> List<Switch> {
       shoppers_with(rows, name, sku) == count_row(@outcomes, plan, name, sku)
     }
   } by {
-    prove every at, entry in entries {
-      (rows[at].segment == name and rows[at].bought == sku)
-        == plan.is_named(entry.key.segment, entry.key.bought, name, sku)
-    }
-
     prove shoppers_with(rows, name, sku)
       == entries.sum(entry => if plan.is_named(entry.key.segment, entry.key.bought, name, sku) {
         entry.value

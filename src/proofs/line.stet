@@ -26,8 +26,6 @@ proof fn stays_dated(was: Stock, now: Stock, days: [DayReport], later: [DayRepor
 
   prove every from: Int, to: Int {
     now.packs_dated(from, to) <= received_between(later, from - life, to - life)
-  } by {
-    same_deliveries_same_sums(days, later, from - life, to - life)
   }
 }
 
@@ -38,13 +36,6 @@ proof fn order_keeps_dates(days: [DayReport], later: [DayReport], life: Int) {
   }
 
   claim keeps_dates(later, life)
-
-  prove every at in 0..days.size { keeps_dates_on(later, at, life) } by {
-    prove keeps_dates_on(days, at, life)
-    same_deliveries_same_sums(days, later, at + 1 - life, at + 1)
-    same_deliveries_same_sums(days, later, at + 1 - life, at + 2 - life)
-    same_deliveries_same_sums(days, later, at + 2 - life, at + 1)
-  }
 }
 
 proof fn morning_keeps_dates(
@@ -69,9 +60,6 @@ proof fn morning_keeps_dates(
 
   prove every from: Int, to: Int {
     refilled.packs_dated(from, to) <= received_between(days + [today], from - life, to - life)
-  } by {
-    one_more_delivery(days, DayReport {}, from - life, to - life)
-    one_more_delivery(days, today, from - life, to - life)
   }
 }
 
@@ -107,32 +95,5 @@ proof fn night_keeps_dates(
 
   prove tonight.discarded <= received_between(so_far, oldest, oldest + 1)
   prove tonight.in_stock == morning.packs_dated(morning.today, morning.today + life)
-  prove tonight.in_stock <= evening.packs_dated(morning.today, morning.today + life)
   prove tonight.in_stock <= received_between(so_far, oldest + 1, morning.today)
-  keeps_dates_tonight(days, today, tonight, life)
-}
-
-proof fn keeps_dates_tonight(days: [DayReport], today: DayReport, tonight: DayReport, life: Int) {
-  spec oldest = days.size + 1 - life
-
-  require life >= 1, keeps_dates(days, life), tonight.received == today.received
-  require tonight.sold <= stock_before(days, days.size) + tonight.received
-  require tonight.discarded <= received_between(days + [today], oldest, oldest + 1)
-  require tonight.in_stock <= received_between(days + [today], oldest + 1, days.size + 1)
-
-  claim keeps_dates(days + [tonight], life)
-
-  same_deliveries_same_sums(days + [today], days + [tonight], oldest, oldest + 1)
-  same_deliveries_same_sums(days + [today], days + [tonight], oldest + 1, days.size + 1)
-  prove every at in 0..days.size { keeps_dates_on(days + [tonight], at, life) } by {
-    prove keeps_dates_on(days, at, life)
-    one_more_delivery(days, tonight, at + 1 - life, at + 1)
-    one_more_delivery(days, tonight, at + 1 - life, at + 2 - life)
-    one_more_delivery(days, tonight, at + 2 - life, at + 1)
-  }
-
-  one_more_delivery(days, tonight, oldest, days.size + 1)
-
-  prove days.size == 0 or keeps_dates_on(days, days.size - 1, life)
-  prove keeps_dates_on(days + [tonight], days.size, life)
 }

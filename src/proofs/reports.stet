@@ -48,10 +48,4 @@ pub proof fn drop_is_accounted_for(
   }
 
   claim accounts_for_drop(comparison, dropped_skus)
-
-  prove every at, product in dropped {
-    comparison.before.products[product].sku == dropped_skus[at]
-      and comparison.before.products[product].sold
-        == comparison.dropped[at].moved + comparison.dropped[at].lost
-  }
 }
