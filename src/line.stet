@@ -20,11 +20,11 @@ pub type Line {
   pub readonly stock: Stock,
   orders: Orders,
   forecast: Forecast,
+  // The one order that isn't in any day's figures.
   pub readonly opening_cases: ProofOnly<Total> = proof_only(0),
   today: DayReport = DayReport {},
   pub readonly past_days: List<DayReport> = [],
-  // Whether it's between open_day and close_day. Callers have to prove that they keep to that
-  // order.
+  // Whether it's between open_day and close_day. Callers have to prove that they keep that order.
   pub readonly is_open: ProofOnly<Bool> = proof_only(false),
 }
   // Stock only ever comes from whole cases that were ordered.
@@ -118,9 +118,9 @@ pub spec fn Line.has_ordered_tonight(self) -> Bool {
 
 // Starts with an ordinary order that's due on the first morning, so the shelf doesn't open empty.
 pub fn Line.new(listing: Listing, policy: Policy) -> Line fails Problem {
-  claim if succeeds {
-    result.listing == listing and result.past_days == [] and not result.is_open
-  }
+  claim if succeeds { result.listing == listing and result.policy == policy }
+  claim if succeeds { result.past_days == [] and not result.is_open }
+  claim if succeeds { result.has_ordered_just_enough(result.opening_cases, 1) }
 
   var line = Line {
     listing,
