@@ -57,19 +57,39 @@ fmt.Printf("%+v\n", comparison.Dropped) // [{SKU:fig Moved:7 Lost:6}]
 The target is the expected sales for the delivery days and the safety days, plus one pack for each facing. Expected sales are the average of the last few days at the till, times the days, rounded up. A pack that will expire before the order arrives is only usable as far as sales are expected by then. The shelf opens with one such order, which arrives on the first morning.
 
 ## What's proved
-In every report that `Simulate` or `Compare` returns:
-- Each product's received packs equal those in stock, sold and discarded.
-- What was received is a whole number of cases: those ordered, less those still on the way.
-- Revenue, waste and margin follow from those counts and your prices, and the totals are their sums.
-- The table of switches adds up to the number of shoppers, and no row has a purchase that its segment doesn't accept.
+[src/promises.stet](src/promises.stet) states the first two lists, in terms of what you pass in and what you get back.
 
-At each step inside a run:
+In every report that `Simulate` or `Compare` returns:
+- Each product's received packs equal those in stock, sold and discarded. Each day's stock follows from the day before, and the days add up to those totals.
+- What was received is a whole number of cases: those ordered, less those still on the way. Each night's order arrives in full after your delivery days, and nothing else arrives but the opening order.
+- No day sells more than fits in your shelf width, or more than was delivered within your product's life. No day discards more than the delivery whose last day it is, or keeps more overnight than came after that one.
+- A product that has no width is never ordered or sold, and every other is ordered unless it was dropped.
+- Revenue, waste and margin follow from those counts and your prices, and the totals are their sums.
+- The table of switches adds up to the number of shoppers, and its rows for a product add up to what that product sold. No row has a purchase that its segment doesn't accept, or one whose whole life is too short for them.
+
+In every comparison:
+- The moves lead from the table before to the table after, row by row, and never take more shoppers from a row than it had.
+- A dropped product's moved and lost sales are those that the moves show, and add up to what it sold before. It's never ordered or sold after.
+- The change in margin is the difference between the two reports' margins.
+
+At each step inside a run, on the numbers that you gave:
+- A day opens, serves its shoppers and closes, in that order. In a comparison, both shelves get each shopper who comes.
 - No pack past its date is in stock or sold, and a night's discards are just the packs whose last day it was.
-- A shelf never holds more than its capacity, and a refill fills it as far as the stock allows.
+- A shelf never holds more than its capacity, and each morning it's filled as far as the stock allows.
+- A shopper's choices are their segment's favorite and then some of its substitutes, in its order. They insist on its days left. A share of 0, and 0 or 100 percent, are exact.
 - A shopper buys the best of their own choices that's on offer with a date they accept, and leaves with nothing only if none is. They get the oldest pack on the shelf, or the freshest if they reach behind.
-- An order is the fewest cases that, with those on the way, cover the packs needed. Working out how many are needed is only tested.
+- Each order is the fewest cases that, with those on the way, bring the usable stock up to the target, as "A day at the shelf" defines them.
+
+A scenario or a drop that breaks the rules in [src/valid.stet](src/valid.stet) is always refused. Any other is only refused by the check that a total fits in 64 bits, which runs on every call and gives `ErrTooLarge`.
 
 ## What's only tested
-The order of a day's steps, the forecast and the target, the delivery delay, the daily figures, that the table's rows match each product's sales, and a comparison's moves are all compared with a slow model that follows every pack, on 500 random scenarios. The shoppers' proportions, which scenarios are accepted, and all of the Go code have tests of their own.
+Whole reports and comparisons are checked against a slow model that draws its own shoppers and follows every pack, on 500 random scenarios. That's what covers:
+- that the shelf is filled with the oldest packs first
+- that each day gets its own number of shoppers, drawn from your seed
+- that each row of moves pairs a shopper's own two purchases, since what's proved is how many leave and join each row of the table
+- that a table's rows are in order, and none is repeated
+- that a comparison's two reports are just what `Simulate` would return
 
-The proofs are about calls that return a report. Input ranges and the size of totals are checked on every call, and give an error. That a valid scenario never stops on an overflow or a bad index is only tested, and would give `ErrStopped`.
+The shoppers' proportions, which error a bad scenario gets, and all of the Go code have tests of their own.
+
+The proofs are about calls that return. That a valid scenario never stops on an overflow or a bad index is only tested, and would give `ErrStopped`.
