@@ -57,7 +57,7 @@ fmt.Printf("%+v\n", comparison.Dropped) // [{SKU:fig Moved:7 Lost:6}]
 The target is the expected sales for the delivery days and the safety days, plus one pack for each facing. Expected sales are the average of the last few days at the till, times the days, rounded up. A pack that will expire before the order arrives is only usable as far as sales are expected by then. The shelf opens with one such order, which arrives on the first morning.
 
 ## What's proved
-[src/promises.stet](src/promises.stet) states the first two lists, in terms of what you pass in and what you get back.
+The claims on the two exports in [yogurtshelf.stet](yogurtshelf.stet) state the first two lists. Their terms, in [src/promises.stet](src/promises.stet), only read what you pass in and what you get back.
 
 In every report that `Simulate` or `Compare` returns:
 - Each product's received packs equal those in stock, sold and discarded. Each day's stock follows from the day before, and the days add up to those totals.
