@@ -1,6 +1,7 @@
 // Expected sales, from a moving average of what the till saw. A shopper who found the shelf empty
 // leaves no trace here, just as in a real store.
 
+import cost
 import ./numbers { Count, Positive, Total }
 
 pub type Forecast { pub readonly window_days: Positive, pub readonly daily_sales: List<Count> }
@@ -31,6 +32,7 @@ pub fn Forecast.new(window_days: Positive, recent_sales: [Count]) -> Forecast {
 pub fn Forecast.observe(edit self, sold: Count) {
   claim @window_days == old @window_days
   claim @daily_sales == last_days(old @daily_sales + [sold], @window_days)
+  claim cost.steps() <= 100
 
   @daily_sales.push(sold)
   if @daily_sales.size > @window_days { _ = @daily_sales.remove(0) }
@@ -39,6 +41,7 @@ pub fn Forecast.observe(edit self, sold: Count) {
 // Returns the packs that would sell in that many days, rounded up.
 pub fn Forecast.over(self, days: Total) -> Total {
   claim result == expected_sales(@daily_sales, days)
+  claim cost.steps() <= 100
 
   if @daily_sales.is_empty() { return 0 }
   @daily_sales.sum().mul_div(days, @daily_sales.size, :ceiling)
