@@ -4,16 +4,16 @@
 import cost
 import ./numbers { Count, Positive, Total }
 
-pub type Forecast { pub readonly window_days: Positive, pub readonly daily_sales: List<Count> }
-  claim @daily_sales.size <= @window_days
+pub type Forecast {
+  pub readonly window_days: Positive,
+  // Every day's, oldest first, including those that have left the window.
+  pub readonly daily_sales: List<Count>,
+  window_total: Total,
+}
+  claim @window_total == last_days(@daily_sales, @window_days).sum()
 
 pub spec fn last_days(sales: [Int], days: Int) -> [Int] {
   if 0 <= days < sales.size { sales[sales.size - days..] } else { sales }
-}
-
-pub proof fn window_slides(sales: [Int], sold: Int, days: Int) {
-  require days >= 1
-  claim last_days(last_days(sales, days) + [sold], days) == last_days(sales + [sold], days)
 }
 
 // The average of these daily sales, times that many days, rounded up.
@@ -23,27 +23,33 @@ pub spec fn expected_sales(sales: [Int], days: Int) -> Int {
 
 // Starts from earlier daily sales, oldest first.
 pub fn Forecast.new(window_days: Positive, recent_sales: [Count]) -> Forecast {
-  claim result.window_days == window_days
-  claim result.daily_sales == last_days(recent_sales, window_days)
+  claim result.window_days == window_days and result.daily_sales == recent_sales
 
-  Forecast { window_days, daily_sales: recent_sales.last_items(window_days) }
+  Forecast {
+    window_days,
+    daily_sales: recent_sales,
+    window_total: recent_sales.last_items(window_days).sum(),
+  }
 }
 
 pub fn Forecast.observe(edit self, sold: Count) {
-  claim @window_days == old @window_days
-  claim @daily_sales == last_days(old @daily_sales + [sold], @window_days)
+  claim @window_days == old @window_days and @daily_sales == old @daily_sales + [sold]
   claim cost.steps() <= 100
 
+  if @daily_sales.size >= @window_days {
+    @window_total -= @daily_sales[@daily_sales.size - @window_days]
+  }
+
   @daily_sales.push(sold)
-  if @daily_sales.size > @window_days { _ = @daily_sales.remove(0) }
+  @window_total += sold
 }
 
 // Returns the packs that would sell in that many days, rounded up.
 pub fn Forecast.over(self, days: Total) -> Total {
-  claim result == expected_sales(@daily_sales, days)
+  claim result == expected_sales(last_days(@daily_sales, @window_days), days)
   claim cost.steps() <= 100
 
   if @daily_sales.is_empty() { return 0 }
-  @daily_sales.sum().mul_div(days, @daily_sales.size, :ceiling)
+  @window_total.mul_div(days, min(@daily_sales.size, @window_days), :ceiling)
     else panic("an average of 31 bits, times 32 bits of days, fits in an Int")
 }

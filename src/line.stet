@@ -2,7 +2,7 @@
 
 part proofs/line
 
-import ./forecast { Forecast, expected_sales, last_days, window_slides }
+import ./forecast { Forecast, expected_sales, last_days }
 import ./numbers { Total }
 import ./orders { Order, Orders }
 import ./plan { Listing, Policy }
@@ -42,9 +42,9 @@ pub type Line {
   claim @stock.discarded == @past_days.sum(day => day.discarded)
   claim @stock.received - @stock.sold - @stock.discarded
     == stock_before(@past_days, @past_days.size) + @today.received - @today.sold
-  // The forecast has the latest sales at the till, and nothing else.
+  // The forecast has the sales at the till, and nothing else.
   claim @forecast.window_days == @policy.forecast_days
-  claim @forecast.daily_sales == last_days(all_sales(@listing, @past_days), @policy.forecast_days)
+  claim @forecast.daily_sales == all_sales(@listing, @past_days)
   // Each order has come on its day, or is still due on it.
   claim @orders.cases_ordered == @opening_cases + @past_days.sum(day => day.cases_ordered)
   claim every at, day in @past_days {
@@ -205,7 +205,6 @@ fn Line.end_day(edit self) {
   spec tonight = @past_days[@past_days.size - 1]
   proof night_keeps_dates(old @stock, @stock, old @past_days, @today, tonight)
   prove all_sales(@listing, @past_days) == all_sales(@listing, old @past_days) + [@today.sold]
-  proof window_slides(all_sales(@listing, old @past_days), @today.sold, @policy.forecast_days)
 
   @today = DayReport {}
   @is_open = proof_only(false)
