@@ -3,8 +3,8 @@
 
 import /src/numbers { max_input }
 import /src/samples { fans_of, quiet_week, yogurt }
-import /src/scenario { Scenario }
-import /yogurtshelf { simulate }
+import /src/scenario { Scenario, Segment }
+import /yogurtshelf { compare, simulate }
 
 test "a forecast over all of a long history doesn't slow each night down" {
   days = 100_000
@@ -22,15 +22,27 @@ const many = 200_000
 
 fn many_skus() -> List<Text> { List.filled_by(many, at => "sku {at.zero_pad(6)}") }
 
-test "a large range of products, each with its own fans, is set up quickly" {
-  skus = many_skus()
-  report = simulate(Scenario {
-    ..quiet_week(),
-    products: skus.map(sku => yogurt(sku)),
-    segments: skus.map(sku => fans_of(sku)),
-    shoppers_per_day: [10],
-  })
+// One day at a large range.
+fn large_range(segments: [Segment], shoppers: Int) -> Scenario {
+  products = many_skus().map(sku => yogurt(sku))
+  Scenario { ..quiet_week(), products, segments, shoppers_per_day: [shoppers] }
+}
 
+test "a large range of products, each with its own fans, is set up quickly" {
+  report = simulate(large_range(many_skus().map(sku => fans_of(sku)), 10))
   expect report.switches.all(row => row.bought == row.wanted)
   expect report.products.sum(product => product.sold) == 10
+}
+
+test "a segment can accept all of a large range" {
+  skus = many_skus()
+  report = simulate(large_range([fans_of(skus[0], skus[1..])], 20))
+  expect report.switches.map(row => row.shoppers) == [18, 2]
+}
+
+test "all of a large range can be dropped, with a move for most of its products" {
+  skus = many_skus()
+  comparison = compare(large_range(skus.map(sku => fans_of(sku)), many), skus)
+  expect comparison.moves.size > many / 2
+  expect comparison.dropped.sum(product => product.lost) == many
 }
