@@ -107,11 +107,12 @@ export fn compare(scenario: Scenario, dropped_skus: [Text]) -> Comparison fails 
   proof report_is_sound(before, full, plan, scenario, [])
   proof report_is_sound(after, reduced, reduced_plan, scenario, dropped_skus)
 
+  fates = moves.fates(plan)
   comparison = Comparison {
     margin_change: narrow(i128(after.margin) - before.margin, "the change in margin"),
     before,
     after,
-    dropped: dropped.map(product => moves.fate_of(product, plan)),
+    dropped: dropped.map(product => fates[product]),
     moves: moves.rows(plan),
   }
 

@@ -81,19 +81,22 @@ pub fn Moves.record(edit self, segment: Size, before: Size?, after: Size?) {
   }
 }
 
-// Says where a dropped product's buyers went.
-pub fn Moves.fate_of(self, product: Size, plan: Plan) -> DroppedProduct {
-  claim product < plan.listings.size and result.sku == plan.listings[product].sku
-  claim result.moved == @giving_up(product, is_lost: false)
-  claim result.lost == @giving_up(product, is_lost: true)
+// Says where each product's former buyers went, in the plan's order.
+pub fn Moves.fates(self, plan: Plan) -> List<DroppedProduct> {
+  claim result.size == plan.listings.size and every product, fate in result {
+    fate.sku == plan.listings[product].sku
+      and fate.moved == @giving_up(product, is_lost: false)
+      and fate.lost == @giving_up(product, is_lost: true)
+  }
 
-  var fate = DroppedProduct { sku: plan.listings[product].sku, moved: 0, lost: 0 }
+  var fates = plan.listings.map(listing => DroppedProduct { sku: listing.sku, moved: 0, lost: 0 })
   for change, shoppers in @shoppers {
-    if change.before != product { continue }
+    product = change.before else continue
+    edit fate = fates[product]
     if change.after is none { fate.lost += shoppers } else { fate.moved += shoppers }
   }
 
-  fate
+  fates
 }
 
 pub fn Moves.rows(self, plan: Plan) -> List<Move> {

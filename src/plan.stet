@@ -115,7 +115,7 @@ pub fn Plan.new(scenario: Scenario) -> Plan fails Problem {
 
   listings = check_products(scenario.products)
   prove listings.map(listing => listing.sku) == scenario.products.map(product => product.sku)
-  profiles = check_segments(scenario.segments, listings)
+  profiles = check_segments(scenario.segments, Catalog.new(listings))
   if not profiles.any(profile => profile.share > 0) {
     fail Problem { reason: :out_of_range, message: "no segment has a share above 0" }
   }
@@ -141,7 +141,8 @@ pub fn Plan.find_dropped(self, skus: [Text]) -> List<Size> fails Problem {
   }
 
   refuse_repeats(skus, "the products to drop")
-  skus.map(sku => find_product(@listings, sku, "the products to drop"))
+  catalog = Catalog.new(@listings)
+  skus.map(sku => catalog.find(sku, "the products to drop"))
 }
 
 // Takes those products off the shelf. Their width stays empty.
@@ -205,24 +206,24 @@ fn check_product(product: Product) -> Listing fails Problem {
   }
 }
 
-fn check_segments(segments: [Segment], listings: [Listing]) -> List<Profile> fails Problem {
+fn check_segments(segments: [Segment], catalog: Catalog) -> List<Profile> fails Problem {
   claim succeeds == every segment in segments {
-    is_valid_segment(segment, listings.map(listing => listing.sku))
+    is_valid_segment(segment, catalog.listings.map(listing => listing.sku))
   }
 
   claim if succeeds {
     result.size == segments.size
-      and every at, segment in segments { has_choices_of(result[at], segment, listings) }
+      and every at, segment in segments { has_choices_of(result[at], segment, catalog.listings) }
   }
 
   var profiles = List<Profile>()
-  for segment in segments { profiles.push(check_segment(segment, listings)) }
+  for segment in segments { profiles.push(check_segment(segment, catalog)) }
   profiles
 }
 
-fn check_segment(segment: Segment, listings: [Listing]) -> Profile fails Problem {
-  claim succeeds == is_valid_segment(segment, listings.map(listing => listing.sku))
-  claim if succeeds { has_choices_of(result, segment, listings) }
+fn check_segment(segment: Segment, catalog: Catalog) -> Profile fails Problem {
+  claim succeeds == is_valid_segment(segment, catalog.listings.map(listing => listing.sku))
+  claim if succeeds { has_choices_of(result, segment, catalog.listings) }
 
   owner = "segment \"{segment.name}\""
   skus = [segment.favorite] + segment.substitutes.map(substitute => substitute.sku)
@@ -231,9 +232,9 @@ fn check_segment(segment: Segment, listings: [Listing]) -> Profile fails Problem
   Profile {
     name: segment.name,
     share: count(segment.share, "{owner}: share"),
-    favorite: find_product(listings, segment.favorite, owner),
+    favorite: catalog.find(segment.favorite, owner),
     fallbacks: segment.substitutes.map(substitute => Fallback {
-      product: find_product(listings, substitute.sku, owner),
+      product: catalog.find(substitute.sku, owner),
       accept_percent: in_range(substitute.accept_percent, 0, 100, "{owner}: accept percent"),
     }),
     reach_percent: in_range(segment.reach_percent, 0, 100, "{owner}: reach percent"),
@@ -241,11 +242,24 @@ fn check_segment(segment: Segment, listings: [Listing]) -> Profile fails Problem
   }
 }
 
-fn find_product(listings: [Listing], sku: Str, owner: Str) -> Size fails Problem {
-  claim fails == not listings.any(listing => listing.sku == sku)
-  claim if succeeds { result < listings.size and listings[result].sku == sku }
+// Finds a product by its SKU, without searching through them all.
+type Catalog { listings: [Listing], positions: Map<Text, Size> }
+  claim every sku, at in @positions { is_listed_at(@listings, at, sku) }
+  claim every listing in @listings { @positions.has(listing.sku) }
 
-  listings.find_where(listing => listing.sku == sku)
+fn Catalog.new(listings: [Listing]) -> Catalog {
+  claim result.listings == listings
+
+  var positions = Map<Text, Size>()
+  for at, listing in listings { positions[listing.sku] = at }
+  Catalog { listings, positions }
+}
+
+fn Catalog.find(self, sku: Str, owner: Str) -> Size fails Problem {
+  claim fails == not @listings.any(listing => listing.sku == sku)
+  claim if succeeds { result < @listings.size and @listings[result].sku == sku }
+
+  @positions.get(sku)
     else fail Problem { reason: :unknown_product, message: "{owner}: there's no product \"{sku}\"" }
 }
 
