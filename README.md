@@ -75,7 +75,7 @@ In every comparison:
 At each step inside a run, on the numbers that you gave:
 - A day opens, serves its shoppers and closes, in that order. In a comparison, both shelves get each shopper who comes.
 - No pack past its date is in stock or sold, and a night's discards are just the packs whose last day it was.
-- A shelf never holds more than its capacity, and each morning it's filled as far as the stock allows.
+- A shelf never holds more than its capacity, and each morning it's filled as far as the stock allows. No pack waits in the back room while a fresher one is on the shelf.
 - A shopper's choices are their segment's favorite and then some of its substitutes, in its order. They insist on its days left. A share of 0, and 0 or 100 percent, are exact.
 - A shopper buys the best of their own choices that's on offer with a date they accept, and leaves with nothing only if none is. They get the oldest pack on the shelf, or the freshest if they reach behind.
 - Each order is the fewest cases that, with those on the way, bring the usable stock up to the target, as "A day at the shelf" defines them.
@@ -84,7 +84,6 @@ A scenario or a drop that breaks the rules in [src/valid.stet](src/valid.stet) i
 
 ## What's only tested
 Whole reports and comparisons are checked against a slow model that draws its own shoppers and follows every pack, on 500 random scenarios. That's what covers:
-- that the shelf is filled with the oldest packs first
 - that each day gets its own number of shoppers, drawn from your seed
 - that each row of moves pairs a shopper's own two purchases, since what's proved is how many leave and join each row of the table
 - that a table's rows are in order, and none is repeated

@@ -30,6 +30,10 @@ pub type Stock {
   claim @lots.sum(lot => lot.on_shelf) <= @capacity
   // The shelf is rotated, with the oldest packs at the front.
   claim every i in 0..@lots.size, j in 0..i { @lots[j].last_day <= @lots[i].last_day }
+  // No pack waits in the back room while a fresher one is on the shelf.
+  claim every shelved in @lots, waiting in @lots {
+    shelved.on_shelf == 0 or waiting.in_back == 0 or shelved.last_day <= waiting.last_day
+  }
 
 pub fn Stock.new(capacity: Total, life_days: Positive) -> Stock { Stock { capacity, life_days } }
 
