@@ -1,5 +1,6 @@
 import ./src/report { DroppedProduct, Move, Switch }
-import ./src/samples { fans_of, quiet_week }
+import ./src/samples { fans_of, quiet_week, yogurt }
+import ./src/scenario { Product }
 
 fn fig_fans(bought: Text?, shoppers: Int) -> Switch {
   Switch { segment: "fig fans", wanted: "fig", bought, shoppers }
@@ -58,6 +59,27 @@ test "a total too large to count is refused, though each product's fits" {
     reason: :too_large,
     message: "the total margin doesn't fit in 64 bits",
   }
+}
+
+test "totals that only just fit are reported" {
+  most = 2_147_483_647
+  var scenario = Scenario { ..quiet_week(), shoppers_per_day: [0], safety_days: 0 }
+  scenario.products[0] = Product {
+    ..yogurt("plain"),
+    cost: most,
+    case_size: 1,
+    life_days: 1,
+    recent_sales: [most],
+  }
+
+  // It opens with two days' sales and a front row of two, which all go to waste.
+  comparison = compare(scenario, ["plain"])
+  waste = (2 * most + 2) * most
+  expect (comparison.before.waste_cost, comparison.before.margin) == (waste, -waste)
+  expect comparison.margin_change == waste
+
+  scenario.products[0].shelf_width += 80 * 3
+  expect simulate(scenario) fails Problem { reason: :too_large, .. }
 }
 
 test "dropping a product moves its sales to a substitute" {

@@ -38,6 +38,11 @@ pub fn Orders.cover(edit self, packs: Int, due_day: Int) fails Problem {
 
   claim @case_size == old @case_size and @cases_delivered == old @cases_delivered
 
+  // It only refuses an order that would take the packs ever ordered beyond 64 bits.
+  claim if fails {
+    (@cases_delivered + packs.ceil_div(@case_size)) * @case_size > Int.max_value()
+  }
+
   shortfall = i128(packs) - i128(@cases_on_the_way()) * @case_size
   if shortfall <= 0 { return }
   cases = (shortfall + @case_size - 1) / @case_size

@@ -29,3 +29,12 @@ test "an order too large to count is refused" {
   expect orders.cover(Int.max_value(), 2) fails Problem { reason: :too_large, .. }
   expect orders.cases_ordered == 0
 }
+
+test "orders can add up to the largest total, and no further" {
+  var orders = Orders.new(1)
+  orders.cover(5, 1)
+  expect orders.deliver(1) == 5
+  orders.cover(Int.max_value() - 5, 2)
+  expect orders.cases_ordered == Int.max_value()
+  expect orders.cover(Int.max_value() - 4, 3) fails Problem { reason: :too_large, .. }
+}
