@@ -73,7 +73,7 @@ In every comparison:
 - The change in margin is the difference between the two reports' margins.
 
 At each step inside a run, on the numbers that you gave:
-- A day opens, serves its shoppers and closes, in that order. In a comparison, both shelves get each shopper who comes.
+- A day opens, serves its shoppers and closes, in that order. It gets your number of shoppers for that day, and the draws start from your seed. In a comparison, both shelves get each shopper who comes.
 - No pack past its date is in stock or sold, and a night's discards are just the packs whose last day it was.
 - A shelf never holds more than its capacity, and each morning it's filled as far as the stock allows. No pack waits in the back room while a fresher one is on the shelf.
 - A shopper's choices are their segment's favorite and then some of its substitutes, in its order. They insist on its days left. A share of 0, and 0 or 100 percent, are exact.
@@ -84,7 +84,6 @@ A scenario or a drop that breaks the rules in [src/valid.stet](src/valid.stet) i
 
 ## What's only tested
 Whole reports and comparisons are checked against a slow model that draws its own shoppers and follows every pack, on 500 random scenarios. That's what covers:
-- that each day gets its own number of shoppers, drawn from your seed
 - that each row of moves pairs a shopper's own two purchases, since what's proved is how many leave and join each row of the table
 - that a table's rows are in order, and none is repeated
 - that a comparison's two reports are just what `Simulate` would return

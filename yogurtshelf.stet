@@ -5,7 +5,7 @@ import ./src/moves { Moves }
 import ./src/plan { Plan }
 import ./src/problem { Problem, narrow }
 import ./src/promises { accounts_for_drop, is_sound, moves_explain_tables }
-import ./src/proofs/reports { drop_is_accounted_for, report_is_sound }
+import ./src/proofs/reports { day_is_served, drop_is_accounted_for, report_is_sound }
 import ./src/report { Comparison, Report }
 import ./src/scenario { Scenario }
 import ./src/shop { Shop }
@@ -20,6 +20,10 @@ export fn simulate(scenario: Scenario) -> Report fails Problem {
   // So all that's claimed of a Shop's steps is about the caller's own numbers.
   claim before Shop.new(set_up) { set_up.is_for(scenario, []) }
 
+  // The shoppers come from the caller's seed, and each day gets its own number of them.
+  claim before Crowd.new(_, seed) { seed == scenario.seed }
+  claim before Shop.close_day(closing) { closing.has_served_today(scenario.shoppers_per_day) }
+
   plan = Plan.new(scenario)
   var crowd = Crowd.new(plan.profiles, plan.seed), shop = Shop.new(plan)
   for day, shoppers in plan.shoppers_per_day {
@@ -33,6 +37,7 @@ export fn simulate(scenario: Scenario) -> Report fails Problem {
       _ = shop.serve(crowd.next())
     }
 
+    proof day_is_served(shop, plan, scenario, day)
     shop.close_day()
   }
 
@@ -67,6 +72,10 @@ export fn compare(scenario: Scenario, dropped_skus: [Text]) -> Comparison fails 
     set_up.is_for(scenario, []) or set_up.is_for(scenario, dropped_skus)
   }
 
+  // The shoppers come from the caller's seed, and each day gets its own number of them.
+  claim before Crowd.new(_, seed) { seed == scenario.seed }
+  claim before Shop.close_day(closing) { closing.has_served_today(scenario.shoppers_per_day) }
+
   // Each shelf gets the shopper who has just come, and no other.
   claim before Shop.serve(_, visitor) { last Crowd.next returned drawn and drawn == visitor }
   claim before Crowd.next(_) { Shop.serve.calls.size == 2 * Crowd.next.calls.size }
@@ -98,6 +107,8 @@ export fn compare(scenario: Scenario, dropped_skus: [Text]) -> Comparison fails 
       moves.record(shopper.segment, full.serve(shopper), reduced.serve(shopper))
     }
 
+    proof day_is_served(full, plan, scenario, day)
+    proof day_is_served(reduced, plan, scenario, day)
     full.close_day()
     reduced.close_day()
   }

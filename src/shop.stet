@@ -97,6 +97,15 @@ pub spec fn Shop.is_closed_after(self, days: Int) -> Bool {
   every line in @lines { not line.is_open and line.past_days.size == days }
 }
 
+// It has served just the shoppers of the days so far, including the one that's open.
+pub spec fn Shop.has_served_today(self, shoppers_per_day: [Int]) -> Bool {
+  opaque
+  every line in @lines {
+    line.past_days.size < shoppers_per_day.size
+      and @shoppers_served() == shoppers_per_day[..line.past_days.size + 1].sum()
+  }
+}
+
 spec fn have_same_terms(a: [Line], b: [Line]) -> Bool {
   a.size == b.size and every at in 0..a.size { a[at].has_same_terms(b[at]) }
 }
