@@ -47,7 +47,11 @@ fmt.Printf("%+v\n", comparison.Dropped) // [{SKU:fig Moved:7 Lost:6}]
 - `Simulate(scenario)` returns margin, waste, each product's figures for each day, and a table of who bought their favorite, switched or left with nothing.
 - `Compare(scenario, skus...)` sends the same shoppers to the shelf with and without those products. It returns both reports, and who did something different.
 
-[go/types.go](go/types.go) describes every field and error. The library keeps nothing between calls, so your database supplies `RecentSales` and can store the daily figures. A seed gives one possible run, so try several before you trust a small difference. A comparison of 500 products over three years, with 5,000 shoppers a day, takes about two seconds.
+[go/types.go](go/types.go) describes every field and error. The library keeps nothing between calls, so your database supplies `RecentSales` and can store the daily figures. A seed gives one possible run, so try several before you trust a small difference. A comparison of 500 products over three years, with 5,000 shoppers a day, takes a second or two.
+
+Two things can mislead when you read a comparison:
+- `Moved` and `Lost` only follow the dropped product's own buyers. If a neighbor now sells out, its regulars lose out too, so compare the two reports' `Sold` for what the whole shelf loses.
+- Stock that's left at the end isn't counted as waste. Run for several of a slow product's lives, or it will look better than it is.
 
 ## A day at the shelf
 1. **Morning.** The cases that are due arrive in the back room, and the shelf is filled from there, oldest packs at the front. It holds as many whole facings as fit its width, times the packs in a facing, and isn't filled again until tomorrow.
@@ -77,10 +81,10 @@ At each step inside a run, on the numbers that you gave:
 - No pack past its date is in stock or sold, and a night's discards are just the packs whose last day it was.
 - A shelf never holds more than its capacity, and each morning it's filled as far as the stock allows. No pack waits in the back room while a fresher one is on the shelf.
 - A shopper's choices are their segment's favorite and then some of its substitutes, in its order. They insist on its days left. A share of 0, and 0 or 100 percent, are exact.
-- A shopper buys the best of their own choices that's on offer with a date they accept, and leaves with nothing only if none is. They get the oldest pack on the shelf, or the freshest if they reach behind.
+- A shopper looks at one pack of each product: the oldest on the shelf, or the freshest if they reach behind. They buy the best of their own choices whose pack has a date they accept, and leave with nothing only if there's none.
 - Each order is the fewest cases that, with those on the way, bring the usable stock up to the target, as "A day at the shelf" defines them.
 
-A scenario or a drop that breaks the rules in [src/valid.stet](src/valid.stet) is always refused. Any other is only refused by the check that a total fits in 64 bits, which runs on every call and gives `ErrTooLarge`.
+A scenario or a drop that breaks the rules in [src/valid.stet](src/valid.stet) is always refused. Any other is only refused by the check that a total fits in 64 bits, which runs on every call. For the packs ordered, it's proved to refuse only what doesn't fit. For money, that's only tested.
 
 ## What's only tested
 Whole reports and comparisons are checked against a slow model that draws its own shoppers and follows every pack, on 500 random scenarios. That's what covers:
@@ -88,6 +92,6 @@ Whole reports and comparisons are checked against a slow model that draws its ow
 - that a table's rows are in order, and none is repeated
 - that a comparison's two reports are just what `Simulate` would return
 
-The shoppers' proportions, which error a bad scenario gets, and all of the Go code have tests of their own.
+The shoppers' proportions, which error a refusal gives, and the time that a long history or a large range takes have tests of their own. So does the Go code, which no proof covers: it copies your scenario in and the results out.
 
 The proofs are about calls that return. That a valid scenario never stops on an overflow or a bad index is only tested, and would give `ErrStopped`.
