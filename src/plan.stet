@@ -114,8 +114,10 @@ pub fn Plan.new(scenario: Scenario) -> Plan fails Problem {
   refuse_repeats(scenario.segments.map(segment => segment.name), "segments")
 
   listings = check_products(scenario.products)
-  prove listings.map(listing => listing.sku) == scenario.products.map(product => product.sku)
-  profiles = check_segments(scenario.segments, Catalog.new(listings))
+  catalog = Catalog.new(listings)
+  prove catalog.listings.map(listing => listing.sku)
+    == scenario.products.map(product => product.sku)
+  profiles = check_segments(scenario.segments, catalog)
   if not profiles.any(profile => profile.share > 0) {
     fail Problem { reason: :out_of_range, message: "no segment has a share above 0" }
   }
