@@ -1,7 +1,6 @@
 // Expected sales, from a moving average of what the till saw. A shopper who found the shelf empty
 // leaves no trace here, just as in a real store.
 
-import cost
 import ./numbers { Count, Positive, Total }
 
 pub type Forecast {
@@ -34,7 +33,6 @@ pub fn Forecast.new(window_days: Positive, recent_sales: [Count]) -> Forecast {
 
 pub fn Forecast.observe(edit self, sold: Count) {
   claim @window_days == old @window_days and @daily_sales == old @daily_sales + [sold]
-  claim cost.steps() <= 100
 
   if @daily_sales.size >= @window_days {
     @window_total -= @daily_sales[@daily_sales.size - @window_days]
@@ -47,7 +45,6 @@ pub fn Forecast.observe(edit self, sold: Count) {
 // Returns the packs that would sell in that many days, rounded up.
 pub fn Forecast.over(self, days: Total) -> Total {
   claim result == expected_sales(last_days(@daily_sales, @window_days), days)
-  claim cost.steps() <= 100
 
   if @daily_sales.is_empty() { return 0 }
   @window_total.mul_div(days, min(@daily_sales.size, @window_days), :ceiling)

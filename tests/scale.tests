@@ -6,12 +6,12 @@ import /src/samples { fans_of, quiet_week, yogurt }
 import /src/scenario { Scenario, Segment }
 import /yogurtshelf { compare, simulate }
 
-test "a forecast over all of a long history doesn't slow each night down" {
+test "a forecast over a long history doesn't slow each night down" {
   days = 100_000
   var scenario = Scenario {
     ..quiet_week(),
     shoppers_per_day: List.filled(days, 4),
-    forecast_days: max_input,
+    forecast_days: each(days, max_input),  // A window that slides, and one that only grows.
   }
 
   for edit product in scenario.products { product.recent_sales = List.filled(days, 4) }
