@@ -1,12 +1,7 @@
 # Notes
 
 ## Open questions
-- Should "lost" include the neighbors' regulars who now find the shelf empty? It only counts the dropped product's own buyers. Next to a neighbor that nearly sells out each day, one run reports 321 moved and 32 lost, though the shelf sells 267 fewer packs. The margin and the table of moves do show the loss. The alternative is to report the net loss beside them.
-- Should stock that's left at the end be charged, if it can't sell in time? It isn't, so a short run flatters a slow product. With cases of 24, a life of 21 days and a sale every other day, dropping it costs 4.00 over 20 days, and gains 3.40 over 21.
-- Should an order count packs that shoppers refuse for their date? It does, until they expire. With a life of 5 days, a delay of 2 and shoppers who want 3 days left, a product sells 2,134 packs a year to 3,640 shoppers, and wastes 554. The alternative is a date at which each product comes off the shelf.
-- Should a dropped product's width go to its neighbors? The spec doesn't say who would get it, so it stays empty. That can decide the answer: in the run above that loses 267 packs, the drop costs 106.80, but gains 38.80 if the neighbor gets the width. To try a new layout, run the scenario again with other widths and the same seed.
-- Does a dropped product sell through its last stock? Here it doesn't: it's absent from the first day, so that a clearance doesn't blur the comparison.
-- Is a product whose life is shorter than its delivery delay a real case? It runs, but cases on the way count in full however soon they'll expire, so such a product has gaps and waste that a cleverer buyer could avoid. With a life of 2 days and a delay of 5, it sells half of a steady demand. The alternative is to count those cases only as far as they'll sell.
+None.
 
 ## Rules that must always hold
 1. Every pack that was received is in stock, sold or discarded.
@@ -16,6 +11,8 @@
 5. A shelf never holds more than fits on it.
 6. A comparison sends the very same shoppers to both shelves, and every one of them is counted once.
 7. The margin is what was paid at the till, less the cost of what was sold or thrown away.
+8. A comparison's `SoldChange` is `Gained`, less `Displaced`, less the `Lost` of all the dropped products.
+9. Each of those three figures agrees with the two reports and the table of moves that come with it. `Displaced` is the shoppers who bought a product that isn't dropped and now leave with nothing, `Gained` is those who left with nothing and now buy, and `SoldChange` is the packs sold after less the packs sold before.
 
 ## Other rules
 - Each shopper decides on each substitute separately, before seeing the shelf. So a missing second choice doesn't make them less willing to take the third.
