@@ -1,7 +1,7 @@
 // Runs a chilled shelf through deliveries, expiry and choosy shoppers.
 
 import ./src/crowd { Crowd }
-import ./src/moves { Moves }
+import ./src/moves { Moves, count_displaced, count_gained }
 import ./src/plan { Plan }
 import ./src/problem { Problem, narrow }
 import ./src/promises { accounts_for_drop, is_sound, moves_explain_tables }
@@ -119,12 +119,16 @@ export fn compare(scenario: Scenario, dropped_skus: [Text]) -> Comparison fails 
   proof report_is_sound(after, reduced, reduced_plan, scenario, dropped_skus)
 
   fates = moves.fates(plan)
+  rows = moves.rows(plan)
   comparison = Comparison {
     margin_change: narrow(i128(after.margin) - before.margin, "the change in margin"),
+    sold_change: after.products.sum(row => row.sold) - before.products.sum(row => row.sold),
+    displaced: count_displaced(rows, dropped_skus),
+    gained: count_gained(rows),
     before,
     after,
     dropped: dropped.map(product => fates[product]),
-    moves: moves.rows(plan),
+    moves: rows,
   }
 
   proof drop_is_accounted_for(comparison, full, moves, plan, dropped, dropped_skus)

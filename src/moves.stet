@@ -170,3 +170,18 @@ pub fn Moves.rows(self, plan: Plan) -> List<Move> {
 
   rows
 }
+
+// The shoppers who bought a product that isn't dropped, and now leave with nothing.
+pub fn count_displaced(rows: [Move], dropped_skus: [Text]) -> Int {
+  dropped = Set.of(dropped_skus)
+  rows.sum(row => if row.before is some(sku) and not dropped.has(sku) and row.after is none {
+    row.shoppers
+  } else {
+    0
+  })
+}
+
+// The shoppers who left with nothing, and now buy something.
+pub fn count_gained(rows: [Move]) -> Int {
+  rows.sum(row => if row.before is none and row.after is not none { row.shoppers } else { 0 })
+}

@@ -52,6 +52,12 @@ pub data Comparison {
   before: Report,
   after: Report,
   margin_change: Int,
+  // The packs sold after the drop, less those sold before it.
+  sold_change: Int,
+  // Shoppers who bought a product that isn't dropped, and now leave with nothing.
+  displaced: Int,
+  // Shoppers who left with nothing, and now buy something.
+  gained: Int,
   // In the order that they were given.
   dropped: List<DroppedProduct>,
   // Only the shoppers who did something different, in the same order as a report's switches.

@@ -205,6 +205,12 @@ fn model_comparison(scenario: Scenario, skus: [Text]) -> Comparison {
 
   Comparison {
     margin_change: after.margin - before.margin,
+    sold_change: second.count(trip => trip.bought is not none)
+      - first.count(trip => trip.bought is not none),
+    displaced: changes.count(
+      change => change.1 is some(sku) and not skus.has(sku) and change.2 is none
+    ),
+    gained: changes.count(change => change.1 is none),
     before,
     after,
     dropped: skus.map(sku => {
@@ -250,4 +256,18 @@ test "a comparison agrees with two runs of the model, shopper by shopper" {
     expect comparison.before == simulate(scenario)
     expect comparison.after == simulate(without(scenario, skus))
   }
+}
+
+test "the change in packs sold is those gained, less those displaced and lost" {
+  var with_all_three = 0
+  for seed in 0..500 {
+    scenario = made_up_scenario(seed)
+    comparison = compare(scenario, made_up_drop(scenario))
+    lost = comparison.dropped.sum(product => product.lost)
+    expect comparison.sold_change == comparison.gained - comparison.displaced - lost
+    if comparison.gained > 0 and comparison.displaced > 0 and lost > 0 { with_all_three += 1 }
+  }
+
+  // The random scenarios would say little about a figure that was always 0.
+  expect with_all_three >= 10
 }

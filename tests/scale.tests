@@ -45,4 +45,5 @@ test "all of a large range can be dropped, with a move for most of its products"
   comparison = compare(large_range(skus.map(sku => fans_of(sku)), many), skus)
   expect comparison.moves.size > many / 2
   expect comparison.dropped.sum(product => product.lost) == many
+  expect (comparison.displaced, comparison.gained, comparison.sold_change) == (0, 0, -many)
 }
