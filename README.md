@@ -13,6 +13,8 @@ That drops three slow yogurts from an invented shelf for half a year. It prints 
 Without rhubarb, 126 sales move to its neighbors and 19 are lost.
 Without fig, 172 sales move to its neighbors and 98 are lost.
 Without oat, 0 sales move to its neighbors and 437 are lost.
+Another 19 shoppers who bought a neighbor now leave with nothing, and 0 who left with nothing now buy.
+The number of packs sold changes by -573.
 The margin changes by -194.32.
 ```
 `go run ./cmd/dropslow rhubarb fig` keeps the oat yogurt, and gains 107.21. `go test ./...` runs the Go tests.
@@ -45,12 +47,19 @@ if err != nil {
 fmt.Printf("%+v\n", comparison.Dropped) // [{SKU:fig Moved:7 Lost:6}]
 ```
 - `Simulate(scenario)` returns margin, waste, each product's figures for each day, and a table of who bought their favorite, switched or left with nothing.
-- `Compare(scenario, skus...)` sends the same shoppers to the shelf with and without those products. It returns both reports, and who did something different.
+- `Compare(scenario, skus...)` sends the same shoppers to the shelf with and without those products. It returns both reports, who did something different, and what the whole shelf loses.
 
 [go/types.go](go/types.go) describes every field and error. The library keeps nothing between calls, so your database supplies `RecentSales` and can store the daily figures. A seed gives one possible run, so try several before you trust a small difference. A comparison of 500 products over three years, with 5,000 shoppers a day, takes a second or two.
 
-Two things can mislead when you read a comparison:
-- `Moved` and `Lost` only follow the dropped product's own buyers. If a neighbor now sells out, its regulars lose out too, so compare the two reports' `Sold` for what the whole shelf loses.
+## Reading a comparison
+`Moved` and `Lost` follow each dropped product's own buyers, who now buy something else or leave with nothing. Three more figures are for the whole shelf and the whole run:
+- `Displaced` counts the shoppers who bought a product that isn't dropped, and now leave with nothing, as when the dropped product's buyers empty it first. One who now buys something else isn't counted.
+- `Gained` counts the shoppers who left with nothing, and now buy something. That happens when a busier neighbor orders more, or is fresher.
+- `SoldChange` is the packs sold after the drop, less the packs sold before it. This is the figure that says whether a drop loses sales.
+
+A shopper who leaves both shelves with nothing is in none of them. `SoldChange` is always `Gained`, less `Displaced`, less the `Lost` of all the dropped products. In `go run ./cmd/dropslow peach`, 7 are gained, 235 are displaced and 224 are lost, so the shelf sells 452 fewer packs.
+
+## Limits
 - Stock that's left at the end isn't counted as waste. Run for several of a slow product's lives, or it will look better than it is.
 
 ## A day at the shelf

@@ -84,6 +84,9 @@ type Switch struct {
 type Comparison struct {
 	Before, After Report
 	MarginChange  int64
+	SoldChange    int64            // The packs sold after the drop, less those sold before it.
+	Displaced     int64            // Shoppers who bought a product that isn't dropped, and now leave with nothing.
+	Gained        int64            // Shoppers who left with nothing, and now buy something.
 	Dropped       []DroppedProduct // In the order that they were given.
 	Moves         []Move           // Only the shoppers who did something different.
 }

@@ -246,6 +246,9 @@ func goComparison(c C.yogurtshelf_Comparison) Comparison {
 		Before:       goReport(c.before),
 		After:        goReport(c.after),
 		MarginChange: int64(c.margin_change),
+		SoldChange:   int64(c.sold_change),
+		Displaced:    int64(c.displaced),
+		Gained:       int64(c.gained),
 		Dropped:      goList(c.dropped.data, c.dropped.size, goDroppedProduct),
 		Moves:        goList(c.moves.data, c.moves.size, goMove),
 	}

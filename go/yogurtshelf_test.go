@@ -139,6 +139,8 @@ func TestDroppingFig(t *testing.T) {
 		Before:       simulate(t, smallScenario()),
 		After:        simulate(t, withoutFig),
 		MarginChange: 6*30 - 60,
+		SoldChange:   -10,
+		Displaced:    4,
 		Dropped:      []DroppedProduct{{SKU: "fig", Moved: 6, Lost: 6}},
 		Moves: []Move{
 			{Segment: "fig fans", Before: "fig", After: "crème", Shoppers: 6},
@@ -200,8 +202,11 @@ func TestAWholeDairyAisleAddsUp(t *testing.T) {
 			expectEqual(t, len(p.Days), days)
 		}
 	}
+	var lost int64
 	for i, dropped := range comparison.Dropped {
+		lost += dropped.Lost
 		expectEqual(t, dropped.Moved+dropped.Lost, comparison.Before.Products[i].Sold)
 		expectEqual(t, comparison.After.Products[i].CasesOrdered, 0)
 	}
+	expectEqual(t, comparison.SoldChange, comparison.Gained-comparison.Displaced-lost)
 }

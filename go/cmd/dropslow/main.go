@@ -49,6 +49,10 @@ func run(out io.Writer, dropped []string) error {
 		fmt.Fprintf(table, "Without %s, %d sales move to its neighbors and %d are lost.\n",
 			product.SKU, product.Moved, product.Lost)
 	}
+	fmt.Fprintf(table,
+		"Another %d shoppers who bought a neighbor now leave with nothing, and %d who left with nothing now buy.\n",
+		comparison.Displaced, comparison.Gained)
+	fmt.Fprintf(table, "The number of packs sold changes by %d.\n", comparison.SoldChange)
 	fmt.Fprintf(table, "The margin changes by %s.\n", money(comparison.MarginChange))
 	return table.Flush()
 }
