@@ -4,8 +4,11 @@ import ./src/crowd { Crowd }
 import ./src/moves { Moves, count_displaced, count_gained }
 import ./src/plan { Plan }
 import ./src/problem { Problem, narrow }
-import ./src/promises { accounts_for_drop, is_sound, moves_explain_tables }
+import ./src/promises {
+  accounts_for_drop, explains_sold_change, is_sound, measures_whole_shelf, moves_explain_tables,
+}
 import ./src/proofs/reports { day_is_served, drop_is_accounted_for, report_is_sound }
+import ./src/proofs/whole_shelf { sold_change_is_explained }
 import ./src/report { Comparison, Report }
 import ./src/scenario { Scenario }
 import ./src/shop { Shop }
@@ -64,6 +67,8 @@ export fn compare(scenario: Scenario, dropped_skus: [Text]) -> Comparison fails 
   }
 
   claim if succeeds { accounts_for_drop(result, dropped_skus) }
+  claim if succeeds { measures_whole_shelf(result, dropped_skus) }
+  claim if succeeds { explains_sold_change(result) }
   claim if succeeds {
     result.margin_change == result.after.margin - result.before.margin
   }
@@ -132,5 +137,6 @@ export fn compare(scenario: Scenario, dropped_skus: [Text]) -> Comparison fails 
   }
 
   proof drop_is_accounted_for(comparison, full, moves, plan, dropped, dropped_skus)
+  proof sold_change_is_explained(comparison, scenario, dropped_skus)
   comparison
 }

@@ -1,7 +1,7 @@
 // The shoppers who bought one thing from the full shelf, and another from the reduced one.
 
 import ./plan { Plan }
-import ./promises { former_buyers, moved_from, moved_to }
+import ./promises { displaced_in, former_buyers, gained_in, moved_from, moved_to }
 import ./report { DroppedProduct, Move }
 import ./shop { Outcome, count_buyers, count_row, table_position }
 
@@ -173,6 +173,8 @@ pub fn Moves.rows(self, plan: Plan) -> List<Move> {
 
 // The shoppers who bought a product that isn't dropped, and now leave with nothing.
 pub fn count_displaced(rows: [Move], dropped_skus: [Text]) -> Int {
+  claim result == displaced_in(rows, dropped_skus)
+
   dropped = Set.of(dropped_skus)
   rows.sum(row => if row.before is some(sku) and not dropped.has(sku) and row.after is none {
     row.shoppers
@@ -183,5 +185,7 @@ pub fn count_displaced(rows: [Move], dropped_skus: [Text]) -> Int {
 
 // The shoppers who left with nothing, and now buy something.
 pub fn count_gained(rows: [Move]) -> Int {
+  claim result == gained_in(rows)
+
   rows.sum(row => if row.before is none and row.after is not none { row.shoppers } else { 0 })
 }

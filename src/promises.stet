@@ -227,3 +227,41 @@ pub spec fn accounts_for_drop(comparison: Comparison, dropped_skus: [Text]) -> B
       }
   }
 }
+
+// The shoppers who bought a product that isn't dropped, and now leave with nothing.
+pub spec fn displaced_in(moves: [Move], dropped_skus: [Text]) -> Int {
+  moves.sum(row => if row.before is some(sku) and not dropped_skus.has(sku) and row.after is none {
+    row.shoppers
+  } else {
+    0
+  })
+}
+
+// The shoppers who left with nothing, and now buy something.
+pub spec fn gained_in(moves: [Move]) -> Int {
+  moves.sum(row => if row.before is none and row.after is not none { row.shoppers } else { 0 })
+}
+
+pub spec fn packs_sold(report: Report) -> Int { report.products.sum(product => product.sold) }
+
+// The whole shelf's figures are those that the moves and the two reports show.
+pub spec fn measures_whole_shelf(comparison: Comparison, dropped_skus: [Text]) -> Bool {
+  comparison.displaced == displaced_in(comparison.moves, dropped_skus)
+    and comparison.gained == gained_in(comparison.moves)
+    and comparison.sold_change == packs_sold(comparison.after) - packs_sold(comparison.before)
+}
+
+pub spec fn empty_handed(switches: [Switch]) -> Int {
+  switches.sum(row => if row.bought is none { row.shoppers } else { 0 })
+}
+
+// No sale comes or goes without being counted as gained, displaced or lost. Each of those shoppers
+// really left one of the shelves with nothing, and the rest who did so left both that way.
+pub spec fn explains_sold_change(comparison: Comparison) -> Bool {
+  opaque
+  lost = comparison.dropped.sum(fate => fate.lost)
+  never_bought = empty_handed(comparison.before.switches) - comparison.gained
+  comparison.sold_change == comparison.gained - comparison.displaced - lost
+    and never_bought >= 0
+    and empty_handed(comparison.after.switches) == never_bought + comparison.displaced + lost
+}
