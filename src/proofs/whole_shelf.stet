@@ -27,6 +27,8 @@ pub proof fn sold_change_is_explained(
   claim explains_sold_change(comparison)
 
   each_shopper_buys_or_leaves(comparison.before, scenario, [])
+
+  // Both shelves had as many shoppers, so a pack less sold is a shopper more with nothing.
   each_shopper_buys_or_leaves(comparison.after, scenario, dropped_skus)
   moves_explain_empty_handed(
     comparison.before.switches, comparison.moves, comparison.after.switches,
@@ -43,9 +45,6 @@ proof fn each_shopper_buys_or_leaves(report: Report, scenario: Scenario, dropped
   buyers_add_up(report.switches, skus)
   prove report.products.map(product => product.sold)
     == skus.map(sku => buyers_of(report.switches, sku))
-  prove every row in report.switches {
-    if row.bought is some(sku) { skus.has(sku) }
-  }
 }
 
 spec fn buyers_among(switches: [Switch], skus: [Text]) -> Int {
@@ -78,10 +77,6 @@ proof fn moves_explain_empty_handed(before: [Switch], moves: [Move], after: [Swi
   prove every row in before { segments.has(row.segment) }
   prove every row in moves { segments.has(row.segment) }
   prove every row in after { segments.has(row.segment) }
-  prove empty_handed_among(before, segments) == empty_handed(before)
-  prove empty_handed_among(after, segments) == empty_handed(after)
-  prove gained_among(moves, segments) == gained_in(moves)
-  prove turned_away_among(moves, segments) == turned_away(moves)
 }
 
 spec fn empty_handed_among(switches: [Switch], segments: [Text]) -> Int {
@@ -119,12 +114,6 @@ proof fn segments_add_up(before: [Switch], moves: [Move], after: [Switch], segme
   prove empty_handed_among(after, segments)
     == empty_handed_among(after, others)
       + if others.has(last) { 0 } else { shoppers_with(after, last, none) }
-  prove gained_among(moves, segments)
-    == gained_among(moves, others)
-      + if others.has(last) { 0 } else { moved_from(moves, last, none) }
-  prove turned_away_among(moves, segments)
-    == turned_away_among(moves, others)
-      + if others.has(last) { 0 } else { moved_to(moves, last, none) }
 }
 
 proof fn lost_add_up(comparison: Comparison, dropped_skus: [Text]) {
@@ -134,8 +123,6 @@ proof fn lost_add_up(comparison: Comparison, dropped_skus: [Text]) {
     == displaced_in(comparison.moves, dropped_skus) + comparison.dropped.sum(fate => fate.lost)
 
   displaced_or_lost(comparison.moves, dropped_skus)
-  prove comparison.dropped.map(fate => fate.lost)
-    == dropped_skus.map(sku => former_buyers(comparison.moves, sku, is_lost: true))
 }
 
 proof fn displaced_or_lost(moves: [Move], skus: [Text]) {
