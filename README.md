@@ -83,7 +83,9 @@ In every report that `Simulate` or `Compare` returns:
 In every comparison:
 - The moves lead from the table before to the table after, row by row, and never take more shoppers from a row than it had.
 - A dropped product's moved and lost sales are those that the moves show, and add up to what it sold before. It's never ordered or sold after.
-- The change in margin is the difference between the two reports' margins.
+- The change in margin is the difference between the two reports' margins, and `SoldChange` is the difference between their packs sold.
+- `Displaced` and `Gained` are those that the moves show, and `SoldChange` is `Gained`, less `Displaced`, less all the `Lost`.
+- No more are gained than left with nothing before. Those who leave with nothing after are as many as the rest of them, with the displaced and the lost.
 
 At each step inside a run, on the numbers that you gave:
 - A day opens, serves its shoppers and closes, in that order. It gets your number of shoppers for that day, and the draws start from your seed. In a comparison, both shelves get each shopper who comes.
@@ -100,6 +102,7 @@ Whole reports and comparisons are checked against a slow model that draws its ow
 - that each row of moves pairs a shopper's own two purchases, since what's proved is how many leave and join each row of the table
 - that a table's rows are in order, and none is repeated
 - that a comparison's two reports are just what `Simulate` would return
+- that with nothing dropped there are no moves, and `Displaced`, `Gained` and `SoldChange` are 0
 
 The shoppers' proportions, which error a refusal gives, and the time that a long history or a large range takes have tests of their own. So does the Go code, which no proof covers: it copies your scenario in and the results out.
 
