@@ -19,7 +19,6 @@ None.
 - The forecast averages the days that it has, and expects nothing if it has none. Days when the product was sold out count like any other.
 - A product can order every night, the last included. The supplier is never late or short, and the back room has no limit.
 - Packs in the back room expire too, and nobody can reach them.
-- Stock that's left at the end, or on the way, isn't charged to the margin.
 - Width that's left over after whole facings is unused. A width of 0 means not stocked, and any other width that can't hold a pack is refused.
 - Numbers other than the seed are at most 2,147,483,647. A total that doesn't fit in 64 bits is an error.
 - SKUs are compared exactly, and can't be empty. A product, a segment, a segment's choice or a dropped SKU that's named twice is refused, and so is a scenario in which no segment has a share.

@@ -60,7 +60,11 @@ fmt.Printf("%+v\n", comparison.Dropped) // [{SKU:fig Moved:7 Lost:6}]
 A shopper who leaves both shelves with nothing is in none of them. `SoldChange` is always `Gained`, less `Displaced`, less the `Lost` of all the dropped products. In `go run ./cmd/dropslow peach`, 7 are gained, 235 are displaced and 224 are lost, so the shelf sells 452 fewer packs.
 
 ## Limits
-- Stock that's left at the end isn't counted as waste. Run for several of a slow product's lives, or it will look better than it is.
+- Stock that's left at the end, or on the way, isn't charged to the margin or counted as waste. Run for several of a slow product's lives, or it will look better than it is.
+- An order counts packs that shoppers refuse for their date, until they expire, since a store can't see why somebody walked away. If a product both wastes packs and misses sales, run it again with `MinDaysLeft` at 0 to see how much of that is down to its dates.
+- `Compare` has a dropped product absent from the first day, with no last stock to sell through, and leaves its width empty. Giving that width to a neighbor can reverse the answer, so `Simulate` the layout that you plan, with the same seed and the dropped product's `ShelfWidth` at 0, and set it beside `Before`.
+- Cases on the way count in full, however short the product's life, so one that keeps for fewer days than its delivery takes can have gaps and waste that a cleverer order would avoid. Try it with fewer `DeliveryDays` before you judge it a poor seller.
+- The forecast learns only from the till, so a product with no recent sales can stay short for months. Give it an estimate of its daily sales in `RecentSales`, in place of an empty list or a run of zeros.
 
 ## A day at the shelf
 1. **Morning.** The cases that are due arrive in the back room, and the shelf is filled from there, oldest packs at the front. It holds as many whole facings as fit its width, times the packs in a facing, and isn't filled again until tomorrow.
