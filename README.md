@@ -89,7 +89,7 @@ In every comparison:
 - A dropped product's moved and lost sales are those that the moves show, and add up to what it sold before. It's never ordered or sold after.
 - The change in margin is the difference between the two reports' margins, and `SoldChange` is the difference between their packs sold.
 - `Displaced` and `Gained` are those that the moves show, and `SoldChange` is `Gained`, less `Displaced`, less all the `Lost`.
-- No more are gained than left with nothing before. Those who leave with nothing after are as many as the rest of them, with the displaced and the lost.
+- `Gained` is at most the number who left with nothing in the table before. That number, less `Gained`, plus `Displaced` and all the `Lost`, is the number who leave with nothing in the table after.
 
 At each step inside a run, on the numbers that you gave:
 - A day opens, serves its shoppers and closes, in that order. It gets your number of shoppers for that day, and the draws start from your seed. In a comparison, both shelves get each shopper who comes.
