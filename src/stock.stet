@@ -72,6 +72,28 @@ pub fn Stock.receive(edit self, packs: Total) {
   @received += packs
 }
 
+// Gives the shelf a new capacity. Packs that no longer fit go to the back room, freshest first.
+pub fn Stock.resize(edit self, capacity: Total) {
+  claim @lots.sum(lot => lot.on_shelf) == min(capacity, (old @lots).sum(lot => lot.on_shelf))
+  claim @lots.size == old @lots.size and every at, was in old @lots {
+    @lots[at].last_day == was.last_day
+      and @lots[at].on_shelf + @lots[at].in_back == was.on_shelf + was.in_back
+  }
+
+  claim @is_within(old self)
+  claim identical(self, Stock { ..old self, capacity, lots: @lots })
+
+  var room = capacity
+  for edit lot in @lots {
+    kept = min(room, lot.on_shelf)
+    lot.in_back += lot.on_shelf - kept
+    lot.on_shelf = kept
+    room -= kept
+  }
+
+  @capacity = capacity
+}
+
 // The shelf is as full as the stock allows.
 pub spec fn Stock.is_refilled(self) -> Bool {
   @lots.sum(lot => lot.on_shelf) == min(@capacity, @lots.sum(lot => lot.on_shelf + lot.in_back))

@@ -45,3 +45,31 @@ test "a pack is sold on its last day, and discarded that night wherever it is" {
   expect (stock.received, stock.sold, stock.discarded, stock.on_hand()) == (5, 1, 4, 0)
   expect stock.sell(from_front) is none
 }
+
+test "on a smaller shelf the freshest packs go to the back room" {
+  var stock = two_deliveries(5)
+  stock.resize(3)
+  expect stock.lots
+    == [Lot { last_day: 3, on_shelf: 2, in_back: 0 }, Lot { last_day: 4, on_shelf: 1, in_back: 2 }]
+}
+
+test "with no shelf, all the packs wait in the back room until their dates" {
+  var stock = two_deliveries(5), discarded = List<Int>()
+  stock.resize(0)
+  for _ in 2..=4 {
+    stock.refill()
+    expect stock.sell(from_front) is none
+    stock.end_day()
+    discarded.push(stock.discarded)
+  }
+
+  expect discarded == [0, 2, 5]
+}
+
+test "a larger shelf takes more packs when it's next filled" {
+  var stock = two_deliveries(2)
+  stock.resize(4)
+  expect stock.on_shelf() == 2
+  stock.refill()
+  expect stock.on_shelf() == 4
+}
