@@ -3,13 +3,13 @@
 part proofs/line
 
 import ./forecast { Forecast, expected_sales, last_days }
-import ./numbers { Total }
+import ./numbers { Count, Total }
 import ./orders { Order, Orders }
 import ./plan { Listing, Policy }
 import ./problem { Problem, narrow }
 import ./promises {
-  adds_up, arrives_on_time, cases_due, carries_stock_over, days_add_up, fits_shelf, keeps_dates,
-  keeps_dates_on, received_between, stock_before,
+  adds_up, arrives_on_time, cases_due, carries_stock_over, days_add_up, keeps_dates, keeps_dates_on,
+  received_between, stock_before,
 }
 import ./report { DayReport, ProductReport }
 import ./stock { Habit, Stock }
@@ -30,10 +30,10 @@ pub type Line {
   // Stock only ever comes from whole cases that were ordered.
   claim @stock.received == @orders.cases_delivered * @listing.case_size
   claim @orders.case_size == @listing.case_size
-  claim @stock.capacity == @listing.facings * @listing.packs_per_facing
+  claim @stock.capacity == @listing.capacity_on(max(@next_morning() - 1, 1))
   claim @stock.life_days == @listing.life_days
   // A product that isn't stocked is never ordered.
-  claim if @listing.facings == 0 { @orders.cases_ordered == 0 }
+  claim if @listing.facings == 0 and @listing.change is none { @orders.cases_ordered == 0 }
   // The daily figures account for every pack.
   claim @past_days.size == @stock.today - 1 and carries_stock_over(@past_days)
   claim if @is_open { @today.received >= 0 and @today.sold >= 0 } else { @today == DayReport {} }
@@ -42,7 +42,7 @@ pub type Line {
   claim @stock.discarded == @past_days.sum(day => day.discarded)
   claim @stock.received - @stock.sold - @stock.discarded
     == stock_before(@past_days, @past_days.size) + @today.received - @today.sold
-  // The forecast has the sales at the till, and nothing else.
+  // The forecast has the sales at the till on the days that had a width, and nothing else.
   claim @forecast.window_days == @policy.forecast_days
   claim @forecast.daily_sales == all_sales(@listing, @past_days)
   // Each order has come on its day, or is still due on it.
@@ -64,7 +64,7 @@ pub type Line {
     }
   }
   // A day's sales all come from that morning's shelf.
-  claim fits_shelf(@past_days, @stock.capacity)
+  claim every at, day in @past_days { day.sold <= @listing.capacity_on(at + 1) }
   claim @today.sold + @stock.lots.sum(lot => lot.on_shelf) <= @stock.capacity
   // Each pack is dated by the day that it came.
   claim keeps_dates(@past_days, @listing.life_days)
@@ -80,7 +80,13 @@ spec fn is_dated_by_arrival(stock: Stock, days: [DayReport]) -> Bool {
 }
 
 spec fn all_sales(listing: Listing, days: [DayReport]) -> [Int] {
-  listing.recent_sales + days.map(day => day.sold)
+  listing.recent_sales + on_days_with_width(listing, days.map(day => day.sold))
+}
+
+spec fn on_days_with_width(listing: Listing, sales: [Int]) -> [Int] {
+  last = sales.last() else return []
+  earlier = on_days_with_width(listing, sales[..sales.size - 1])
+  if listing.facings_on(sales.size) > 0 { earlier + [last] } else { earlier }
 }
 
 spec fn Line.next_morning(self) -> Int {
@@ -95,7 +101,8 @@ pub spec fn Line.has_same_terms(self, other: Line) -> Bool {
 // an order would come on that day.
 spec fn Line.shortfall(self, due_day: Int) -> Int {
   sales = last_days(all_sales(@listing, @past_days), @policy.forecast_days)
-  target = expected_sales(sales, @listing.delivery_days + @policy.safety_days) + @listing.facings
+  target = expected_sales(sales, @listing.delivery_days + @policy.safety_days)
+    + @listing.facings_to_order(due_day)
   lasting =
     @stock.lots.sum(lot => if lot.last_day >= due_day { lot.on_shelf + lot.in_back } else { 0 })
   expiring =
@@ -106,7 +113,7 @@ spec fn Line.shortfall(self, due_day: Int) -> Int {
 // The latest order was the fewest cases that, with all that's on the way, make up the shortfall.
 spec fn Line.has_ordered_just_enough(self, cases: Int, due_day: Int) -> Bool {
   coming = @orders.pending.sum(order => order.cases)
-  if @listing.facings == 0 { return cases == 0 }
+  if @listing.facings_to_order(due_day) == 0 { return cases == 0 }
   coming * @listing.case_size >= @shortfall(due_day)
     and (cases == 0 or (coming - 1) * @listing.case_size < @shortfall(due_day))
 }
@@ -125,7 +132,7 @@ pub fn Line.new(listing: Listing, policy: Policy) -> Line fails Problem {
   var line = Line {
     listing,
     policy,
-    stock: Stock.new(listing.facings * listing.packs_per_facing, listing.life_days),
+    stock: Stock.new(listing.capacity_on(1), listing.life_days),
     orders: Orders.new(listing.case_size),
     forecast: Forecast.new(policy.forecast_days, listing.recent_sales),
   }
@@ -139,6 +146,9 @@ pub fn Line.open_day(edit self) {
   proved require not @is_open
   claim @is_open and @has_same_terms(old self) and @past_days == old @past_days
   claim @stock.is_refilled() and @stock.sold == old @stock.sold
+
+  capacity = @listing.capacity_on(@stock.today)
+  if capacity != @stock.capacity { @stock.resize(capacity) }
 
   packs = @orders.deliver(@stock.today)
   @stock.receive(packs)
@@ -193,8 +203,9 @@ fn Line.end_day(edit self) {
   claim @orders == old @orders and @stock.sold == old @stock.sold
 
   discarded_before = @stock.discarded
+  had_width = @listing.facings_on(@stock.today) > 0
   @stock.end_day()
-  @forecast.observe(@today.sold)
+  if had_width { @forecast.observe(@today.sold) }
   @past_days.push(DayReport {
     received: @today.received,
     sold: @today.sold,
@@ -204,7 +215,8 @@ fn Line.end_day(edit self) {
 
   spec tonight = @past_days[@past_days.size - 1]
   proof night_keeps_dates(old @stock, @stock, old @past_days, @today, tonight)
-  prove all_sales(@listing, @past_days) == all_sales(@listing, old @past_days) + [@today.sold]
+  prove all_sales(@listing, @past_days)
+    == all_sales(@listing, old @past_days) + if had_width { [@today.sold] } else { [] }
 
   @today = DayReport {}
   @is_open = proof_only(false)
@@ -212,15 +224,16 @@ fn Line.end_day(edit self) {
 
 // How many packs should be on the way, if an order placed now would come on that day.
 fn Line.packs_needed(self, due_day: Int) -> Int {
-  claim result == if @listing.facings == 0 { 0 } else { @shortfall(due_day) }
+  claim result == if @listing.facings_to_order(due_day) == 0 { 0 } else { @shortfall(due_day) }
 
-  if @listing.facings == 0 { 0 } else { @target_stock() - @usable_stock(due_day) }
+  facings = @listing.facings_to_order(due_day)
+  if facings == 0 { 0 } else { @target_stock(facings) - @usable_stock(due_day) }
 }
 
 // Tonight's order has to last until tomorrow night's comes. The front row is on top of that, so a
 // product that has sold nothing lately is still on the shelf, where its sales can recover.
-fn Line.target_stock(self) -> Int {
-  @forecast.over(@listing.delivery_days + @policy.safety_days) + @listing.facings
+fn Line.target_stock(self, facings: Count) -> Int {
+  @forecast.over(@listing.delivery_days + @policy.safety_days) + facings
 }
 
 // Packs that expire before the order is due only count as far as they're expected to sell by then.

@@ -1,14 +1,18 @@
-import ./plan { Plan }
+import ./plan { FacingChange, Listing, Plan }
 import ./samples { quiet_week, yogurt }
 import ./scenario { Product, Scenario }
 
 // Runs one product with that many shoppers on each day, and one safety day.
-fn run_alone(product: Product, shoppers_per_day: [Int]) -> ProductReport {
+fn run_alone(
+  product: Product,
+  shoppers_per_day: [Int],
+  change: FacingChange? = none,
+) -> ProductReport {
   var scenario = quiet_week()
   scenario.products[1] = product
   plan = Plan.new(scenario)
 
-  var line = Line.new(plan.listings[1], plan.policy)
+  var line = Line.new(Listing { ..plan.listings[1], change }, plan.policy)
   for shoppers in shoppers_per_day {
     line.open_day()
     for _ in 0..shoppers {
@@ -60,4 +64,40 @@ test "waste too large to count is refused" {
   most = 2_147_483_647
   product = Product { ..yogurt("fig"), cost: most, life_days: 1, recent_sales: [most] }
   expect run_alone(product, [0]) fails Problem { reason: :too_large, .. }
+}
+
+test "a product that loses its facings gets nothing from that day on, and stops selling" {
+  change = FacingChange { day: 5, facings: 0, run_down_days: 0 }
+  row = run_alone(yogurt("fig"), List.filled(6, 4), change)
+  expect row.days.map(day => day.received) == [18, 0, 0, 6, 0, 0]
+  expect row.days.map(day => day.sold) == [4, 4, 4, 4, 0, 0]
+  expect (row.in_stock, row.cases_on_the_way) == (8, 0)
+}
+
+test "in its run-down days it gets nothing, and sells what it has" {
+  change = FacingChange { day: 5, facings: 0, run_down_days: 1 }
+  row = run_alone(yogurt("fig"), List.filled(6, 4), change)
+  expect row.days.map(day => day.received) == [18, 0, 0, 0, 0, 0]
+  expect row.days.map(day => day.sold) == [4, 4, 4, 4, 0, 0]
+}
+
+test "a product that keeps some facings isn't run down" {
+  change = FacingChange { day: 5, facings: 1, run_down_days: 3 }
+  row = run_alone(yogurt("fig"), List.filled(6, 4), change)
+  expect row.days.map(day => day.received) == [18, 0, 0, 6, 6, 0]
+}
+
+test "an order is for the facings on the day that it arrives" {
+  // Nothing sells, so the target is just the front row.
+  product = Product { ..yogurt("fig"), case_size: 1, recent_sales: [] }
+  row = run_alone(product, [0, 0, 0, 0, 0], FacingChange { day: 4, facings: 5, run_down_days: 0 })
+  expect row.days.map(day => day.received) == [2, 0, 0, 3, 0]
+}
+
+test "the days before a product has a width don't count in its forecast" {
+  product = Product { ..yogurt("fig"), shelf_width: 0 }
+  change = FacingChange { day: 20, facings: 2, run_down_days: 0 }
+  row = run_alone(product, List.filled(25, 4), change)
+  expect row.days[..19].all(day => day.received == 0 and day.sold == 0)
+  expect row.days[19..] == run_alone(yogurt("fig"), List.filled(6, 4)).days
 }

@@ -28,6 +28,24 @@ pub data Listing {
   delivery_days: Positive,
   life_days: Positive,
   recent_sales: List<Count>,
+  // Only a replan's changed shelf has this.
+  change: FacingChange? = none,
+}
+
+// The facings that a product has from the morning of that day on.
+pub data FacingChange { day: Int, facings: Count, run_down_days: Count }
+
+pub fn Listing.facings_on(self, day: Int) -> Count {
+  if @change is some(change) and day >= change.day { change.facings } else { @facings }
+}
+
+pub fn Listing.capacity_on(self, day: Int) -> Total { @facings_on(day) * @packs_per_facing }
+
+// The facings that an order is for, if it would arrive on that day. With 0, it isn't placed.
+pub fn Listing.facings_to_order(self, due_day: Int) -> Count {
+  is_run_down =
+    @change is some(change) and change.facings == 0 and due_day + change.run_down_days >= change.day
+  if is_run_down { 0 } else { @facings_on(due_day) }
 }
 
 // A checked Segment.
@@ -54,6 +72,7 @@ pub spec fn has_terms_of(listing: Listing, product: Product, is_dropped: Bool) -
     and listing.delivery_days == product.delivery_days
     and listing.life_days == product.life_days
     and listing.recent_sales == product.recent_sales
+    and listing.change is none
 }
 
 spec fn is_listed_at(listings: [Listing], at: Int, sku: Text) -> Bool {
