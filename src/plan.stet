@@ -3,7 +3,7 @@
 
 import ./numbers { Count, Percent, Positive, Total, max_input }
 import ./problem { Problem }
-import ./scenario { Product, Scenario, Segment, facings_of }
+import ./scenario { NewWidth, Product, RangeChange, Scenario, Segment, facings_of }
 import ./valid { are_distinct, is_valid, is_valid_product, is_valid_segment }
 
 pub data Plan {
@@ -180,6 +180,46 @@ pub fn Plan.without(self, dropped: [Size]) -> Plan {
   plan
 }
 
+// Gives the products their new widths from the change day on. This has to be the scenario's plan.
+pub fn Plan.changed(self, scenario: Scenario, change: RangeChange) -> Plan fails Problem {
+  day = in_range(change.day, 1, @shoppers_per_day.size, "the change day")
+  run_down_days = count(change.run_down_days, "the number of run-down days")
+  widths = check_widths(change.widths, scenario.products, Catalog.new(@listings))
+
+  needed = widths.sum()
+  available = scenario.products.sum(product => product.shelf_width)
+  if needed > available {
+    fail Problem {
+      reason: :out_of_range,
+      message: "the changed shelf's widths add up to {needed}, but the scenario only has {available}",
+    }
+  }
+
+  var plan = self
+  for at, edit listing in plan.listings {
+    facings = widths[at] / scenario.products[at].pack_width
+    listing.change = FacingChange { day, facings, run_down_days }
+  }
+
+  plan
+}
+
+// Returns every product's width after the change.
+fn check_widths(new_widths: [NewWidth], products: [Product], catalog: Catalog) -> List<Int>
+    fails Problem {
+  refuse_repeats(new_widths.map(given => given.sku), "the new widths")
+
+  var widths = products.map(product => product.shelf_width)
+  for given in new_widths {
+    at = catalog.find(given.sku, "the new widths")
+    owner = "the change to product \"{given.sku}\""
+    widths[at] = count(given.shelf_width, "{owner}: shelf width")
+    refuse_too_narrow(given.shelf_width, products[at].pack_width, owner)
+  }
+
+  widths
+}
+
 fn check_products(products: [Product]) -> List<Listing> fails Problem {
   claim succeeds == every product in products { is_valid_product(product) }
   claim if succeeds {
@@ -205,14 +245,7 @@ fn check_product(product: Product) -> Listing fails Problem {
   owner = "product \"{product.sku}\""
   shelf_width = count(product.shelf_width, "{owner}: shelf width")
   pack_width = positive(product.pack_width, "{owner}: pack width")
-
-  // This is likelier to be a mix-up of units than a way to say that the product isn't stocked.
-  if 0 < shelf_width < pack_width {
-    fail Problem {
-      reason: :out_of_range,
-      message: "{owner}: a pack {pack_width} wide doesn't fit in a shelf width of {shelf_width}",
-    }
-  }
+  refuse_too_narrow(shelf_width, pack_width, owner)
 
   Listing {
     sku: product.sku,
@@ -224,6 +257,16 @@ fn check_product(product: Product) -> Listing fails Problem {
     delivery_days: positive(product.delivery_days, "{owner}: delivery days"),
     life_days: positive(product.life_days, "{owner}: life days"),
     recent_sales: product.recent_sales.map(sold => count(sold, "{owner}: a day's recent sales")),
+  }
+}
+
+// This is likelier to be a mix-up of units than a way to say that the product isn't stocked.
+fn refuse_too_narrow(shelf_width: Int, pack_width: Int, owner: Str) fails Problem {
+  if 0 < shelf_width < pack_width {
+    fail Problem {
+      reason: :out_of_range,
+      message: "{owner}: a pack {pack_width} wide doesn't fit in a shelf width of {shelf_width}",
+    }
   }
 }
 

@@ -1,6 +1,6 @@
 // Small scenarios for tests to start from.
 
-import ./scenario { Product, Scenario, Segment, Substitute }
+import ./scenario { NewWidth, Product, RangeChange, Scenario, Segment, Substitute }
 
 // Twenty packs fit on its shelf, in two facings.
 pub fn yogurt(sku: Str) -> Product {
@@ -39,5 +39,13 @@ pub fn quiet_week() -> Scenario {
     forecast_days: 7,
     safety_days: 1,
     seed: 1,
+  }
+}
+
+pub fn change_on(day: Int, widths: [(Str, Int)], run_down_days: Int = 0) -> RangeChange {
+  RangeChange {
+    day,
+    run_down_days,
+    widths: widths.map(((sku, shelf_width)) => NewWidth { sku, shelf_width }),
   }
 }

@@ -61,3 +61,29 @@ pub data Substitute {
   // The percentage of the segment who would accept it.
   accept_percent: Int,
 }
+
+// New shelf widths, from the morning of one day of the run.
+pub data RangeChange {
+  // The first day is 1, and the last is the number of days in the run.
+  day: Int,
+  // A product that's dropped takes no deliveries in this many days before the change.
+  run_down_days: Int,
+  // Products that aren't named keep their widths. The total can't be more than the scenario's.
+  widths: List<NewWidth>,
+}
+
+pub data NewWidth {
+  sku: Text,
+  // With 0 it isn't stocked, and otherwise a pack has to fit.
+  shelf_width: Int,
+}
+
+// The width that the product is given, or else the one that it had.
+pub spec fn new_width_of(product: Product, widths: [NewWidth]) -> Int {
+  given = widths.last() else return product.shelf_width
+  if given.sku == product.sku {
+    given.shelf_width
+  } else {
+    new_width_of(product, widths[..widths.size - 1])
+  }
+}

@@ -1,7 +1,7 @@
 // Which scenarios the library has to accept, for claims. The limits are written out from the
 // documentation, so that a slip in the code's own limits is noticed.
 
-import ./scenario { Product, Scenario, Segment }
+import ./scenario { NewWidth, Product, RangeChange, Scenario, Segment, new_width_of }
 
 pub spec fn is_valid(scenario: Scenario) -> Bool {
   skus = scenario.products.map(product => product.sku)
@@ -18,6 +18,23 @@ pub spec fn is_valid(scenario: Scenario) -> Bool {
 pub spec fn is_valid_drop(skus: [Text], scenario: Scenario) -> Bool {
   are_distinct(skus) and every sku in skus {
     any product in scenario.products { product.sku == sku }
+  }
+}
+
+pub spec fn is_valid_change(change: RangeChange, scenario: Scenario) -> Bool {
+  1 <= change.day <= scenario.shoppers_per_day.size
+    and is_from(0, change.run_down_days)
+    and are_valid_widths(change.widths, scenario.products)
+    and scenario.products.sum(product => new_width_of(product, change.widths))
+      <= scenario.products.sum(product => product.shelf_width)
+}
+
+pub spec fn are_valid_widths(widths: [NewWidth], products: [Product]) -> Bool {
+  are_distinct(widths.map(given => given.sku)) and every given in widths {
+    any product in products {
+      product.sku == given.sku
+        and (given.shelf_width == 0 or is_from(product.pack_width, given.shelf_width))
+    }
   }
 }
 
