@@ -1,7 +1,6 @@
 // Runs a chilled shelf through deliveries, expiry and choosy shoppers.
 
 import ./src/crowd { Crowd }
-import ./src/moves { Moves, count_displaced, count_gained }
 import ./src/plan { Plan }
 import ./src/problem { Problem, narrow }
 import ./src/promises {
@@ -12,6 +11,7 @@ import ./src/proofs/whole_shelf { sold_change_is_explained }
 import ./src/report { Comparison, Report }
 import ./src/scenario { Scenario }
 import ./src/shop { Shop }
+import ./src/trial { Trial }
 import ./src/valid { is_valid, is_valid_drop }
 
 // Runs the scenario, and reports its margin, its waste and what its shoppers left with.
@@ -40,7 +40,7 @@ export fn simulate(scenario: Scenario) -> Report fails Problem {
       _ = shop.serve(crowd.next())
     }
 
-    proof day_is_served(shop, plan, scenario, day)
+    proof day_is_served(shop, plan, day)
     shop.close_day()
   }
 
@@ -73,70 +73,22 @@ export fn compare(scenario: Scenario, dropped_skus: [Text]) -> Comparison fails 
     result.margin_change == result.after.margin - result.before.margin
   }
 
-  claim before Shop.new(set_up) {
-    set_up.is_for(scenario, []) or set_up.is_for(scenario, dropped_skus)
+  // So all that's claimed of a Trial's steps is about the caller's own numbers.
+  claim before Trial.run(full, reduced) {
+    full.is_for(scenario, []) and reduced.is_for(scenario, dropped_skus)
   }
-
-  // The shoppers come from the caller's seed, and each day gets its own number of them.
-  claim before Crowd.new(_, seed) { seed == scenario.seed }
-  claim before Shop.close_day(closing) { closing.has_served_today(scenario.shoppers_per_day) }
-
-  // Each shelf gets the shopper who has just come, and no other.
-  claim before Shop.serve(_, visitor) { last Crowd.next returned drawn and drawn == visitor }
-  claim before Crowd.next(_) { Shop.serve.calls.size == 2 * Crowd.next.calls.size }
 
   plan = Plan.new(scenario)
   dropped = plan.find_dropped(dropped_skus)
   reduced_plan = plan.without(dropped)
   prove reduced_plan.is_for(scenario, dropped_skus)
 
-  var crowd = Crowd.new(plan.profiles, plan.seed), moves = Moves.new()
-  var full = Shop.new(plan), reduced = Shop.new(reduced_plan)
-  for day, shoppers in plan.shoppers_per_day {
-    invariant full.is_closed_after(day) and reduced.is_closed_after(day)
-    invariant full.shoppers_served() == plan.shoppers_per_day[..day].sum()
-    invariant reduced.shoppers_served() == full.shoppers_served()
-    invariant moves.lead(full.outcomes, reduced.outcomes, plan)
-    invariant moves.include_buyers(dropped, full.outcomes)
+  trial = Trial.run(plan, reduced_plan)
+  comparison = trial.compare(plan, dropped)
 
-    full.open_day()
-    reduced.open_day()
-    for served in 0..shoppers {
-      invariant full.is_open_after(day) and reduced.is_open_after(day)
-      invariant full.shoppers_served() == plan.shoppers_per_day[..day].sum() + served
-      invariant reduced.shoppers_served() == full.shoppers_served()
-      invariant moves.lead(full.outcomes, reduced.outcomes, plan)
-      invariant moves.include_buyers(dropped, full.outcomes)
-
-      shopper = crowd.next()
-      moves.record(shopper.segment, full.serve(shopper), reduced.serve(shopper))
-    }
-
-    proof day_is_served(full, plan, scenario, day)
-    proof day_is_served(reduced, plan, scenario, day)
-    full.close_day()
-    reduced.close_day()
-  }
-
-  before = full.report()
-  after = reduced.report()
-  proof report_is_sound(before, full, plan, scenario, [])
-  proof report_is_sound(after, reduced, reduced_plan, scenario, dropped_skus)
-
-  fates = moves.fates(plan)
-  rows = moves.rows(plan)
-  comparison = Comparison {
-    margin_change: narrow(i128(after.margin) - before.margin, "the change in margin"),
-    sold_change: after.products.sum(row => row.sold) - before.products.sum(row => row.sold),
-    displaced: count_displaced(rows, dropped_skus),
-    gained: count_gained(rows),
-    before,
-    after,
-    dropped: dropped.map(product => fates[product]),
-    moves: rows,
-  }
-
-  proof drop_is_accounted_for(comparison, full, moves, plan, dropped, dropped_skus)
+  proof report_is_sound(comparison.before, trial.before, plan, scenario, [])
+  proof report_is_sound(comparison.after, trial.after, reduced_plan, scenario, dropped_skus)
+  proof drop_is_accounted_for(comparison, trial.before, trial.moves, plan, dropped, dropped_skus)
   proof sold_change_is_explained(comparison, scenario, dropped_skus)
   comparison
 }

@@ -9,11 +9,10 @@ import ../scenario { Scenario }
 import ../shop { Shop }
 import ../valid { is_valid_product }
 
-pub proof fn day_is_served(shop: Shop, plan: Plan, scenario: Scenario, day: Int) {
-  require plan.shoppers_per_day == scenario.shoppers_per_day
+pub proof fn day_is_served(shop: Shop, plan: Plan, day: Int) {
   require 0 <= day < plan.shoppers_per_day.size, shop.is_open_after(day)
   require shop.shoppers_served() == plan.shoppers_per_day[..day].sum() + plan.shoppers_per_day[day]
-  claim shop.has_served_today(scenario.shoppers_per_day)
+  claim shop.has_served_today(plan.shoppers_per_day)
 }
 
 pub proof fn report_is_sound(
