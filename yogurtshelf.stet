@@ -8,8 +8,8 @@ import ./src/promises {
 }
 import ./src/proofs/reports { day_is_served, drop_is_accounted_for, report_is_sound }
 import ./src/proofs/whole_shelf { sold_change_is_explained }
-import ./src/report { Comparison, Report }
-import ./src/scenario { Scenario }
+import ./src/report { Comparison, Leftover, ProductReport, ReplanResult, Report }
+import ./src/scenario { RangeChange, Scenario }
 import ./src/shop { Shop }
 import ./src/trial { Trial }
 import ./src/valid { is_valid, is_valid_drop }
@@ -79,7 +79,7 @@ export fn compare(scenario: Scenario, dropped_skus: [Text]) -> Comparison fails 
   }
 
   plan = Plan.new(scenario)
-  dropped = plan.find_dropped(dropped_skus)
+  dropped = plan.find_products(dropped_skus, "the products to drop")
   reduced_plan = plan.without(dropped)
   prove reduced_plan.is_for(scenario, dropped_skus)
 
@@ -91,4 +91,27 @@ export fn compare(scenario: Scenario, dropped_skus: [Text]) -> Comparison fails 
   proof drop_is_accounted_for(comparison, trial.before, trial.moves, plan, dropped, dropped_skus)
   proof sold_change_is_explained(comparison, scenario, dropped_skus)
   comparison
+}
+
+// Runs the scenario as it is, and with new shelf widths from the morning of the change day. Each
+// shopper visits both shelves, as in a comparison.
+export fn replan(scenario: Scenario, change: RangeChange) -> ReplanResult fails Problem {
+  plan = Plan.new(scenario)
+  changeover = plan.changed(scenario, change)
+
+  trial = Trial.run(plan, changeover.plan)
+  comparison = trial.compare(plan, changeover.dropped)
+  leftovers = changeover.dropped.map(product => {
+    leftover(comparison.after.products[product], change.day, plan.listings[product].cost)
+  })
+
+  origins = trial.moves.origins(plan)
+  ReplanResult { comparison, leftovers, listed: changeover.listed.map(product => origins[product]) }
+}
+
+// Nothing is delivered on the day that a product is dropped, so it has just last night's stock.
+fn leftover(row: ProductReport, change_day: Int, pack_cost: Int) -> Leftover fails Problem {
+  packs = if change_day == 1 { 0 } else { row.days[change_day - 2].in_stock }
+  cost = narrow(i128(packs) * pack_cost, "the cost of the leftover of \"{row.sku}\"")
+  Leftover { sku: row.sku, packs, cost }
 }

@@ -1,8 +1,8 @@
-// The shoppers who bought one thing from the full shelf, and another from the reduced one.
+// The shoppers who bought one thing from the shelf as it is, and another from the changed one.
 
 import ./plan { Plan }
 import ./promises { displaced_in, former_buyers, gained_in, moved_from, moved_to }
-import ./report { DroppedProduct, Move }
+import ./report { DroppedProduct, ListedProduct, Move }
 import ./shop { Outcome, count_buyers, count_row, table_position }
 
 data Change { segment: Size, before: Size?, after: Size? }
@@ -97,6 +97,18 @@ pub fn Moves.fates(self, plan: Plan) -> List<DroppedProduct> {
   }
 
   fates
+}
+
+// Says where each product's new buyers came from, in the plan's order.
+pub fn Moves.origins(self, plan: Plan) -> List<ListedProduct> {
+  var origins = plan.listings.map(listing => ListedProduct { sku: listing.sku, taken: 0, new: 0 })
+  for change, shoppers in @shoppers {
+    product = change.after else continue
+    edit origin = origins[product]
+    if change.before is none { origin.new += shoppers } else { origin.taken += shoppers }
+  }
+
+  origins
 }
 
 pub fn Moves.rows(self, plan: Plan) -> List<Move> {

@@ -153,17 +153,17 @@ pub fn Plan.new(scenario: Scenario) -> Plan fails Problem {
   }
 }
 
-// Returns the positions of the products that are to be dropped.
-pub fn Plan.find_dropped(self, skus: [Text]) -> List<Size> fails Problem {
+// Returns the positions of the products in one of the caller's lists.
+pub fn Plan.find_products(self, skus: [Text], place: Str) -> List<Size> fails Problem {
   claim succeeds
     == (are_distinct(skus) and every sku in skus { @listings.any(listing => listing.sku == sku) })
   claim if succeeds {
     result.size == skus.size and every at, sku in skus { is_listed_at(@listings, result[at], sku) }
   }
 
-  refuse_repeats(skus, "the products to drop")
+  refuse_repeats(skus, place)
   catalog = Catalog.new(@listings)
-  skus.map(sku => catalog.find(sku, "the products to drop"))
+  skus.map(sku => catalog.find(sku, place))
 }
 
 // Takes those products off the shelf. Their width stays empty.
@@ -180,11 +180,16 @@ pub fn Plan.without(self, dropped: [Size]) -> Plan {
   plan
 }
 
+// The plan of a changed shelf, and the positions of the products that leave and join its range, in
+// the order that their widths were given.
+pub data Changeover { plan: Plan, dropped: List<Size>, listed: List<Size> }
+
 // Gives the products their new widths from the change day on. This has to be the scenario's plan.
-pub fn Plan.changed(self, scenario: Scenario, change: RangeChange) -> Plan fails Problem {
+pub fn Plan.changed(self, scenario: Scenario, change: RangeChange) -> Changeover fails Problem {
   day = in_range(change.day, 1, @shoppers_per_day.size, "the change day")
   run_down_days = count(change.run_down_days, "the number of run-down days")
-  widths = check_widths(change.widths, scenario.products, Catalog.new(@listings))
+  named = @find_products(change.widths.map(given => given.sku), "the new widths")
+  widths = check_widths(change.widths, named, scenario.products)
 
   needed = widths.sum()
   available = scenario.products.sum(product => product.shelf_width)
@@ -201,20 +206,22 @@ pub fn Plan.changed(self, scenario: Scenario, change: RangeChange) -> Plan fails
     listing.change = FacingChange { day, facings, run_down_days }
   }
 
-  plan
+  Changeover {
+    plan,
+    dropped: named.filter(at => scenario.products[at].shelf_width > 0 and widths[at] == 0),
+    listed: named.filter(at => scenario.products[at].shelf_width == 0 and widths[at] > 0),
+  }
 }
 
-// Returns every product's width after the change.
-fn check_widths(new_widths: [NewWidth], products: [Product], catalog: Catalog) -> List<Int>
+// Returns every product's width after the change. `named` has the position of each new width's
+// product.
+fn check_widths(new_widths: [NewWidth], named: [Size], products: [Product]) -> List<Int>
     fails Problem {
-  refuse_repeats(new_widths.map(given => given.sku), "the new widths")
-
   var widths = products.map(product => product.shelf_width)
-  for given in new_widths {
-    at = catalog.find(given.sku, "the new widths")
+  for at, given in new_widths {
     owner = "the change to product \"{given.sku}\""
-    widths[at] = count(given.shelf_width, "{owner}: shelf width")
-    refuse_too_narrow(given.shelf_width, products[at].pack_width, owner)
+    widths[named[at]] = count(given.shelf_width, "{owner}: shelf width")
+    refuse_too_narrow(given.shelf_width, products[named[at]].pack_width, owner)
   }
 
   widths

@@ -82,7 +82,7 @@ test "a product needs a SKU" {
 }
 
 fn changed_week(change: RangeChange) -> Plan {
-  Plan.new(quiet_week()).changed(quiet_week(), change)
+  Plan.new(quiet_week()).changed(quiet_week(), change).plan
 }
 
 fn change_refusal(change: RangeChange) -> (Reason, Text)? {

@@ -75,3 +75,29 @@ pub data DroppedProduct {
 // Shoppers of one segment who bought one thing before the drop, and another after it. Either may be
 // none. They aren't all a dropped product's buyers, since its neighbors may now sell out sooner.
 pub data Move { segment: Text, before: Text?, after: Text?, shoppers: Int }
+
+// The same shoppers at the shelf as it is, and at one whose range is changed on a given day.
+pub data ReplanResult {
+  // For the whole run. Its dropped products are those whose width went to 0.
+  comparison: Comparison,
+  // One for each dropped product, in the order that the widths were given.
+  leftovers: List<Leftover>,
+  // The products that had no width and now have one, in the order that the widths were given.
+  listed: List<ListedProduct>,
+}
+
+// A dropped product's stock on the morning of the change.
+pub data Leftover {
+  sku: Text,
+  packs: Int,
+  // This isn't an extra charge. Each pack is waste once its date has passed, like any other.
+  cost: Int,
+}
+
+// Where a listed product's buyers came from.
+pub data ListedProduct {
+  sku: Text,
+  // Those who bought something else on the unchanged shelf, and those who left it with nothing.
+  taken: Int,
+  new: Int,
+}

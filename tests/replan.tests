@@ -1,0 +1,187 @@
+// Changes of range, on a shelf that's small enough to work out by hand.
+
+import /src/numbers { max_input }
+import /src/problem { Problem }
+import /src/report { DroppedProduct, Leftover, ListedProduct }
+import /src/samples { change_on, fans_of, yogurt }
+import /src/scenario { Product, Scenario }
+import /yogurtshelf { replan }
+
+// Four packs fit on its shelf, and they last five days.
+fn small_yogurt(sku: Str) -> Product {
+  Product {
+    ..yogurt(sku),
+    shelf_width: 80,
+    packs_per_facing: 4,
+    case_size: 4,
+    delivery_days: 1,
+    life_days: 5,
+  }
+}
+
+// Everyone wants fig, and will take plain.
+fn fig_and_plain(days: Size, shoppers: Int, seed: Int) -> Scenario {
+  Scenario {
+    products: [small_yogurt("fig"), small_yogurt("plain")],
+    segments: [fans_of("fig", ["plain"])],
+    shoppers_per_day: List.filled(days, shoppers),
+    forecast_days: 7,
+    safety_days: 1,
+    seed,
+  }
+}
+
+// Everyone would rather have greek, which isn't stocked.
+fn with_greek(days: Size, seed: Int) -> Scenario {
+  var scenario = fig_and_plain(days, 6, seed)
+  scenario.products.push(Product {
+    ..small_yogurt("greek"),
+    shelf_width: 0,
+    packs_per_facing: 8,
+    delivery_days: 2,
+  })
+
+  scenario.segments[0].favorite = "greek"
+  scenario
+}
+
+test "a dropped product sells until the change, and its leftover goes to waste" (seed: Int) {
+  result = replan(fig_and_plain(6, 4, seed), change_on(3, [("fig", 0)]))
+  fig = result.comparison.after.products[0].days
+  expect fig.map(day => day.received) == [12, 4, 0, 0, 0, 0]
+  expect fig.map(day => day.sold) == [4, 4, 0, 0, 0, 0]
+  expect fig.map(day => day.discarded) == [0, 0, 0, 0, 4, 4]
+  expect result.comparison.dropped == [DroppedProduct { sku: "fig", moved: 16, lost: 0 }]
+  expect result.leftovers == [Leftover { sku: "fig", packs: 8, cost: 480 }]
+  expect result.comparison.margin_change == 240
+}
+
+test "a run-down day leaves less behind" (seed: Int) {
+  result = replan(fig_and_plain(6, 4, seed), change_on(3, [("fig", 0)], 1))
+  expect result.comparison.after.products[0].days.map(day => day.received) == [12, 0, 0, 0, 0, 0]
+  expect result.comparison.dropped == [DroppedProduct { sku: "fig", moved: 16, lost: 0 }]
+  expect result.leftovers == [Leftover { sku: "fig", packs: 4, cost: 240 }]
+  expect result.comparison.margin_change == 480
+}
+
+test "a run-down that reaches day 1 stops the opening order too" (seed: Int) {
+  result = replan(fig_and_plain(6, 4, seed), change_on(3, [("fig", 0)], each(2, 50, max_input)))
+  expect result.comparison.after.products[0].cases_ordered == 0
+  expect result.comparison.dropped == [DroppedProduct { sku: "fig", moved: 24, lost: 0 }]
+  expect result.leftovers == [Leftover { sku: "fig", packs: 0, cost: 0 }]
+  expect result.comparison.margin_change == 720
+}
+
+test "a drop displaces a neighbor's buyers while its width stays empty" (seed: Int) {
+  result = replan(fig_and_plain(4, 8, seed), change_on(3, [("fig", 0)]))
+  comparison = result.comparison
+  expect (comparison.dropped[0].moved, result.leftovers[0].packs) == (8, 8)
+  expect (comparison.displaced, comparison.sold_change, comparison.margin_change) == (8, -8, -320)
+}
+
+test "none are displaced if the neighbor gets that width" (seed: Int) {
+  change = change_on(3, [("fig", 0), ("plain", 160)])
+  comparison = replan(fig_and_plain(4, 8, seed), change).comparison
+  expect comparison.after.products[1].days.map(day => day.sold) == [4, 4, 8, 8]
+  expect (comparison.displaced, comparison.sold_change, comparison.margin_change) == (0, 0, 0)
+}
+
+test "a narrower shelf puts the fresher packs out of reach" (seed: Int) {
+  var scenario = Scenario {
+    ..fig_and_plain(0, 0, seed),
+    products: [
+      Product { ..small_yogurt("fig"), shelf_width: 160, life_days: 3, recent_sales: [2] },
+    ],
+    segments: [fans_of("fig")],
+    shoppers_per_day: [4, 0, 2],
+  }
+
+  scenario.segments[0].reach_percent = 100
+  comparison = replan(scenario, change_on(3, [("fig", 80)])).comparison
+  before = comparison.before.products[0].days
+  after = comparison.after.products[0].days
+  for days in [before, after] {
+    expect days.map(day => day.received) == [8, 4, 0] and days.map(day => day.sold) == [4, 0, 2]
+  }
+
+  expect (before[2].discarded, after[2].discarded) == (4, 2)
+  expect comparison.moves == [] and comparison.margin_change == 120
+}
+
+test "a listed product is ordered in time for the change day" (seed: Int) {
+  result = replan(with_greek(10, seed), change_on(9, [("fig", 0), ("greek", 80)]))
+  greek = result.comparison.after.products[2].days
+  expect greek[..7].map(day => day.cases_ordered) == [0, 0, 0, 0, 0, 0, 4]
+  expect greek.map(day => day.sold) == [0, 0, 0, 0, 0, 0, 0, 0, 6, 6]
+  expect result.listed == [ListedProduct { sku: "greek", taken: 8, new: 4 }]
+  expect result.comparison.sold_change == 4
+}
+
+test "it arrives late if the change comes too soon" (seed: Int) {
+  result = replan(with_greek(4, seed), change_on(2, [("fig", 0), ("greek", 80)]))
+  greek = result.comparison.after.products[2].days
+  expect greek.find_where(day => day.cases_ordered > 0) == 0
+  expect greek.find_where(day => day.sold > 0) == 2
+}
+
+test "the lists are in the order given, without a product that never has a width" {
+  var scenario = with_greek(4, 1)
+  for sku in ["oat", "lime"] {
+    scenario.products.push(Product { ..small_yogurt(sku), shelf_width: 0 })
+  }
+
+  widths = [("lime", 80), ("plain", 0), ("oat", 0), ("greek", 80), ("fig", 0)]
+  result = replan(scenario, change_on(3, widths))
+  expect result.comparison.dropped.map(product => product.sku) == ["plain", "fig"]
+  expect result.leftovers.map(product => product.sku) == ["plain", "fig"]
+  expect result.listed.map(product => product.sku) == ["lime", "greek"]
+}
+
+test "with no new widths, nothing changes" (seed: Int) {
+  result = replan(fig_and_plain(6, 4, seed), change_on(each(1..7), []))
+  expect result.comparison.before == result.comparison.after and result.comparison.moves == []
+  expect result.comparison.dropped == [] and result.leftovers == [] and result.listed == []
+}
+
+test "a change that can't be made is refused" (seed: Int) {
+  scenario = fig_and_plain(6, 4, seed)
+  out_of_range = [
+    change_on(0, []),
+    change_on(7, []),
+    change_on(3, [], -1),
+    change_on(3, [("fig", -1)]),
+    change_on(3, [("fig", 79)]),
+    change_on(3, [("fig", 0), ("plain", 161)]),
+  ]
+
+  for change in out_of_range {
+    expect replan(scenario, change) fails Problem { reason: :out_of_range, .. }
+  }
+
+  expect replan(scenario, change_on(3, [("kiwi", 0)])) fails Problem {
+    reason: :unknown_product,
+    ..,
+  }
+
+  expect replan(scenario, change_on(3, [("fig", 0), ("fig", 0)])) fails Problem {
+    reason: :duplicate,
+    ..,
+  }
+}
+
+test "a run of no days has no day to change on" {
+  expect replan(fig_and_plain(0, 0, 1), change_on(each(0, 1), [])) fails Problem {
+    reason: :out_of_range,
+    ..,
+  }
+}
+
+test "a leftover too costly to count is refused, though it never becomes waste" {
+  var scenario = Scenario { ..fig_and_plain(2, 0, 1), safety_days: 10 }
+  scenario.products[0].cost = max_input
+  scenario.products[0].recent_sales = [max_input]
+  expect replan(scenario, change_on(2, [("fig", 0)])) fails Problem {
+    reason: :too_large,
+    message: "the cost of the leftover of \"fig\" doesn't fit in 64 bits",
+  }
+}
