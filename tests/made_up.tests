@@ -1,7 +1,7 @@
 // Random scenarios, small enough that sell-outs, expiry and overlapping orders are all common.
 
 import random
-import /src/scenario { Product, Scenario, Segment, Substitute }
+import /src/scenario { NewWidth, Product, RangeChange, Scenario, Segment, Substitute }
 
 pub fn made_up_scenario(seed: Int) -> Scenario {
   var rng = random.new(seed), products = List<Product>(), segments = List<Segment>()
@@ -33,6 +33,29 @@ pub fn made_up_drop(scenario: Scenario) -> List<Text> {
   var rng = random.stream(scenario.seed, 1)
   count = rng.between(0, scenario.products.size)
   rng.sample(scenario.products.map(product => product.sku), count)
+}
+
+// New widths for any number of its products, which fit in what those products had between them.
+// It's none for a run of no days.
+pub fn made_up_change(scenario: Scenario) -> RangeChange? {
+  if scenario.shoppers_per_day.is_empty() { return none }
+  var rng = random.stream(scenario.seed, 2), widths = List<NewWidth>()
+  count = max(rng.between(0, scenario.products.size), rng.between(0, scenario.products.size))
+  products = rng.sample(scenario.products, count)
+
+  var room = products.sum(product => product.shelf_width)
+  for product in products {
+    is_stocked = room >= product.pack_width and rng.below(3) > 0
+    shelf_width = if is_stocked { rng.between(product.pack_width, min(room, 40)) } else { 0 }
+    widths.push(NewWidth { sku: product.sku, shelf_width })
+    room -= shelf_width
+  }
+
+  RangeChange {
+    day: rng.between(1, scenario.shoppers_per_day.size),
+    run_down_days: max(0, rng.between(-3, 8)),
+    widths,
+  }
 }
 
 fn made_up_product(edit rng: random.Rng, sku: Str) -> Product {

@@ -3,10 +3,13 @@
 // draw its numbers in the same order.
 
 import random
-import /src/report { Comparison, DayReport, DroppedProduct, Move, ProductReport, Report, Switch }
-import /src/scenario { Product, Scenario, Segment }
-import /yogurtshelf { compare, simulate }
-import ./made_up { made_up_drop, made_up_scenario }
+import /src/report {
+  Comparison, DayReport, DroppedProduct, Leftover, ListedProduct, Move, ProductReport, ReplanResult,
+  Report, Switch,
+}
+import /src/scenario { Product, RangeChange, Scenario, Segment }
+import /yogurtshelf { compare, replan, simulate }
+import ./made_up { made_up_change, made_up_drop, made_up_scenario }
 
 data ModelShopper { segment: Segment, reaches_behind: Bool, skus: List<Text> }
 
@@ -25,9 +28,12 @@ fn draw_shopper(edit rng: random.Rng, segments: [Segment]) -> ModelShopper {
   ModelShopper { segment, reaches_behind, skus }
 }
 
+const no_change = RangeChange { day: 1, run_down_days: 0, widths: [] }
+
 // A pack is just its date.
 type ModelProduct {
   terms: Product,
+  change: RangeChange,
   shelf: List<Int> = [],
   back_room: List<Int> = [],
   // The day that each case on the way is due.
@@ -38,9 +44,23 @@ type ModelProduct {
   revenue: Int = 0,
   waste_cost: Int = 0,
   margin: Int = 0,
+  // The packs in stock on the morning of the change.
+  leftover: Int = 0,
 }
 
-fn ModelProduct.facings(self) -> Int { @terms.shelf_width / @terms.pack_width }
+fn ModelProduct.width(self, day: Int) -> Int {
+  for given in @change.widths {
+    if given.sku == @terms.sku and day >= @change.day { return given.shelf_width }
+  }
+
+  @terms.shelf_width
+}
+
+fn ModelProduct.facings(self, day: Int) -> Int { @width(day) / @terms.pack_width }
+
+fn ModelProduct.is_dropped(self) -> Bool { @terms.shelf_width > 0 and @width(@change.day) == 0 }
+
+fn ModelProduct.is_listed(self) -> Bool { @terms.shelf_width == 0 and @width(@change.day) > 0 }
 
 fn ModelProduct.expected_sales(self, scenario: Scenario, days: Int) -> Int {
   window = @sales[max(0, @sales.size - scenario.forecast_days)..]
@@ -51,11 +71,12 @@ fn ModelProduct.expected_sales(self, scenario: Scenario, days: Int) -> Int {
 
 // Adds one case at a time until there's enough, and returns how many that took.
 fn ModelProduct.order(edit self, scenario: Scenario, tonight: Int, due: Int) -> Int {
-  if @terms.shelf_width == 0 { return 0 }
+  if @width(due) == 0 { return 0 }
+  if @is_dropped() and @change.day - @change.run_down_days <= due < @change.day { return 0 }
   packs = @shelf + @back_room
   usable = packs.count(date => date >= due)
     + min(packs.count(date => date < due), @expected_sales(scenario, due - tonight - 1))
-  target = @expected_sales(scenario, @terms.delivery_days + scenario.safety_days) + @facings()
+  target = @expected_sales(scenario, @terms.delivery_days + scenario.safety_days) + @facings(due)
 
   var cases = 0
   while usable + @cases_due.size * @terms.case_size < target {
@@ -71,9 +92,12 @@ fn ModelProduct.morning(edit self, day: Int) {
   received = @cases_due.count(due => due == day) * @terms.case_size
   @cases_due.retain(due => due != day)
   for _ in 0..received { @back_room.push(day + @terms.life_days - 1) }
-  while @shelf.size < @facings() * @terms.packs_per_facing and not @back_room.is_empty() {
-    @shelf.push(@back_room.remove(0))
-  }
+  if day == @change.day { @leftover = @shelf.size + @back_room.size }
+
+  capacity = @facings(day) * @terms.packs_per_facing
+  while @shelf.size > capacity { @back_room.push(@shelf.remove(@shelf.size - 1)) }
+  @back_room.sort()
+  while @shelf.size < capacity and not @back_room.is_empty() { @shelf.push(@back_room.remove(0)) }
 
   @days.push(DayReport { received })
 }
@@ -95,7 +119,7 @@ fn ModelProduct.night(edit self, scenario: Scenario, day: Int) {
   @back_room.retain(date => date != day)
   @waste_cost += discarded * @terms.cost
   @margin -= discarded * @terms.cost
-  @sales.push(@days[day - 1].sold)
+  if @width(day) > 0 { @sales.push(@days[day - 1].sold) }
 
   cases_ordered = @order(scenario, day, day + @terms.delivery_days)
   in_stock = @shelf.size + @back_room.size
@@ -141,9 +165,12 @@ fn model_switches(scenario: Scenario, trips: [Trip]) -> List<Switch> {
   rows.filter(row => row.shoppers > 0)
 }
 
-fn run_model(scenario: Scenario) -> (Report, List<Trip>) {
+data ModelRun { report: Report, trips: List<Trip>, products: List<ModelProduct> }
+
+fn run_model(scenario: Scenario, change: RangeChange = no_change) -> ModelRun {
   var rng = random.new(scenario.seed), trips = List<Trip>()
-  var products = scenario.products.map(terms => ModelProduct { terms, sales: terms.recent_sales })
+  var products =
+    scenario.products.map(terms => ModelProduct { terms, change, sales: terms.recent_sales })
   for edit product in products { _ = product.order(scenario, 0, 1) }
 
   for day in 1..=scenario.shoppers_per_day.size {
@@ -172,7 +199,7 @@ fn run_model(scenario: Scenario) -> (Report, List<Trip>) {
     switches: model_switches(scenario, trips),
   }
 
-  (report, trips)
+  ModelRun { report, trips, products }
 }
 
 fn without(scenario: Scenario, skus: [Text]) -> Scenario {
@@ -184,10 +211,15 @@ fn without(scenario: Scenario, skus: [Text]) -> Scenario {
   reduced
 }
 
-// Runs the model twice, and pairs off the two runs' shoppers.
-fn model_comparison(scenario: Scenario, skus: [Text]) -> Comparison {
-  (before, first) = run_model(scenario)
-  (after, second) = run_model(without(scenario, skus))
+// Pairs off the shoppers of two runs of the model. The SKUs are those that the second has dropped.
+fn model_comparison(
+  scenario: Scenario,
+  unchanged: ModelRun,
+  changed: ModelRun,
+  skus: [Text],
+) -> Comparison {
+  (before, first) = (unchanged.report, unchanged.trips)
+  (after, second) = (changed.report, changed.trips)
   changes = List
     .filled_by(first.size, at => (first[at].segment, first[at].bought, second[at].bought))
     .filter(change => change.1 != change.2)
@@ -215,16 +247,49 @@ fn model_comparison(scenario: Scenario, skus: [Text]) -> Comparison {
     after,
     dropped: skus.map(sku => {
       lost = changes.count(change => change.1 == sku and change.2 is none)
-      DroppedProduct { sku, moved: first.count(trip => trip.bought == sku) - lost, lost }
+      moved = changes.count(change => change.1 == sku and change.2 is not none)
+      DroppedProduct { sku, moved, lost }
     }),
     moves: moves.filter(move => move.shoppers > 0),
+  }
+}
+
+fn model_replan(scenario: Scenario, change: RangeChange) -> ReplanResult {
+  unchanged = run_model(scenario)
+  changed = run_model(scenario, change)
+  named = change.widths.flat_map(
+    given => changed.products.filter(product => product.terms.sku == given.sku)
+  )
+  dropped = named.filter(product => product.is_dropped())
+
+  ReplanResult {
+    comparison: model_comparison(
+      scenario,
+      unchanged,
+      changed,
+      dropped.map(product => product.terms.sku),
+    ),
+    leftovers: dropped.map(product => Leftover {
+      sku: product.terms.sku,
+      packs: product.leftover,
+      cost: product.leftover * product.terms.cost,
+    }),
+    listed: named.filter(product => product.is_listed()).map(product => {
+      var row = ListedProduct { sku: product.terms.sku, taken: 0, new: 0 }
+      for at, trip in changed.trips {
+        if trip.bought != row.sku { continue }
+        if unchanged.trips[at].bought is none { row.new += 1 } else { row.taken += 1 }
+      }
+
+      row
+    }),
   }
 }
 
 test "a run agrees with the model, in every figure and in the order of its rows" {
   for seed in 0..500 {
     scenario = made_up_scenario(seed)
-    expect simulate(scenario) == run_model(scenario).0
+    expect simulate(scenario) == run_model(scenario).report
   }
 }
 
@@ -252,7 +317,8 @@ test "a comparison agrees with two runs of the model, shopper by shopper" {
     scenario = made_up_scenario(seed)
     skus = made_up_drop(scenario)
     comparison = compare(scenario, skus)
-    expect comparison == model_comparison(scenario, skus)
+    expect comparison
+      == model_comparison(scenario, run_model(scenario), run_model(without(scenario, skus)), skus)
     expect comparison.before == simulate(scenario)
     expect comparison.after == simulate(without(scenario, skus))
   }
@@ -270,4 +336,37 @@ test "the change in packs sold is those gained, less those displaced and lost" {
 
   // The random scenarios would say little about a figure that was always 0.
   expect with_all_three >= 10
+}
+
+test "a replan agrees with two runs of the model, shopper by shopper" {
+  var with_leftover = 0, with_taken = 0, with_new = 0
+  for seed in 0..500 {
+    scenario = made_up_scenario(seed)
+    change = made_up_change(scenario) else continue
+    result = replan(scenario, change)
+    expect result == model_replan(scenario, change)
+    if result.leftovers.any(product => product.packs > 0) { with_leftover += 1 }
+    if result.listed.any(product => product.taken > 0) { with_taken += 1 }
+    if result.listed.any(product => product.new > 0) { with_new += 1 }
+  }
+
+  // The random changes would say little about a figure that was always 0.
+  expect with_leftover >= 10 and with_taken >= 10 and with_new >= 10
+}
+
+test "a replan's two reports are what simulating gives, if the change is on day 1" {
+  for seed in 0..500 {
+    var scenario = made_up_scenario(seed)
+    change = made_up_change(scenario) else continue
+    comparison = replan(scenario, RangeChange { ..change, day: 1 }).comparison
+    expect comparison.before == simulate(scenario)
+
+    for given in change.widths {
+      for edit product in scenario.products {
+        if product.sku == given.sku { product.shelf_width = given.shelf_width }
+      }
+    }
+
+    expect comparison.after == simulate(scenario)
+  }
 }
