@@ -3,8 +3,8 @@
 
 import /src/numbers { max_input }
 import /src/samples { fans_of, quiet_week, yogurt }
-import /src/scenario { Scenario, Segment }
-import /yogurtshelf { compare, simulate }
+import /src/scenario { NewWidth, RangeChange, Scenario, Segment }
+import /yogurtshelf { compare, replan, simulate }
 
 test "a forecast over a long history doesn't slow each night down" {
   days = 100_000
@@ -46,4 +46,18 @@ test "all of a large range can be dropped, with a move for most of its products"
   expect comparison.moves.size > many / 2
   expect comparison.dropped.sum(product => product.lost) == many
   expect (comparison.displaced, comparison.gained, comparison.sold_change) == (0, 0, -many)
+}
+
+test "half of a large range can be dropped, and the other half listed" {
+  skus = many_skus()
+  var scenario = large_range(skus.map(sku => fans_of(sku)), many), widths = List<NewWidth>()
+  for at, edit product in scenario.products {
+    if at % 2 == 0 { product.shelf_width = 0 }
+    widths.push(NewWidth { sku: product.sku, shelf_width: 170 - product.shelf_width })
+  }
+
+  result = replan(scenario, RangeChange { day: 1, run_down_days: 0, widths })
+  expect (result.leftovers.size, result.listed.size) == (many / 2, many / 2)
+  expect result.listed.sum(product => product.new) == result.comparison.gained
+  expect result.comparison.gained + result.comparison.dropped.sum(product => product.lost) == many
 }
