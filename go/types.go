@@ -42,6 +42,20 @@ type Substitute struct {
 	AcceptPercent int64
 }
 
+// RangeChange is new shelf widths, from the morning of one day of the run. A product whose width goes
+// to 0 is dropped, and one whose width was 0, and now isn't, is listed.
+type RangeChange struct {
+	Day         int64      // The first is 1, and the last is the number of days in the run.
+	RunDownDays int64      // A dropped product takes no deliveries in this many days before the change.
+	Widths      []NewWidth // Other products keep theirs. The total can't be more than the scenario's.
+}
+
+// NewWidth is one product's width after a change.
+type NewWidth struct {
+	SKU        string
+	ShelfWidth int64 // With 0 it isn't stocked, and otherwise a pack has to fit.
+}
+
 // Report is the outcome of a run. Money is in the unit of the prices, and stock is in packs.
 type Report struct {
 	Margin, WasteCost int64           // The totals over all products.
@@ -104,6 +118,28 @@ type Move struct {
 	Segment       string
 	Before, After string // Either may be Nothing.
 	Shoppers      int64
+}
+
+// ReplanResult is the same shoppers at the shelf as it is, and at one whose range is changed on a
+// given day. Its lists of products are in the order that the widths were given.
+type ReplanResult struct {
+	Comparison                 // For the whole run. A shopper who buys a dropped product on both shelves is neither Moved nor Lost.
+	Leftovers  []Leftover      // One for each of Dropped.
+	Listed     []ListedProduct // The products that had no width, and now have one.
+}
+
+// Leftover is a dropped product's stock on the morning of the change.
+type Leftover struct {
+	SKU   string
+	Packs int64
+	Cost  int64 // This isn't an extra charge. Each pack is waste once its date has passed.
+}
+
+// ListedProduct says where a listed product's buyers came from.
+type ListedProduct struct {
+	SKU   string
+	Taken int64 // Its buyers who bought something else on the unchanged shelf.
+	New   int64 // Its buyers who left the unchanged shelf with nothing.
 }
 
 // Each error from this package wraps one of these, for errors.Is.

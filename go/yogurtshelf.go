@@ -60,6 +60,24 @@ func Compare(scenario Scenario, dropped ...string) (Comparison, error) {
 	return goComparison(*(*C.yogurtshelf_Comparison)(payload)), nil
 }
 
+// Replan runs the scenario as it is, and with new shelf widths from the morning of the change day.
+// Each shopper visits both shelves, as in a comparison.
+func Replan(scenario Scenario, change RangeChange) (ReplanResult, error) {
+	c := beginCall()
+	defer c.end()
+
+	input, inputChange := c.scenario(scenario), c.rangeChange(change)
+	var result C.yogurtshelf_ReplanResultOrProblem
+	if C.yogurtshelf_try_replan(c.heap, &input, &inputChange, &result) != C.yogurtshelf_RETURNED {
+		return ReplanResult{}, c.stopped()
+	}
+	payload := unsafe.Pointer(&result.anon0)
+	if result.kind != C.yogurtshelf_ReplanResultOrProblem_ok {
+		return ReplanResult{}, goProblem(*(*C.yogurtshelf_Problem)(payload))
+	}
+	return goReplanResult(*(*C.yogurtshelf_ReplanResult)(payload)), nil
+}
+
 // A call holds the Go memory that the library is reading, and the heap that its result is in.
 type call struct {
 	pinner  runtime.Pinner
@@ -173,6 +191,16 @@ func (c *call) substitute(s Substitute) C.yogurtshelf_Substitute {
 	return C.yogurtshelf_Substitute{sku: c.text(s.SKU), accept_percent: C.int64_t(s.AcceptPercent)}
 }
 
+func (c *call) rangeChange(r RangeChange) C.yogurtshelf_RangeChange {
+	change := C.yogurtshelf_RangeChange{day: C.int64_t(r.Day), run_down_days: C.int64_t(r.RunDownDays)}
+	change.widths.data, change.widths.size = lend(c, r.Widths, c.newWidth)
+	return change
+}
+
+func (c *call) newWidth(w NewWidth) C.yogurtshelf_NewWidth {
+	return C.yogurtshelf_NewWidth{sku: c.text(w.SKU), shelf_width: C.int64_t(w.ShelfWidth)}
+}
+
 // From C to Go. Everything is copied, since the call's heap is about to be freed.
 
 func goList[From, To any](data *From, size C.size_t, convert func(From) To) []To {
@@ -265,4 +293,20 @@ func goMove(m C.yogurtshelf_Move) Move {
 		After:    goPurchase(m.after),
 		Shoppers: int64(m.shoppers),
 	}
+}
+
+func goReplanResult(r C.yogurtshelf_ReplanResult) ReplanResult {
+	return ReplanResult{
+		Comparison: goComparison(r.comparison),
+		Leftovers:  goList(r.leftovers.data, r.leftovers.size, goLeftover),
+		Listed:     goList(r.listed.data, r.listed.size, goListedProduct),
+	}
+}
+
+func goLeftover(l C.yogurtshelf_Leftover) Leftover {
+	return Leftover{SKU: goText(l.sku), Packs: int64(l.packs), Cost: int64(l.cost)}
+}
+
+func goListedProduct(l C.yogurtshelf_ListedProduct) ListedProduct {
+	return ListedProduct{SKU: goText(l.sku), Taken: int64(l.taken), New: int64(l.new_)}
 }

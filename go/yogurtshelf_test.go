@@ -163,6 +163,67 @@ func TestDroppingAnUnknownProductIsRefused(t *testing.T) {
 	}
 }
 
+// Six shoppers a day would like greek, which isn't stocked, and will take plain. Nobody buys fig.
+func withoutGreek() Scenario {
+	fig := Product{SKU: "fig", Price: 100, Cost: 60, ShelfWidth: 80, PackWidth: 80, PacksPerFacing: 4,
+		CaseSize: 4, DeliveryDays: 1, LifeDays: 5, RecentSales: []int64{4}}
+	plain, greek := fig, fig
+	plain.SKU = "plain"
+	greek.SKU, greek.ShelfWidth, greek.PacksPerFacing, greek.DeliveryDays = "greek", 0, 8, 2
+	return Scenario{
+		Products: []Product{fig, plain, greek},
+		Segments: []Segment{{Name: "greek fans", Share: 1, Favorite: "greek",
+			Substitutes: []Substitute{{SKU: "plain", AcceptPercent: 100}}}},
+		ShoppersPerDay: []int64{6, 6, 6, 6, 6, 6, 6, 6, 6, 6},
+		ForecastDays:   7,
+		SafetyDays:     1,
+	}
+}
+
+func TestReplacingFigWithGreek(t *testing.T) {
+	change := RangeChange{Day: 9, Widths: []NewWidth{{"fig", 0}, {"greek", 80}}}
+	result, err := Replan(withoutGreek(), change)
+	expectEqual(t, err, nil)
+	expectEqual(t, result.Before, simulate(t, withoutGreek()))
+	expectEqual(t, result.SoldChange, 4)
+	expectEqual(t, result.Dropped, []DroppedProduct{{SKU: "fig"}})
+	expectEqual(t, result.Listed, []ListedProduct{{SKU: "greek", Taken: 8, New: 4}})
+
+	// Fig's opening order expires on night 5, and one case replaces it on day 6.
+	expectEqual(t, result.Leftovers, []Leftover{{SKU: "fig", Packs: 4, Cost: 240}})
+	change.RunDownDays = 3
+	result, err = Replan(withoutGreek(), change)
+	expectEqual(t, err, nil)
+	expectEqual(t, result.Leftovers, []Leftover{{SKU: "fig"}})
+}
+
+func TestAReplanWithNoNewWidthsChangesNothing(t *testing.T) {
+	report := simulate(t, smallScenario())
+	result, err := Replan(smallScenario(), RangeChange{Day: 2})
+	expectEqual(t, err, nil)
+	expectEqual(t, result, ReplanResult{Comparison: Comparison{Before: report, After: report}})
+}
+
+func TestBadChangesAreRefused(t *testing.T) {
+	for _, test := range []struct {
+		change  RangeChange
+		kind    error
+		message string
+	}{
+		{RangeChange{}, ErrOutOfRange, "change day is 0"},
+		{RangeChange{Day: 3, RunDownDays: -1}, ErrOutOfRange, "run-down days is -1"},
+		{RangeChange{Day: 3, Widths: []NewWidth{{"greek", 80}}}, ErrOutOfRange, "add up to 240"},
+		{RangeChange{Day: 3, Widths: []NewWidth{{"fig", 0}, {"fig", 0}}}, ErrDuplicate, `"fig" appears twice`},
+		{RangeChange{Day: 3, Widths: []NewWidth{{"kiwi", 0}}}, ErrUnknownProduct, `"kiwi"`},
+		{RangeChange{Day: 3, Widths: []NewWidth{{"\xff", 0}}}, ErrStopped, "UTF-8"},
+	} {
+		_, err := Replan(withoutGreek(), test.change)
+		if !errors.Is(err, test.kind) || !strings.Contains(err.Error(), test.message) {
+			t.Errorf("got %v, want %v with %q", err, test.kind, test.message)
+		}
+	}
+}
+
 // This is 500 products for three years, with 5,000 shoppers a day.
 func TestAWholeDairyAisleAddsUp(t *testing.T) {
 	const products, days, shoppersPerDay = 500, 1095, 5000
