@@ -1,5 +1,7 @@
 // Dropslow shows what happens when yogurts are dropped from a sample shelf. Name them as arguments,
-// or it drops the three slowest.
+// or it drops the three slowest. To change the shelf's widths on a given day instead, run
+//
+//	dropslow replan -day N [-rundown N] [SKU=WIDTH ...]
 package main
 
 import (
@@ -18,7 +20,11 @@ func main() {
 	}
 }
 
-func run(out io.Writer, dropped []string) error {
+func run(out io.Writer, args []string) error {
+	if len(args) > 0 && args[0] == "replan" {
+		return replan(out, sampleShelf(), args[1:])
+	}
+	dropped := args
 	if len(dropped) == 0 {
 		dropped = []string{"rhubarb", "fig", "oat"}
 	}
@@ -26,6 +32,11 @@ func run(out io.Writer, dropped []string) error {
 	if err != nil {
 		return err
 	}
+	return printComparison(out, comparison, nil)
+}
+
+// printComparison prints the tables and the conclusion. The extra lines follow the dropped products'.
+func printComparison(out io.Writer, comparison shelf.Comparison, extraLines []string) error {
 	before, after := comparison.Before, comparison.After
 
 	table := tabwriter.NewWriter(out, 0, 0, 2, ' ', tabwriter.AlignRight)
@@ -48,6 +59,9 @@ func run(out io.Writer, dropped []string) error {
 	for _, product := range comparison.Dropped {
 		fmt.Fprintf(table, "Without %s, %d sales move to its neighbors and %d are lost.\n",
 			product.SKU, product.Moved, product.Lost)
+	}
+	for _, line := range extraLines {
+		fmt.Fprintln(table, line)
 	}
 	fmt.Fprintf(table,
 		"Another %d shoppers who bought a neighbor now leave with nothing, and %d who left with nothing now buy.\n",
