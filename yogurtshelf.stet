@@ -6,6 +6,7 @@ import ./src/problem { Problem, narrow }
 import ./src/promises {
   accounts_for_drop, explains_sold_change, is_sound, measures_whole_shelf, moves_explain_tables,
 }
+import ./src/proofs/moves { sales_are_explained }
 import ./src/proofs/reports { day_is_served, drop_is_accounted_for, report_is_sound }
 import ./src/proofs/whole_shelf { sold_change_is_explained }
 import ./src/report { Comparison, Leftover, ProductReport, ReplanResult, Report }
@@ -86,9 +87,11 @@ export fn compare(scenario: Scenario, dropped_skus: [Text]) -> Comparison fails 
   trial = Trial.run(plan, reduced_plan)
   comparison = trial.compare(plan, dropped)
 
+  prove plan.skus_at(dropped) == dropped_skus
   proof report_is_sound(comparison.before, trial.before, plan, scenario, [])
   proof report_is_sound(comparison.after, trial.after, reduced_plan, scenario, dropped_skus)
-  proof drop_is_accounted_for(comparison, trial.before, trial.moves, plan, dropped, dropped_skus)
+  proof sales_are_explained(comparison, scenario)
+  proof drop_is_accounted_for(comparison, scenario, dropped_skus)
   proof sold_change_is_explained(comparison, scenario, dropped_skus)
   comparison
 }

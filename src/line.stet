@@ -248,7 +248,9 @@ pub spec fn Line.is_reported_in(self, row: ProductReport) -> Bool {
     and row.sold == @stock.sold
     and row.days == @past_days
     and row.cases_ordered >= @opening_cases
-    and (@listing.facings > 0 or (row.cases_ordered == 0 and row.received == 0 and row.sold == 0))
+    and (if @listing.facings == 0 and @listing.change is none {
+      row.cases_ordered == 0 and row.received == 0 and row.sold == 0
+    })
     and adds_up(row, @listing.price, @listing.cost, @listing.case_size)
     and days_add_up(row)
     and arrives_on_time(row, @listing.case_size, @listing.delivery_days)

@@ -3,7 +3,7 @@
 import ./plan { Plan }
 import ./promises { displaced_in, former_buyers, gained_in, moved_from, moved_to }
 import ./report { DroppedProduct, ListedProduct, Move }
-import ./shop { Outcome, count_buyers, count_row, table_position }
+import ./shop { Outcome, count_row, table_position }
 
 data Change { segment: Size, before: Size?, after: Size? }
 
@@ -47,14 +47,6 @@ pub spec fn Moves.giving_up(self, product: Int, is_lost: Bool) -> Int {
     })
 }
 
-// Every buyer of these products on the full shelf did something else on the reduced one.
-pub spec fn Moves.include_buyers(self, dropped: [Size], full: Map<Outcome, Int>) -> Bool {
-  every product in dropped {
-    @giving_up(product, is_lost: false) + @giving_up(product, is_lost: true)
-      == count_buyers(full, product)
-  }
-}
-
 pub fn Moves.new() -> Moves { Moves { shoppers: Map() } }
 
 pub fn Moves.record(edit self, segment: Size, before: Size?, after: Size?) {
@@ -68,12 +60,6 @@ pub fn Moves.record(edit self, segment: Size, before: Size?, after: Size?) {
     @joining(plan, name, sku)
       == (old self).joining(plan, name, sku)
         + if before != after and plan.is_named(segment, after, name, sku) { 1 } else { 0 }
-  }
-
-  claim every product: Size, is_lost: Bool {
-    @giving_up(product, is_lost)
-      == (old self).giving_up(product, is_lost)
-        + if before != after and before == product and (after is none) == is_lost { 1 } else { 0 }
   }
 
   if before != after {

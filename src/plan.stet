@@ -33,7 +33,7 @@ pub data Listing {
 }
 
 // The facings that a product has from the morning of that day on.
-pub data FacingChange { day: Int, facings: Count, run_down_days: Count }
+pub data FacingChange { day: Total, facings: Count, run_down_days: Count }
 
 pub fn Listing.facings_on(self, day: Int) -> Count {
   if @change is some(change) and day >= change.day { change.facings } else { @facings }
@@ -44,7 +44,7 @@ pub fn Listing.capacity_on(self, day: Int) -> Total { @facings_on(day) * @packs_
 // The facings that an order is for, if it would arrive on that day. With 0, it isn't placed.
 pub fn Listing.facings_to_order(self, due_day: Int) -> Count {
   is_run_down =
-    @change is some(change) and change.facings == 0 and due_day + change.run_down_days >= change.day
+    @change is some(change) and change.facings == 0 and due_day >= change.day - change.run_down_days
   if is_run_down { 0 } else { @facings_on(due_day) }
 }
 
@@ -114,6 +114,14 @@ pub spec fn Plan.has_distinct_names(self) -> Bool {
     and every i in 0..@profiles.size, j in 0..i { @profiles[i].name != @profiles[j].name }
 }
 
+// It has the same shoppers as the other plan, and the same products in the same order.
+pub spec fn Plan.is_comparable_with(self, other: Plan) -> Bool {
+  @profiles == other.profiles
+    and @shoppers_per_day == other.shoppers_per_day
+    and @listings.size == other.listings.size
+    and every at, listing in @listings { listing.sku == other.listings[at].sku }
+}
+
 // A segment's position and a product's have these names in a table. None is leaving with nothing.
 pub spec fn Plan.is_named(self, segment: Size, bought: Size?, name: Text, sku: Text?) -> Bool {
   segment < @profiles.size
@@ -123,6 +131,10 @@ pub spec fn Plan.is_named(self, segment: Size, bought: Size?, name: Text, sku: T
     } else {
       sku is none
     }
+}
+
+pub spec fn Plan.skus_at(self, positions: [Size]) -> [Text] {
+  positions.map(at => if at < @listings.size { @listings[at].sku } else { "" })
 }
 
 pub fn Plan.new(scenario: Scenario) -> Plan fails Problem {

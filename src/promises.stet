@@ -6,10 +6,17 @@ import ./scenario { Scenario, Segment, facings_of }
 
 pub spec fn is_sound(report: Report, scenario: Scenario, dropped_skus: [Text]) -> Bool {
   opaque
-  balances(report, scenario)
+  is_consistent(report, scenario)
     and stocks_the_range(report, scenario, dropped_skus)
+    and respects_space(report, scenario)
+}
+
+// All that holds whatever widths the products have.
+pub spec fn is_consistent(report: Report, scenario: Scenario) -> Bool {
+  opaque
+  balances(report, scenario)
     and days_match_totals(report, scenario)
-    and respects_dates_and_space(report, scenario)
+    and respects_dates(report, scenario)
     and counts_every_shopper(report, scenario)
     and table_matches_till(report)
     and respects_choices(report, scenario)
@@ -121,15 +128,18 @@ pub spec fn keeps_dates(days: [DayReport], life_days: Int) -> Bool {
   every at in 0..days.size { keeps_dates_on(days, at, life_days) }
 }
 
-// The shelf is only filled in the morning, so no day can sell more than it holds.
-pub spec fn fits_shelf(days: [DayReport], capacity: Int) -> Bool {
-  every day in days { day.sold <= capacity }
-}
-
-spec fn respects_dates_and_space(report: Report, scenario: Scenario) -> Bool {
+spec fn respects_dates(report: Report, scenario: Scenario) -> Bool {
   report.products.size == scenario.products.size and every at, product in scenario.products {
     keeps_dates(report.products[at].days, product.life_days)
-      and fits_shelf(report.products[at].days, facings_of(product) * product.packs_per_facing)
+  }
+}
+
+// The shelf is only filled in the morning, so no day can sell more than it holds.
+spec fn respects_space(report: Report, scenario: Scenario) -> Bool {
+  report.products.size == scenario.products.size and every at, product in scenario.products {
+    every day in report.products[at].days {
+      day.sold <= facings_of(product) * product.packs_per_facing
+    }
   }
 }
 
@@ -215,16 +225,47 @@ pub spec fn former_buyers(moves: [Move], sku: Text, is_lost: Bool) -> Int {
   })
 }
 
-// Each of a dropped product's sales has either moved or been lost, as the moves say.
-pub spec fn accounts_for_drop(comparison: Comparison, dropped_skus: [Text]) -> Bool {
+// The product's buyers who bought something else before, or with is_new, nothing.
+pub spec fn later_buyers(moves: [Move], sku: Text, is_new: Bool) -> Int {
+  moves.sum(row => if row.after == sku and (row.before is none) == is_new {
+    row.shoppers
+  } else {
+    0
+  })
+}
+
+// Each of a product's buyers, on either shelf, is in a move or bought it on both.
+pub spec fn moves_explain_sales(comparison: Comparison) -> Bool {
   opaque
+  moves = comparison.moves
+  comparison.after.products.size == comparison.before.products.size
+    and every at, before in comparison.before.products {
+      left = former_buyers(moves, before.sku, is_lost: false)
+        + former_buyers(moves, before.sku, is_lost: true)
+      joined = later_buyers(moves, before.sku, is_new: false)
+        + later_buyers(moves, before.sku, is_new: true)
+      0 <= left <= before.sold
+        and joined >= 0
+        and comparison.after.products[at].sold == before.sold - left + joined
+    }
+}
+
+// Each dropped product's moved and lost sales are those that the moves show.
+pub spec fn shows_fates(comparison: Comparison, dropped_skus: [Text]) -> Bool {
   comparison.dropped.size == dropped_skus.size and every at, fate in comparison.dropped {
     fate.sku == dropped_skus[at]
       and fate.moved == former_buyers(comparison.moves, fate.sku, is_lost: false)
       and fate.lost == former_buyers(comparison.moves, fate.sku, is_lost: true)
-      and any product in comparison.before.products {
-        product.sku == fate.sku and product.sold == fate.moved + fate.lost
-      }
+  }
+}
+
+// Each of a dropped product's sales has either moved or been lost, as the moves say.
+pub spec fn accounts_for_drop(comparison: Comparison, dropped_skus: [Text]) -> Bool {
+  opaque
+  shows_fates(comparison, dropped_skus) and every fate in comparison.dropped {
+    any product in comparison.before.products {
+      product.sku == fate.sku and product.sold == fate.moved + fate.lost
+    }
   }
 }
 

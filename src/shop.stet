@@ -20,8 +20,10 @@ pub type Shop {
   // Each pack that was sold has its buyer in the table.
   claim every product, line in @lines { line.stock.sold == count_buyers(@outcomes, product) }
   claim every i in 0..@lines.size, j in 0..i { @lines[i].listing.sku != @lines[j].listing.sku }
-  // Each product that has a width opened with an order.
-  claim every line in @lines { line.listing.facings == 0 or line.opening_cases > 0 }
+  // Just the products that take a delivery on day 1 opened with an order.
+  claim every line in @lines {
+    (line.opening_cases > 0) == (line.listing.facings_to_order(1) > 0)
+  }
   // It keeps the terms that it was set up with.
   claim every method {
     @profiles == old @profiles and have_same_terms(@lines, old @lines)
@@ -60,6 +62,13 @@ pub spec fn Shop.follows(self, plan: Plan) -> Bool {
   @profiles == plan.profiles and @lines.size == plan.listings.size and every at, line in @lines {
     line.listing == plan.listings[at] and line.policy == plan.policy
   }
+}
+
+// It has followed the plan to the end of its last day, and served all of its shoppers.
+pub spec fn Shop.has_run(self, plan: Plan) -> Bool {
+  @follows(plan)
+    and @is_closed_after(plan.shoppers_per_day.size)
+    and @shoppers_served() == plan.shoppers_per_day.sum()
 }
 
 pub spec fn Shop.has_names_of(self, plan: Plan) -> Bool {
@@ -157,7 +166,7 @@ pub fn Shop.serve(edit self, shopper: Shopper) -> Size? {
   claim is_best_choice(result, old @lines, shopper)
   claim has_sold_only(result, @lines, old @lines, shopper)
   claim if result is some(product) {
-    product < @lines.size and @lines[product].listing.facings > 0
+    product < @lines.size and @lines[product].listing.facings_on(@lines[product].stock.today) > 0
   }
 
   claim every product: Size {

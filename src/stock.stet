@@ -84,7 +84,11 @@ pub fn Stock.resize(edit self, capacity: Total) {
   claim identical(self, Stock { ..old self, capacity, lots: @lots })
 
   var room = capacity
-  for edit lot in @lots {
+  for at, edit lot in @lots {
+    invariant room == capacity - @lots[..at].sum(other => other.on_shelf)
+    invariant room == max(0, capacity - (old @lots)[..at].sum(other => other.on_shelf))
+    invariant room == 0 or every i in 0..at { @lots[i] == (old @lots)[i] }
+
     kept = min(room, lot.on_shelf)
     lot.in_back += lot.on_shelf - kept
     lot.on_shelf = kept

@@ -4,14 +4,25 @@ import ./crowd { Crowd }
 import ./moves { Moves, count_displaced, count_gained }
 import ./plan { Plan }
 import ./problem { Problem, narrow }
+import ./promises { measures_whole_shelf, moves_explain_tables, shows_fates }
 import ./proofs/reports { day_is_served }
 import ./report { Comparison }
 import ./shop { Shop }
 
 pub data Trial { before: Shop, after: Shop, moves: Moves }
 
-// The plans only differ in their facings.
 pub fn Trial.run(plan: Plan, changed_plan: Plan) -> Trial fails Problem {
+  proved require plan.has_distinct_names() and changed_plan.is_comparable_with(plan)
+  claim if succeeds {
+    result.before.has_run(plan) and result.after.has_run(changed_plan)
+  }
+
+  claim if succeeds {
+    result.moves.lead(result.before.outcomes, result.after.outcomes, plan)
+  }
+
+  claim succeeds or narrow failed _
+
   claim before Shop.new(set_up) { set_up == plan or set_up == changed_plan }
 
   // The shoppers come from the plan's seed, and each day gets its own number of them.
@@ -53,6 +64,32 @@ pub fn Trial.run(plan: Plan, changed_plan: Plan) -> Trial fails Problem {
 
 // Sets the two shelves' reports side by side. The dropped products are given by position.
 pub fn Trial.compare(self, plan: Plan, dropped: [Size]) -> Comparison fails Problem {
+  spec dropped_skus = plan.skus_at(dropped)
+
+  proved require plan.has_distinct_names()
+    and every product in dropped { product < plan.listings.size }
+  proved require @before.has_names_of(plan) and @after.has_names_of(plan)
+  proved require @before.is_closed_after(plan.shoppers_per_day.size)
+  proved require @after.is_closed_after(plan.shoppers_per_day.size)
+  proved require @moves.lead(@before.outcomes, @after.outcomes, plan)
+
+  claim succeeds or narrow failed _
+  claim if succeeds {
+    @before.is_reported_in(result.before) and @after.is_reported_in(result.after)
+  }
+
+  claim if succeeds {
+    moves_explain_tables(result.before.switches, result.moves, result.after.switches)
+  }
+
+  claim if succeeds {
+    shows_fates(result, dropped_skus) and measures_whole_shelf(result, dropped_skus)
+  }
+
+  claim if succeeds {
+    result.margin_change == result.after.margin - result.before.margin
+  }
+
   before = @before.report()
   after = @after.report()
   fates = @moves.fates(plan)

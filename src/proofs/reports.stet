@@ -1,13 +1,12 @@
-// From what a Shop and its Moves say in positions, to what the caller is promised in their own
+// From what a Shop says in positions, to what the caller is promised in their own
 // terms.
 
-import ../moves { Moves }
 import ../plan { Plan }
-import ../promises { accounts_for_drop, former_buyers, is_sound }
+import ../promises { accounts_for_drop, is_sound, moves_explain_sales, shows_fates }
 import ../report { Comparison, Report }
 import ../scenario { Scenario }
 import ../shop { Shop }
-import ../valid { is_valid_product }
+import ../valid { is_valid_drop, is_valid_product }
 
 pub proof fn day_is_served(shop: Shop, plan: Plan, day: Int) {
   require 0 <= day < plan.shoppers_per_day.size, shop.is_open_after(day)
@@ -22,36 +21,20 @@ pub proof fn report_is_sound(
   scenario: Scenario,
   dropped_skus: [Text],
 ) {
-  require plan.is_for(scenario, dropped_skus), shop.follows(plan), shop.is_reported_in(report)
+  require plan.is_for(scenario, dropped_skus), shop.has_run(plan), shop.is_reported_in(report)
   require every product in scenario.products { is_valid_product(product) }
-  require shop.is_closed_after(scenario.shoppers_per_day.size)
-  require shop.shoppers_served() == scenario.shoppers_per_day.sum()
   claim is_sound(report, scenario, dropped_skus)
 }
 
+// A product that's dropped from the first day has no buyers on both shelves.
 pub proof fn drop_is_accounted_for(
   comparison: Comparison,
-  full: Shop,
-  moves: Moves,
-  plan: Plan,
-  dropped: [Size],
+  scenario: Scenario,
   dropped_skus: [Text],
 ) {
-  require full.follows(plan), full.is_reported_in(comparison.before)
-  require moves.include_buyers(dropped, full.outcomes)
-  require dropped.size == dropped_skus.size, comparison.dropped.size == dropped.size
-  require every at, product in dropped {
-    product < plan.listings.size
-      and plan.listings[product].sku == dropped_skus[at]
-      and comparison.dropped[at].sku == dropped_skus[at]
-      and comparison.dropped[at].moved == moves.giving_up(product, is_lost: false)
-      and comparison.dropped[at].lost == moves.giving_up(product, is_lost: true)
-  }
-
-  require every product in 0..plan.listings.size, is_lost: Bool {
-    former_buyers(comparison.moves, plan.listings[product].sku, is_lost)
-      == moves.giving_up(product, is_lost)
-  }
-
+  require is_valid_drop(dropped_skus, scenario), shows_fates(comparison, dropped_skus)
+  require is_sound(comparison.before, scenario, []),
+    is_sound(comparison.after, scenario, dropped_skus)
+  require moves_explain_sales(comparison)
   claim accounts_for_drop(comparison, dropped_skus)
 }
