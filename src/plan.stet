@@ -3,8 +3,13 @@
 
 import ./numbers { Count, Percent, Positive, Total, max_input }
 import ./problem { Problem }
-import ./scenario { NewWidth, Product, RangeChange, Scenario, Segment, facings_of }
-import ./valid { are_distinct, is_valid, is_valid_product, is_valid_segment }
+import ./scenario {
+  NewWidth, Product, RangeChange, Scenario, Segment, dropped_by, facings_of, facings_on, has_width,
+  listed_by, new_width_of, takes_delivery,
+}
+import ./valid {
+  are_distinct, is_valid, is_valid_change, is_valid_product, is_valid_segment, is_valid_width,
+}
 
 pub data Plan {
   listings: List<Listing>,
@@ -61,18 +66,31 @@ pub data Profile {
 // A checked Substitute.
 pub data Fallback { product: Size, accept_percent: Percent }
 
-// The listing has all of the product's terms, and as many whole facings as fit in its width.
-pub spec fn has_terms_of(listing: Listing, product: Product, is_dropped: Bool) -> Bool {
+// The listing has all of the product's terms, other than its width.
+spec fn has_terms_of(listing: Listing, product: Product) -> Bool {
   listing.sku == product.sku
     and listing.price == product.price
     and listing.cost == product.cost
-    and listing.facings == (if is_dropped { 0 } else { facings_of(product) })
     and listing.packs_per_facing == product.packs_per_facing
     and listing.case_size == product.case_size
     and listing.delivery_days == product.delivery_days
     and listing.life_days == product.life_days
     and listing.recent_sales == product.recent_sales
-    and listing.change is none
+}
+
+// On every day, the listing has as many whole facings as fit in the product's width.
+spec fn has_width_of(listing: Listing, product: Product, is_dropped: Bool) -> Bool {
+  listing.facings == (if is_dropped { 0 } else { facings_of(product) }) and listing.change is none
+}
+
+// The listing has each day's facings, and orders for those of the day that the order arrives.
+pub spec fn has_changing_width_of(listing: Listing, product: Product, change: RangeChange) -> Bool {
+  every day in 1..=Int.max_value() {
+    facings = facings_on(product, change, day)
+    listing.facings_on(day) == facings
+      and listing.facings_to_order(day)
+        == if takes_delivery(product, change, day) { facings } else { 0 }
+  }
 }
 
 spec fn is_listed_at(listings: [Listing], at: Int, sku: Text) -> Bool {
@@ -96,10 +114,21 @@ pub spec fn has_choices_of(profile: Profile, segment: Segment, listings: [Listin
 
 // The plan has the caller's own numbers, except that the dropped products have no width.
 pub spec fn Plan.is_for(self, scenario: Scenario, dropped_skus: [Text]) -> Bool {
+  @has_terms_of(scenario) and every at, product in scenario.products {
+    has_width_of(@listings[at], product, dropped_skus.has(product.sku))
+  }
+}
+
+// The plan has the caller's own numbers, and its widths follow their change.
+pub spec fn Plan.is_for_change(self, scenario: Scenario, change: RangeChange) -> Bool {
+  @has_terms_of(scenario) and every at, product in scenario.products {
+    has_changing_width_of(@listings[at], product, change)
+  }
+}
+
+pub spec fn Plan.has_terms_of(self, scenario: Scenario) -> Bool {
   @listings.size == scenario.products.size
-    and every at, product in scenario.products {
-      has_terms_of(@listings[at], product, dropped_skus.has(product.sku))
-    }
+    and every at, product in scenario.products { has_terms_of(@listings[at], product) }
     and @profiles.size == scenario.segments.size
     and every at, segment in scenario.segments { has_choices_of(@profiles[at], segment, @listings) }
     and @shoppers_per_day == scenario.shoppers_per_day
@@ -196,8 +225,26 @@ pub fn Plan.without(self, dropped: [Size]) -> Plan {
 // the order that their widths were given.
 pub data Changeover { plan: Plan, dropped: List<Size>, listed: List<Size> }
 
-// Gives the products their new widths from the change day on. This has to be the scenario's plan.
+// Gives the products their new widths from the change day on.
 pub fn Plan.changed(self, scenario: Scenario, change: RangeChange) -> Changeover fails Problem {
+  proved require is_valid(scenario) and @is_for(scenario, [])
+  claim succeeds == is_valid_change(change, scenario)
+  claim if succeeds {
+    result.plan.is_for_change(scenario, change) and result.plan.is_comparable_with(self)
+  }
+
+  claim if succeeds {
+    every product in result.dropped + result.listed { product < @listings.size }
+  }
+
+  claim if succeeds {
+    @skus_at(result.dropped) == dropped_by(change.widths, scenario.products)
+  }
+
+  claim if succeeds {
+    @skus_at(result.listed) == listed_by(change.widths, scenario.products)
+  }
+
   day = in_range(change.day, 1, @shoppers_per_day.size, "the change day")
   run_down_days = count(change.run_down_days, "the number of run-down days")
   named = @find_products(change.widths.map(given => given.sku), "the new widths")
@@ -218,19 +265,47 @@ pub fn Plan.changed(self, scenario: Scenario, change: RangeChange) -> Changeover
     listing.change = FacingChange { day, facings, run_down_days }
   }
 
-  Changeover {
-    plan,
-    dropped: named.filter(at => scenario.products[at].shelf_width > 0 and widths[at] == 0),
-    listed: named.filter(at => scenario.products[at].shelf_width == 0 and widths[at] > 0),
+  var dropped = List<Size>(), listed = List<Size>()
+  for at, given in change.widths {
+    invariant @skus_at(dropped) == dropped_by(change.widths[..at], scenario.products)
+    invariant @skus_at(listed) == listed_by(change.widths[..at], scenario.products)
+
+    had_width = @listings[named[at]].facings > 0
+    prove had_width == has_width(given.sku, scenario.products)
+    if had_width and given.shelf_width == 0 { dropped.push(named[at]) }
+    if not had_width and given.shelf_width > 0 { listed.push(named[at]) }
   }
+
+  Changeover { plan, dropped, listed }
 }
 
 // Returns every product's width after the change. `named` has the position of each new width's
 // product.
 fn check_widths(new_widths: [NewWidth], named: [Size], products: [Product]) -> List<Int>
     fails Problem {
+  proved require are_distinct(products.map(product => product.sku))
+    and named.size == new_widths.size
+  proved require every product in products { is_valid_product(product) }
+  proved require every at, given in new_widths {
+    named[at] < products.size and products[named[at]].sku == given.sku
+  }
+
+  claim succeeds
+    == every at, given in new_widths { is_valid_width(given.shelf_width, products[named[at]]) }
+  claim if succeeds {
+    result == products.map(product => new_width_of(product, new_widths))
+  }
+
+  claim if succeeds {
+    every at, width in result { is_valid_width(width, products[at]) }
+  }
+
   var widths = products.map(product => product.shelf_width)
   for at, given in new_widths {
+    invariant widths.size == products.size and every i, product in products {
+      widths[i] == new_width_of(product, new_widths[..at]) and is_valid_width(widths[i], product)
+    }
+
     owner = "the change to product \"{given.sku}\""
     widths[named[at]] = count(given.shelf_width, "{owner}: shelf width")
     refuse_too_narrow(given.shelf_width, products[named[at]].pack_width, owner)
@@ -242,8 +317,9 @@ fn check_widths(new_widths: [NewWidth], named: [Size], products: [Product]) -> L
 fn check_products(products: [Product]) -> List<Listing> fails Problem {
   claim succeeds == every product in products { is_valid_product(product) }
   claim if succeeds {
-    result.size == products.size
-      and every at, product in products { has_terms_of(result[at], product, is_dropped: false) }
+    result.size == products.size and every at, product in products {
+      has_terms_of(result[at], product) and has_width_of(result[at], product, is_dropped: false)
+    }
   }
 
   var listings = List<Listing>()
@@ -253,7 +329,10 @@ fn check_products(products: [Product]) -> List<Listing> fails Problem {
 
 fn check_product(product: Product) -> Listing fails Problem {
   claim succeeds == is_valid_product(product)
-  claim if succeeds { has_terms_of(result, product, is_dropped: false) }
+  claim if succeeds {
+    has_terms_of(result, product) and has_width_of(result, product, is_dropped: false)
+  }
+
   claim if succeeds { result.facings * product.pack_width <= product.shelf_width }
 
   // In Go's tables, the empty SKU stands for leaving with nothing.

@@ -87,3 +87,33 @@ pub spec fn new_width_of(product: Product, widths: [NewWidth]) -> Int {
     new_width_of(product, widths[..widths.size - 1])
   }
 }
+
+pub spec fn facings_on(product: Product, change: RangeChange, day: Int) -> Int {
+  width = if day >= change.day { new_width_of(product, change.widths) } else { product.shelf_width }
+  if product.pack_width > 0 { width / product.pack_width } else { 0 }
+}
+
+// The product has a width on that day, and it isn't one of a dropped product's run-down days.
+pub spec fn takes_delivery(product: Product, change: RangeChange, day: Int) -> Bool {
+  is_dropped = product.shelf_width > 0 and new_width_of(product, change.widths) == 0
+  facings_on(product, change, day) > 0
+    and not (is_dropped and change.day - change.run_down_days <= day < change.day)
+}
+
+// The products whose width goes to 0, in the order that the widths were given.
+pub spec fn dropped_by(widths: [NewWidth], products: [Product]) -> [Text] {
+  widths
+    .filter(given => given.shelf_width == 0 and has_width(given.sku, products))
+    .map(given => given.sku)
+}
+
+// The products whose width was 0, and now isn't.
+pub spec fn listed_by(widths: [NewWidth], products: [Product]) -> [Text] {
+  widths
+    .filter(given => given.shelf_width > 0 and not has_width(given.sku, products))
+    .map(given => given.sku)
+}
+
+pub spec fn has_width(sku: Text, products: [Product]) -> Bool {
+  any product in products { product.sku == sku and product.shelf_width > 0 }
+}

@@ -29,11 +29,10 @@ pub spec fn is_valid_change(change: RangeChange, scenario: Scenario) -> Bool {
       <= scenario.products.sum(product => product.shelf_width)
 }
 
-pub spec fn are_valid_widths(widths: [NewWidth], products: [Product]) -> Bool {
+spec fn are_valid_widths(widths: [NewWidth], products: [Product]) -> Bool {
   are_distinct(widths.map(given => given.sku)) and every given in widths {
     any product in products {
-      product.sku == given.sku
-        and (given.shelf_width == 0 or is_from(product.pack_width, given.shelf_width))
+      product.sku == given.sku and is_valid_width(given.shelf_width, product)
     }
   }
 }
@@ -43,12 +42,16 @@ pub spec fn is_valid_product(product: Product) -> Bool {
     and is_from(0, product.price)
     and is_from(0, product.cost)
     and is_from(1, product.pack_width)
-    and (product.shelf_width == 0 or is_from(product.pack_width, product.shelf_width))
+    and is_valid_width(product.shelf_width, product)
     and is_from(1, product.packs_per_facing)
     and is_from(1, product.case_size)
     and is_from(1, product.delivery_days)
     and is_from(1, product.life_days)
     and every sold in product.recent_sales { is_from(0, sold) }
+}
+
+pub spec fn is_valid_width(width: Int, product: Product) -> Bool {
+  width == 0 or is_from(product.pack_width, width)
 }
 
 pub spec fn is_valid_segment(segment: Segment, skus: [Text]) -> Bool {
