@@ -4,16 +4,21 @@ import ./src/crowd { Crowd }
 import ./src/plan { Plan }
 import ./src/problem { Problem, narrow }
 import ./src/promises {
-  accounts_for_drop, explains_sold_change, is_sound, measures_whole_shelf, moves_explain_tables,
+  accounts_for_drop, accounts_for_listing, counts_leftovers, explains_sold_change, follows_change,
+  is_consistent, is_sound, measures_whole_shelf, moves_explain_sales, moves_explain_tables,
+  shows_fates, stock_before,
 }
 import ./src/proofs/moves { sales_are_explained }
-import ./src/proofs/reports { day_is_served, drop_is_accounted_for, report_is_sound }
+import ./src/proofs/reports {
+  day_is_served, drop_is_accounted_for, dropped_are_distinct, listing_is_accounted_for,
+  report_follows_change, report_is_sound,
+}
 import ./src/proofs/whole_shelf { sold_change_is_explained }
 import ./src/report { Comparison, Leftover, ProductReport, ReplanResult, Report }
-import ./src/scenario { RangeChange, Scenario }
+import ./src/scenario { RangeChange, Scenario, dropped_by, listed_by }
 import ./src/shop { Shop }
 import ./src/trial { Trial }
-import ./src/valid { is_valid, is_valid_drop }
+import ./src/valid { is_valid, is_valid_change, is_valid_drop }
 
 // Runs the scenario, and reports its margin, its waste and what its shoppers left with.
 export fn simulate(scenario: Scenario) -> Report fails Problem {
@@ -99,6 +104,43 @@ export fn compare(scenario: Scenario, dropped_skus: [Text]) -> Comparison fails 
 // Runs the scenario as it is, and with new shelf widths from the morning of the change day. Each
 // shopper visits both shelves, as in a comparison.
 export fn replan(scenario: Scenario, change: RangeChange) -> ReplanResult fails Problem {
+  spec dropped_skus = dropped_by(change.widths, scenario.products)
+  spec listed_skus = listed_by(change.widths, scenario.products)
+
+  claim if is_valid(scenario) and is_valid_change(change, scenario) {
+    succeeds or narrow failed _
+  } else {
+    fails
+  }
+
+  claim if succeeds { is_sound(result.comparison.before, scenario, []) }
+  claim if succeeds {
+    is_consistent(result.comparison.after, scenario)
+      and follows_change(result.comparison.after, scenario, change)
+  }
+
+  claim if succeeds {
+    both = result.comparison
+    moves_explain_tables(both.before.switches, both.moves, both.after.switches)
+      and moves_explain_sales(both)
+  }
+
+  claim if succeeds { shows_fates(result.comparison, dropped_skus) }
+  claim if succeeds { measures_whole_shelf(result.comparison, dropped_skus) }
+  claim if succeeds { explains_sold_change(result.comparison) }
+  claim if succeeds {
+    result.comparison.margin_change
+      == result.comparison.after.margin - result.comparison.before.margin
+  }
+
+  claim if succeeds { counts_leftovers(result, scenario, change) }
+  claim if succeeds { accounts_for_listing(result, listed_skus) }
+
+  // So all that's claimed of a Trial's steps is about the caller's own numbers.
+  claim before Trial.run(unchanged, changed) {
+    unchanged.is_for(scenario, []) and changed.is_for_change(scenario, change)
+  }
+
   plan = Plan.new(scenario)
   changeover = plan.changed(scenario, change)
 
@@ -109,11 +151,28 @@ export fn replan(scenario: Scenario, change: RangeChange) -> ReplanResult fails 
   })
 
   origins = trial.moves.origins(plan)
-  ReplanResult { comparison, leftovers, listed: changeover.listed.map(product => origins[product]) }
+  listed = changeover.listed.map(product => origins[product])
+
+  proof report_is_sound(comparison.before, trial.before, plan, scenario, [])
+  proof report_follows_change(comparison.after, trial.after, changeover.plan, scenario, change)
+  proof sales_are_explained(comparison, scenario)
+  proof dropped_are_distinct(change.widths, scenario.products)
+  proof sold_change_is_explained(comparison, scenario, dropped_skus)
+
+  replanned = ReplanResult { comparison, leftovers, listed }
+  proof listing_is_accounted_for(replanned, scenario, listed_skus)
+  replanned
 }
 
 // Nothing is delivered on the day that a product is dropped, so it has just last night's stock.
 fn leftover(row: ProductReport, change_day: Int, pack_cost: Int) -> Leftover fails Problem {
+  claim succeeds or narrow failed _
+  claim if succeeds {
+    result.sku == row.sku
+      and result.packs == stock_before(row.days, change_day - 1)
+      and result.cost == result.packs * pack_cost
+  }
+
   packs = if change_day == 1 { 0 } else { row.days[change_day - 2].in_stock }
   cost = narrow(i128(packs) * pack_cost, "the cost of the leftover of \"{row.sku}\"")
   Leftover { sku: row.sku, packs, cost }

@@ -9,7 +9,7 @@ import ./plan { Listing, Policy }
 import ./problem { Problem, narrow }
 import ./promises {
   adds_up, arrives_on_time, cases_due, carries_stock_over, days_add_up, keeps_dates, keeps_dates_on,
-  received_between, stock_before,
+  opening_cases_of, received_between, stock_before,
 }
 import ./report { DayReport, ProductReport }
 import ./stock { Habit, Stock }
@@ -34,6 +34,10 @@ pub type Line {
   claim @stock.life_days == @listing.life_days
   // A product that isn't stocked is never ordered.
   claim if @listing.facings == 0 and @listing.change is none { @orders.cases_ordered == 0 }
+  // No order is placed for a day that takes no delivery.
+  claim every at, day in @past_days {
+    day.cases_ordered == 0 or @listing.facings_to_order(at + 1 + @listing.delivery_days) > 0
+  }
   // The daily figures account for every pack.
   claim @past_days.size == @stock.today - 1 and carries_stock_over(@past_days)
   claim if @is_open { @today.received >= 0 and @today.sold >= 0 } else { @today == DayReport {} }
@@ -248,6 +252,7 @@ pub spec fn Line.is_reported_in(self, row: ProductReport) -> Bool {
     and row.sold == @stock.sold
     and row.days == @past_days
     and row.cases_ordered >= @opening_cases
+    and opening_cases_of(row) == @opening_cases
     and (if @listing.facings == 0 and @listing.change is none {
       row.cases_ordered == 0 and row.received == 0 and row.sold == 0
     })

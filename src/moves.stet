@@ -1,7 +1,7 @@
 // The shoppers who bought one thing from the shelf as it is, and another from the changed one.
 
 import ./plan { Plan }
-import ./promises { displaced_in, former_buyers, gained_in, moved_from, moved_to }
+import ./promises { displaced_in, former_buyers, gained_in, later_buyers, moved_from, moved_to }
 import ./report { DroppedProduct, ListedProduct, Move }
 import ./shop { Outcome, count_row, table_position }
 
@@ -41,6 +41,16 @@ pub spec fn Moves.lead(self, from: Map<Outcome, Int>, to: Map<Outcome, Int>, pla
 pub spec fn Moves.giving_up(self, product: Int, is_lost: Bool) -> Int {
   @shoppers.entry_list()
     .sum(entry => if entry.key.before == product and (entry.key.after is none) == is_lost {
+      entry.value
+    } else {
+      0
+    })
+}
+
+// The product's buyers who bought something else before, or with is_new, nothing.
+pub spec fn Moves.taking_up(self, product: Int, is_new: Bool) -> Int {
+  @shoppers.entry_list()
+    .sum(entry => if entry.key.after == product and (entry.key.before is none) == is_new {
       entry.value
     } else {
       0
@@ -87,6 +97,12 @@ pub fn Moves.fates(self, plan: Plan) -> List<DroppedProduct> {
 
 // Says where each product's new buyers came from, in the plan's order.
 pub fn Moves.origins(self, plan: Plan) -> List<ListedProduct> {
+  claim result.size == plan.listings.size and every product, origin in result {
+    origin.sku == plan.listings[product].sku
+      and origin.taken == @taking_up(product, is_new: false)
+      and origin.new == @taking_up(product, is_new: true)
+  }
+
   var origins = plan.listings.map(listing => ListedProduct { sku: listing.sku, taken: 0, new: 0 })
   for change, shoppers in @shoppers {
     product = change.after else continue
@@ -105,6 +121,10 @@ pub fn Moves.rows(self, plan: Plan) -> List<Move> {
 
   claim every product in 0..plan.listings.size, is_lost: Bool {
     former_buyers(result, plan.listings[product].sku, is_lost) == @giving_up(product, is_lost)
+  }
+
+  claim every product in 0..plan.listings.size, is_new: Bool {
+    later_buyers(result, plan.listings[product].sku, is_new) == @taking_up(product, is_new)
   }
 
   var entries = @shoppers.entry_list()
@@ -159,6 +179,24 @@ pub fn Moves.rows(self, plan: Plan) -> List<Move> {
     prove former_buyers(rows, plan.listings[product].sku, is_lost)
       == entries.sum(
         entry => if entry.key.before == product and (entry.key.after is none) == is_lost {
+          entry.value
+        } else {
+          0
+        }
+      )
+  }
+
+  prove every product in 0..plan.listings.size, is_new: Bool {
+    later_buyers(rows, plan.listings[product].sku, is_new) == @taking_up(product, is_new)
+  } by {
+    prove every at, entry in entries {
+      (rows[at].after == plan.listings[product].sku) == (entry.key.after == product)
+        and (rows[at].before is none) == (entry.key.before is none)
+    }
+
+    prove later_buyers(rows, plan.listings[product].sku, is_new)
+      == entries.sum(
+        entry => if entry.key.after == product and (entry.key.before is none) == is_new {
           entry.value
         } else {
           0

@@ -1,8 +1,10 @@
 // What a report promises its caller, for claims. These terms only read what the caller gave and
 // what they get back, and call none of the code that they judge.
 
-import ./report { Comparison, DayReport, Move, ProductReport, Report, Switch }
-import ./scenario { Scenario, Segment, facings_of }
+import ./report { Comparison, DayReport, Move, ProductReport, ReplanResult, Report, Switch }
+import ./scenario {
+  Product, RangeChange, Scenario, Segment, facings_of, facings_on, takes_delivery,
+}
 
 pub spec fn is_sound(report: Report, scenario: Scenario, dropped_skus: [Text]) -> Bool {
   opaque
@@ -56,6 +58,25 @@ spec fn stocks_the_range(report: Report, scenario: Scenario, dropped_skus: [Text
   }
 }
 
+// On a replan's changed shelf, each product keeps to each day's width.
+pub spec fn follows_change(report: Report, scenario: Scenario, change: RangeChange) -> Bool {
+  opaque
+  report.products.size == scenario.products.size and every at, product in scenario.products {
+    keeps_to_widths(report.products[at], product, change)
+  }
+}
+
+// No day sells more than its width holds. Nothing arrives on a day with no width or a run-down day,
+// or is ordered for one. There's an opening order unless day 1 is such a day.
+pub spec fn keeps_to_widths(row: ProductReport, product: Product, change: RangeChange) -> Bool {
+  (opening_cases_of(row) > 0) == takes_delivery(product, change, 1) and every at, day in row.days {
+    day.sold <= facings_on(product, change, at + 1) * product.packs_per_facing
+      and (day.received == 0 or takes_delivery(product, change, at + 1))
+      and (day.cases_ordered == 0
+        or takes_delivery(product, change, at + 1 + product.delivery_days))
+  }
+}
+
 // What was in stock on the night before that day. Days are counted from 0 here.
 pub spec fn stock_before(days: [DayReport], day: Int) -> Int {
   if 0 < day <= days.size { days[day - 1].in_stock } else { 0 }
@@ -99,8 +120,12 @@ pub spec fn cases_due(days: [DayReport], opening_cases: Int, delivery_days: Int,
   }
 }
 
+pub spec fn opening_cases_of(row: ProductReport) -> Int {
+  row.cases_ordered - row.days.sum(day => day.cases_ordered)
+}
+
 pub spec fn arrives_on_time(row: ProductReport, case_size: Int, delivery_days: Int) -> Bool {
-  opening_cases = row.cases_ordered - row.days.sum(day => day.cases_ordered)
+  opening_cases = opening_cases_of(row)
   opening_cases >= 0 and every at, day in row.days {
     day.received == cases_due(row.days, opening_cases, delivery_days, at) * case_size
   }
@@ -305,4 +330,44 @@ pub spec fn explains_sold_change(comparison: Comparison) -> Bool {
   comparison.sold_change == comparison.gained - comparison.displaced - lost
     and never_bought >= 0
     and empty_handed(comparison.after.switches) == never_bought + comparison.displaced + lost
+}
+
+// Each dropped product's leftover is its stock on the night before the change, at the caller's
+// cost.
+pub spec fn counts_leftovers(
+  replan: ReplanResult,
+  scenario: Scenario,
+  change: RangeChange,
+) -> Bool {
+  opaque
+  rows = replan.comparison.after.products
+  rows.size == scenario.products.size
+    and replan.leftovers.size == replan.comparison.dropped.size
+    and every place, leftover in replan.leftovers {
+      leftover.sku == replan.comparison.dropped[place].sku
+        and any at, product in scenario.products {
+          product.sku == leftover.sku
+            and leftover.packs == stock_before(rows[at].days, change.day - 1)
+            and leftover.cost == leftover.packs * product.cost
+        }
+    }
+}
+
+// Each listed product's taken and new sales are those that the moves show.
+pub spec fn shows_origins(replan: ReplanResult, listed_skus: [Text]) -> Bool {
+  replan.listed.size == listed_skus.size and every at, origin in replan.listed {
+    origin.sku == listed_skus[at]
+      and origin.taken == later_buyers(replan.comparison.moves, origin.sku, is_new: false)
+      and origin.new == later_buyers(replan.comparison.moves, origin.sku, is_new: true)
+  }
+}
+
+// Each of a listed product's sales is either taken or new, as the moves say.
+pub spec fn accounts_for_listing(replan: ReplanResult, listed_skus: [Text]) -> Bool {
+  opaque
+  shows_origins(replan, listed_skus) and every origin in replan.listed {
+    any product in replan.comparison.after.products {
+      product.sku == origin.sku and product.sold == origin.taken + origin.new
+    }
+  }
 }

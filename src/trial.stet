@@ -4,7 +4,7 @@ import ./crowd { Crowd }
 import ./moves { Moves, count_displaced, count_gained }
 import ./plan { Plan }
 import ./problem { Problem, narrow }
-import ./promises { measures_whole_shelf, moves_explain_tables, shows_fates }
+import ./promises { later_buyers, measures_whole_shelf, moves_explain_tables, shows_fates }
 import ./proofs/reports { day_is_served }
 import ./report { Comparison }
 import ./shop { Shop }
@@ -88,6 +88,13 @@ pub fn Trial.compare(self, plan: Plan, dropped: [Size]) -> Comparison fails Prob
 
   claim if succeeds {
     result.margin_change == result.after.margin - result.before.margin
+  }
+
+  claim if succeeds {
+    every product in 0..plan.listings.size, is_new: Bool {
+      later_buyers(result.moves, plan.listings[product].sku, is_new)
+        == @moves.taking_up(product, is_new)
+    }
   }
 
   before = @before.report()

@@ -1,12 +1,16 @@
 // From what a Shop says in positions, to what the caller is promised in their own
 // terms.
 
-import ../plan { Plan }
-import ../promises { accounts_for_drop, is_sound, moves_explain_sales, shows_fates }
-import ../report { Comparison, Report }
-import ../scenario { Scenario }
+import ../line { Line }
+import ../plan { Plan, has_changing_width_of }
+import ../promises {
+  accounts_for_drop, accounts_for_listing, follows_change, is_consistent, is_sound, keeps_to_widths,
+  moves_explain_sales, shows_fates, shows_origins,
+}
+import ../report { Comparison, ProductReport, ReplanResult, Report }
+import ../scenario { NewWidth, Product, RangeChange, Scenario, dropped_by, listed_by }
 import ../shop { Shop }
-import ../valid { is_valid_drop, is_valid_product }
+import ../valid { are_distinct, is_valid_drop, is_valid_product }
 
 pub proof fn day_is_served(shop: Shop, plan: Plan, day: Int) {
   require 0 <= day < plan.shoppers_per_day.size, shop.is_open_after(day)
@@ -37,4 +41,55 @@ pub proof fn drop_is_accounted_for(
     is_sound(comparison.after, scenario, dropped_skus)
   require moves_explain_sales(comparison)
   claim accounts_for_drop(comparison, dropped_skus)
+}
+
+pub proof fn report_follows_change(
+  report: Report,
+  shop: Shop,
+  plan: Plan,
+  scenario: Scenario,
+  change: RangeChange,
+) {
+  require plan.is_for_change(scenario, change), shop.has_run(plan), shop.is_reported_in(report)
+  claim is_consistent(report, scenario) and follows_change(report, scenario, change)
+
+  prove every at, product in scenario.products {
+    keeps_to_widths(report.products[at], product, change)
+  } by {
+    row_keeps_to_widths(report.products[at], shop.lines[at], product, change)
+  }
+}
+
+proof fn row_keeps_to_widths(
+  row: ProductReport,
+  line: Line,
+  product: Product,
+  change: RangeChange,
+) {
+  require line.is_reported_in(row), has_changing_width_of(line.listing, product, change)
+  require line.listing.packs_per_facing == product.packs_per_facing,
+    line.listing.delivery_days == product.delivery_days
+  require (line.opening_cases > 0) == (line.listing.facings_to_order(1) > 0)
+  claim keeps_to_widths(row, product, change)
+}
+
+// A listed product has no buyers on the unchanged shelf, so each of its buyers is in a move.
+pub proof fn listing_is_accounted_for(
+  replan: ReplanResult,
+  scenario: Scenario,
+  listed_skus: [Text],
+) {
+  require every sku in listed_skus {
+    any product in scenario.products { product.sku == sku and product.shelf_width == 0 }
+  }
+
+  require is_sound(replan.comparison.before, scenario, []),
+    is_consistent(replan.comparison.after, scenario)
+  require shows_origins(replan, listed_skus), moves_explain_sales(replan.comparison)
+  claim accounts_for_listing(replan, listed_skus)
+}
+
+pub proof fn dropped_are_distinct(widths: [NewWidth], products: [Product]) {
+  require are_distinct(widths.map(given => given.sku))
+  claim are_distinct(dropped_by(widths, products))
 }
