@@ -92,7 +92,6 @@ export fn compare(scenario: Scenario, dropped_skus: [Text]) -> Comparison fails 
   trial = Trial.run(plan, reduced_plan)
   comparison = trial.compare(plan, dropped)
 
-  prove plan.skus_at(dropped) == dropped_skus
   proof report_is_sound(comparison.before, trial.before, plan, scenario, [])
   proof report_is_sound(comparison.after, trial.after, reduced_plan, scenario, dropped_skus)
   proof sales_are_explained(comparison, scenario)

@@ -54,7 +54,7 @@ pub fn Trial.run(plan: Plan, changed_plan: Plan) -> Trial fails Problem {
     }
 
     proof day_is_served(before, plan, day)
-    proof day_is_served(after, plan, day)
+    proof day_is_served(after, plan, day)  // Both shelves have had all of today's shoppers.
     before.close_day()
     after.close_day()
   }

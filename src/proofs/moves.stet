@@ -1,8 +1,8 @@
 // Why the moves, which explain each segment's rows, also explain the totals over all the segments.
 
 import ../promises {
-  buyers_of, explains_row, former_buyers, is_consistent, later_buyers, moved_from, moved_to,
-  moves_explain_sales, moves_explain_tables, shoppers_with,
+  buyers_of, explains_row, former_buyers, is_consistent, later_buyers, moves_explain_sales,
+  moves_explain_tables, shoppers_with,
 }
 import ../report { Comparison, Move, Switch }
 import ../scenario { Scenario }
@@ -113,10 +113,4 @@ proof fn segments_add_up(
   prove with_among(after, segments, bought)
     == with_among(after, others, bought)
       + if others.has(last) { 0 } else { shoppers_with(after, last, bought) }
-  prove leaving_among(moves, segments, bought)
-    == leaving_among(moves, others, bought)
-      + if others.has(last) { 0 } else { moved_from(moves, last, bought) }
-  prove joining_among(moves, segments, bought)
-    == joining_among(moves, others, bought)
-      + if others.has(last) { 0 } else { moved_to(moves, last, bought) }
 }
