@@ -19,6 +19,22 @@ The margin changes by -194.32.
 ```
 `go run ./cmd/dropslow rhubarb fig` keeps the oat yogurt, and gains 107.21. `go test ./...` runs the Go tests.
 
+To change the range on a given day, give the day and the new widths. This drops rhubarb and fig on day 92, and gives their width to greek:
+```sh
+go run ./cmd/dropslow replan -day 92 rhubarb=0 fig=0 greek=560
+```
+It prints the same tables, and then:
+```
+Without rhubarb, 54 sales move to its neighbors and 9 are lost.
+Without fig, 86 sales move to its neighbors and 48 are lost.
+On day 92, rhubarb has a leftover of 2 that cost 1.40.
+On day 92, fig has a leftover of 15 that cost 14.25.
+Another 3 shoppers who bought a neighbor now leave with nothing, and 26 who left with nothing now buy.
+The number of packs sold changes by -34.
+The margin changes by 64.39.
+```
+With `-rundown 7` before the widths, neither has a leftover, packs sold change by -39, and the margin by 77.99.
+
 ## Call it from Go
 In your own module, run `go mod edit -require yogurtshelf@v0.0.0 -replace yogurtshelf=PATH/TO/go`, and `import shelf "yogurtshelf"`.
 ```go
@@ -48,6 +64,7 @@ fmt.Printf("%+v\n", comparison.Dropped) // [{SKU:fig Moved:7 Lost:6}]
 ```
 - `Simulate(scenario)` returns margin, waste, each product's figures for each day, and a table of who bought their favorite, switched or left with nothing.
 - `Compare(scenario, skus...)` sends the same shoppers to the shelf with and without those products. It returns both reports, who did something different, and what the whole shelf loses.
+- `Replan(scenario, change)` sends the same shoppers to the shelf as it is, and to one whose widths change on a given day. It returns all that `Compare` does, each dropped product's leftover, and where each new product's buyers came from.
 
 [go/types.go](go/types.go) describes every field and error. The library keeps nothing between calls, so your database supplies `RecentSales` and can store the daily figures. A seed gives one possible run, so try several before you trust a small difference. A comparison of 500 products over three years, with 5,000 shoppers a day, takes a second or two.
 
@@ -59,10 +76,31 @@ fmt.Printf("%+v\n", comparison.Dropped) // [{SKU:fig Moved:7 Lost:6}]
 
 A shopper who leaves both shelves with nothing is in none of them. `SoldChange` is always `Gained`, less `Displaced`, less the `Lost` of all the dropped products. In `go run ./cmd/dropslow peach`, 7 are gained, 235 are displaced and 224 are lost, so the shelf sells 452 fewer packs.
 
+## Changing the range on a given day
+```go
+result, err := shelf.Replan(scenario, shelf.RangeChange{
+	Day:         92, // The first day is 1.
+	RunDownDays: 7,
+	Widths:      []shelf.NewWidth{{SKU: "fig", ShelfWidth: 0}, {SKU: "mango", ShelfWidth: 160}},
+})
+```
+The shelf is changed on that morning, before it's filled. Products that you don't name keep their widths, and the total can't be more than the scenario's. A product whose width goes to 0 is *dropped*, and one whose width was 0, and now isn't, is *listed*. So to try a new product, put it in the scenario with a `ShelfWidth` of 0 and an estimate in `RecentSales`, and in the choices of the segments that would buy it.
+
+On the changed shelf:
+- Each order is for the facings that the product has on the day that the order arrives. With none that day, nothing is ordered. The opening order counts as one that arrives on day 1.
+- So a listed product is first ordered in time for the change day. If the change comes too soon for its delivery days, it arrives late.
+- A dropped product also places no order that would arrive in the run-down days, which come just before the change day, and may reach back past day 1. It goes on selling what it has until the change.
+- Packs that no longer fit go to the back room, freshest first. A dropped product's packs all go there, and are discarded on their dates, as waste like any other.
+- A day on which a product has no width doesn't count in its forecast, so a listed product's estimate still stands when it's first ordered.
+
+The result has a comparison's figures, for the whole run and with the same meanings. A shopper who buys a dropped product on both shelves is neither `Moved` nor `Lost`. It also has two lists, in the order that you gave the widths:
+- `Leftovers` has each dropped product's packs in stock on the morning of the change, and what they cost. That cost isn't an extra charge.
+- `Listed` has each listed product's buyers who bought something else on the unchanged shelf (`Taken`), and those who left it with nothing (`New`).
+
 ## Limits
-- Stock that's left at the end, or on the way, isn't charged to the margin or counted as waste. Run for several of a slow product's lives, or it will look better than it is.
+- Stock that's left at the end, or on the way, isn't charged to the margin or counted as waste. Run for several of a slow product's lives, or it will look better than it is. That goes for a replan's leftover too, so run on past the change for a dropped product's life.
 - An order counts packs that shoppers refuse for their date, until they expire, since a store can't see why somebody walked away. If a product both wastes packs and misses sales, run it again with `MinDaysLeft` at 0 to see how much of that is down to its dates.
-- `Compare` has a dropped product absent from the first day, with no last stock to sell through, and leaves its width empty. Giving that width to a neighbor can reverse the answer, so `Simulate` the layout that you plan, with the same seed and the dropped product's `ShelfWidth` at 0, and set it beside `Before`.
+- `Compare` has a dropped product absent from the first day, with no last stock to sell through, and leaves its width empty. Giving that width to a neighbor can reverse the answer, so try the layout that you plan with [`Replan`](#changing-the-range-on-a-given-day). Dropping peach costs 163.98, but only 52.65 in `go run ./cmd/dropslow replan -day 1 peach=0 strawberry=560`.
 - Cases on the way count in full, however short the product's life, so one that keeps for fewer days than its delivery takes can have gaps and waste that a cleverer order would avoid. Try it with fewer `DeliveryDays` before you judge it a poor seller.
 - The forecast learns only from the till, so a product with no recent sales can stay short for months. Give it an estimate of its daily sales in `RecentSales`, in place of an empty list or a run of zeros.
 
@@ -74,39 +112,47 @@ A shopper who leaves both shelves with nothing is in none of them. `SoldChange` 
 The target is the expected sales for the delivery days and the safety days, plus one pack for each facing. Expected sales are the average of the last few days at the till, times the days, rounded up. A pack that will expire before the order arrives is only usable as far as sales are expected by then. The shelf opens with one such order, which arrives on the first morning.
 
 ## What's proved
-The claims on the two exports in [yogurtshelf.stet](yogurtshelf.stet) state the first two lists. Their terms, in [src/promises.stet](src/promises.stet), only read what you pass in and what you get back.
+The claims on the three exports in [yogurtshelf.stet](yogurtshelf.stet) state the first three lists. Their terms, in [src/promises.stet](src/promises.stet) and [src/scenario.stet](src/scenario.stet), only read what you pass in and what you get back.
 
-In every report that `Simulate` or `Compare` returns:
+In every report that `Simulate`, `Compare` or `Replan` returns:
 - Each product's received packs equal those in stock, sold and discarded. Each day's stock follows from the day before, and the days add up to those totals.
 - What was received is a whole number of cases: those ordered, less those still on the way. Each night's order arrives in full after your delivery days, and nothing else arrives but the opening order.
-- No day sells more than fits in your shelf width, or more than was delivered within your product's life. No day discards more than the delivery whose last day it is, or keeps more overnight than came after that one.
-- A product that has no width is never ordered or sold, and every other is ordered unless it was dropped.
+- No day sells more than fits in that day's shelf width, or more than was delivered within your product's life. No day discards more than the delivery whose last day it is, or keeps more overnight than came after that one.
+- A product that has no width is never ordered or sold, and every other is ordered unless it was dropped. A replan's changed shelf has its own rule, below.
 - Revenue, waste and margin follow from those counts and your prices, and the totals are their sums.
 - The table of switches adds up to the number of shoppers, and its rows for a product add up to what that product sold. No row has a purchase that its segment doesn't accept, or one whose whole life is too short for them.
 
-In every comparison:
+In every comparison and replan:
 - The moves lead from the table before to the table after, row by row, and never take more shoppers from a row than it had.
-- A dropped product's moved and lost sales are those that the moves show, and add up to what it sold before. It's never ordered or sold after.
+- A dropped product's moved and lost sales are those that the moves show. In a comparison they add up to what it sold before, and it's never ordered or sold after.
 - The change in margin is the difference between the two reports' margins, and `SoldChange` is the difference between their packs sold.
 - `Displaced` and `Gained` are those that the moves show, and `SoldChange` is `Gained`, less `Displaced`, less all the `Lost`.
 - `Gained` is at most the number who left with nothing in the table before. That number, less `Gained`, plus `Displaced` and all the `Lost`, is the number who leave with nothing in the table after.
 
+In every replan:
+- On the changed shelf, nothing is delivered or sold on a day when the product has no width. Nothing is delivered in a dropped product's run-down days, or ordered for either kind of day. A product has an opening order unless day 1 is such a day.
+- Each product's sales on the changed shelf are those on the unchanged one, less the moves away from it, plus the moves to it.
+- The dropped and the listed products are just those that your widths make so, in your order.
+- A leftover is the product's stock on the night before the change, at your cost.
+- A listed product's `Taken` and `New` are those that the moves show, and add up to what it sold.
+
 At each step inside a run, on the numbers that you gave:
-- A day opens, serves its shoppers and closes, in that order. It gets your number of shoppers for that day, and the draws start from your seed. In a comparison, both shelves get each shopper who comes.
+- A day opens, serves its shoppers and closes, in that order. It gets your number of shoppers for that day, and the draws start from your seed. In a comparison or a replan, both shelves get each shopper who comes.
 - No pack past its date is in stock or sold, and a night's discards are just the packs whose last day it was.
-- A shelf never holds more than its capacity, and each morning it's filled as far as the stock allows. No pack waits in the back room while a fresher one is on the shelf.
+- A shelf never holds more than that day's width does, and each morning it's filled as far as the stock allows. No pack waits in the back room while a fresher one is on the shelf.
 - A shopper's choices are their segment's favorite and then some of its substitutes, in its order. They insist on its days left. A share of 0, and 0 or 100 percent, are exact.
 - A shopper looks at one pack of each product: the oldest on the shelf, or the freshest if they reach behind. They buy the best of their own choices whose pack has a date they accept, and leave with nothing only if there's none.
-- Each order is the fewest cases that, with those on the way, bring the usable stock up to the target, as "A day at the shelf" defines them.
+- Each order is the fewest cases that, with those on the way, bring the usable stock up to the target, as "A day at the shelf" defines them. The target is for the facings on the day of arrival, and the forecast has just the days that had a width.
 
-A scenario or a drop that breaks the rules in [src/valid.stet](src/valid.stet) is always refused. Any other is only refused by the check that a total fits in 64 bits, which runs on every call. For the packs ordered, it's proved to refuse only what doesn't fit. For money, that's only tested.
+A scenario, a drop or a change that breaks the rules in [src/valid.stet](src/valid.stet) is always refused. Any other is only refused by the check that a total fits in 64 bits, which runs on every call. For the packs ordered, it's proved to refuse only what doesn't fit. For money, that's only tested.
 
 ## What's only tested
-Whole reports and comparisons are checked against a slow model that draws its own shoppers and follows every pack, on 500 random scenarios. That's what covers:
+Whole reports, comparisons and replans are checked against a slow model that draws its own shoppers and follows every pack, on 500 random scenarios. That's what covers:
 - that each row of moves pairs a shopper's own two purchases, since what's proved is how many leave and join each row of the table
 - that a table's rows are in order, and none is repeated
 - that a comparison's two reports are just what `Simulate` would return
-- that with nothing dropped there are no moves, and `Displaced`, `Gained` and `SoldChange` are 0
+- that a replan's report of the unchanged shelf is too, and so is the other if the change is on day 1
+- that with nothing dropped or changed there are no moves, and `Displaced`, `Gained` and `SoldChange` are 0
 
 The shoppers' proportions, which error a refusal gives, and the time that a long history or a large range takes have tests of their own. So does the Go code, which no proof covers: it copies your scenario in and the results out.
 
