@@ -72,6 +72,12 @@ pub fn Moves.record(edit self, segment: Size, before: Size?, after: Size?) {
         + if before != after and plan.is_named(segment, after, name, sku) { 1 } else { 0 }
   }
 
+  claim every product: Size, is_lost: Bool {
+    @giving_up(product, is_lost)
+      == (old self).giving_up(product, is_lost)
+        + if before != after and before == product and (after is none) == is_lost { 1 } else { 0 }
+  }
+
   if before != after {
     @shoppers.get_or_insert(Change { segment, before, after }, 0) += 1
   }
