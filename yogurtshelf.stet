@@ -10,8 +10,8 @@ import ./src/promises {
 }
 import ./src/proofs/moves { sales_are_explained }
 import ./src/proofs/reports {
-  day_is_served, drop_is_accounted_for, dropped_are_distinct, listing_is_accounted_for,
-  report_follows_change, report_is_sound,
+  day_is_served, drop_is_accounted_for, dropped_are_distinct, listed_had_no_width,
+  listing_is_accounted_for, origins_are_shown, report_follows_change, report_is_sound,
 }
 import ./src/proofs/whole_shelf { sold_change_is_explained }
 import ./src/report { Comparison, Leftover, ProductReport, ReplanResult, Report }
@@ -159,6 +159,12 @@ export fn replan(scenario: Scenario, change: RangeChange) -> ReplanResult fails 
   proof sold_change_is_explained(comparison, scenario, dropped_skus)
 
   replanned = ReplanResult { comparison, leftovers, listed }
+
+  // Without this step, the proof takes a long search.
+  proof origins_are_shown(replanned, origins, plan, changeover.listed)
+
+  // So none sold on the unchanged shelf.
+  proof listed_had_no_width(change.widths, scenario.products)
   proof listing_is_accounted_for(replanned, scenario, listed_skus)
   replanned
 }

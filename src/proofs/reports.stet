@@ -5,9 +5,9 @@ import ../line { Line }
 import ../plan { Plan, has_changing_width_of }
 import ../promises {
   accounts_for_drop, accounts_for_listing, follows_change, is_consistent, is_sound, keeps_to_widths,
-  moves_explain_sales, shows_fates, shows_origins,
+  later_buyers, moves_explain_sales, shows_fates, shows_origins,
 }
-import ../report { Comparison, ProductReport, ReplanResult, Report }
+import ../report { Comparison, ListedProduct, ProductReport, ReplanResult, Report }
 import ../scenario { NewWidth, Product, RangeChange, Scenario, dropped_by, listed_by }
 import ../shop { Shop }
 import ../valid { are_distinct, is_valid_drop, is_valid_product }
@@ -87,6 +87,36 @@ pub proof fn listing_is_accounted_for(
     is_consistent(replan.comparison.after, scenario)
   require shows_origins(replan, listed_skus), moves_explain_sales(replan.comparison)
   claim accounts_for_listing(replan, listed_skus)
+}
+
+pub proof fn listed_had_no_width(widths: [NewWidth], products: [Product]) {
+  require every product in products { is_valid_product(product) }
+  require every given in widths {
+    any product in products { product.sku == given.sku }
+  }
+
+  claim every sku in listed_by(widths, products) {
+    any product in products { product.sku == sku and product.shelf_width == 0 }
+  }
+}
+
+pub proof fn origins_are_shown(
+  replan: ReplanResult,
+  origins: [ListedProduct],
+  plan: Plan,
+  listed: [Size],
+) {
+  require origins.size == plan.listings.size and every product, origin in origins {
+    origin.sku == plan.listings[product].sku
+      and origin.taken == later_buyers(replan.comparison.moves, origin.sku, is_new: false)
+      and origin.new == later_buyers(replan.comparison.moves, origin.sku, is_new: true)
+  }
+
+  require replan.listed.size == listed.size and every at, product in listed {
+    product < origins.size and replan.listed[at] == origins[product]
+  }
+
+  claim shows_origins(replan, plan.skus_at(listed))
 }
 
 pub proof fn dropped_are_distinct(widths: [NewWidth], products: [Product]) {
