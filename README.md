@@ -33,7 +33,7 @@ Another 3 shoppers who bought a neighbor now leave with nothing, and 26 who left
 The number of packs sold changes by -34.
 The margin changes by 64.39.
 ```
-With `-rundown 7` before the widths, neither has a leftover, packs sold change by -39, and the margin by 77.99.
+With `-rundown 7` before the widths, neither has a leftover, packs sold change by -39, and the margin by 77.99. Every product on the sample shelf has a width, so to see the figures for a new one, add it to [shelf.go](go/cmd/dropslow/shelf.go) with a width of 0.
 
 ## Call it from Go
 In your own module, run `go mod edit -require yogurtshelf@v0.0.0 -replace yogurtshelf=PATH/TO/go`, and `import shelf "yogurtshelf"`.
