@@ -1,7 +1,7 @@
 # Notes
 
 ## Open questions
-None.
+- Should a dropped product's late cases come in its run-down days? Cases held up by a missed day come on the first later morning "that they can". Rule 5 stops them from the change day on. They're stopped in the run-down days too, since callers have been promised that a dropped product takes no deliveries then. If a run-down is only meant to stop new orders, they should come, and that promise has to go.
 
 ## Rules that must always hold
 1. Every pack that was received is in stock, sold or discarded.
@@ -14,11 +14,16 @@ None.
 8. In a comparison or a replan, `SoldChange` is `Gained`, less `Displaced`, less the `Lost` of all the dropped products.
 9. Each of those three figures agrees with the two reports and the table of moves that come with it. `Displaced` is the shoppers who bought a product that isn't dropped and now leave with nothing, `Gained` is those who left with nothing and now buy, and `SoldChange` is the packs sold after less the packs sold before.
 10. In a replan, a listed product's `Taken` and `New` add up to what it sold.
+11. Nothing is delivered on a missed day, on either shelf.
+12. With no missed days, every order comes on the day that it's due, and every answer is what it was before a day could be missed.
 
 ## Other rules
 - Each shopper decides on each substitute separately, before seeing the shelf. So a missing second choice doesn't make them less willing to take the third.
 - The forecast averages the days that it has, and expects nothing if it has none. Days when the product was sold out count like any other, and so do those when a listed product has its width and is waiting for a late first order. Days when it has no width don't count.
-- A product can order every night, the last included, unless it would have no width on the day that the order arrives, or is being run down by then. The supplier is never late or short, and the back room has no limit.
+- A product can order every night, the last included, unless it would have no width on the day that the order arrives, or is being run down by then. The supplier is never short, and only late after a missed day. The back room has no limit.
+- Cases that were due on a missed day come on the first later morning that isn't missed, and their life starts then. Until then they count as on the way, and each order is worked out as if it would come on time.
+- On a replan's changed shelf, a dropped product's late cases never come once its run-down days have begun or its width has gone. They're still on the way at the end, aren't in its leftover, and cost nothing.
+- A missed day outside the run is out of range, and one that's given twice is a duplicate. The first such day in the list is the one that's named.
 - Packs in the back room expire too, and nobody can reach them.
 - Width that's left over after whole facings is unused. A width of 0 means not stocked, and any other width that can't hold a pack is refused.
 - Numbers other than the seed are at most 2,147,483,647. A total that doesn't fit in 64 bits is an error.
