@@ -8,7 +8,8 @@ import ./scenario {
   listed_by, new_width_of, takes_delivery,
 }
 import ./valid {
-  are_distinct, is_valid, is_valid_change, is_valid_product, is_valid_segment, is_valid_width,
+  are_distinct, are_valid_missed_days, is_valid, is_valid_change, is_valid_product,
+  is_valid_segment, is_valid_width,
 }
 
 pub data Plan {
@@ -17,7 +18,11 @@ pub data Plan {
   shoppers_per_day: List<Count>,
   policy: Policy,
   seed: Int,
+  missed_days: MissedDays,
 }
+
+// The days on which nothing is delivered. All the products share one set.
+pub type MissedDays = Frozen<Set<Int>>
 
 pub data Policy { forecast_days: Positive, safety_days: Count }
 
@@ -135,6 +140,7 @@ pub spec fn Plan.has_terms_of(self, scenario: Scenario) -> Bool {
     and @policy.forecast_days == scenario.forecast_days
     and @policy.safety_days == scenario.safety_days
     and @seed == scenario.seed
+    and every day: Int { @missed_days.has(day) == scenario.missed_days.has(day) }
 }
 
 // So a row's names say which segment and product it's about.
@@ -191,6 +197,7 @@ pub fn Plan.new(scenario: Scenario) -> Plan fails Problem {
       safety_days: count(scenario.safety_days, "the number of safety days"),
     },
     seed: scenario.seed,
+    missed_days: check_missed_days(scenario.missed_days, scenario.shoppers_per_day.size),
   }
 }
 
@@ -402,6 +409,22 @@ fn check_segment(segment: Segment, catalog: Catalog) -> Profile fails Problem {
     reach_percent: in_range(segment.reach_percent, 0, 100, "{owner}: reach percent"),
     min_days_left: count(segment.min_days_left, "{owner}: min days left"),
   }
+}
+
+fn check_missed_days(days: [Int], last_day: Int) -> MissedDays fails Problem {
+  claim succeeds == are_valid_missed_days(days, last_day)
+  claim if succeeds {
+    every day: Int { result.has(day) == days.has(day) }
+  }
+
+  var missed = Set<Int>()
+  for day in days {
+    if not missed.add(in_range(day, 1, last_day, "a missed day")) {
+      fail Problem { reason: :duplicate, message: "day {day} appears twice in the missed days" }
+    }
+  }
+
+  Frozen.of(missed)
 }
 
 // Finds a product by its SKU, without searching through them all.

@@ -81,6 +81,23 @@ test "a product needs a SKU" {
   expect refusal(scenario) == (:out_of_range, "a product's SKU is empty")
 }
 
+test "a missed day is one of the run's" {
+  expect refusal(Scenario { ..quiet_week(), missed_days: [7, 1] }) is none
+  day = each(Int.min_value(), -1, 0, 8, Int.max_value())
+  expect refusal(Scenario { ..quiet_week(), missed_days: [2, day] })
+    == (:out_of_range, "a missed day is {day}, but has to be from 1 to 7")
+}
+
+test "a run of no days has no day to miss" {
+  expect refusal(Scenario { ..quiet_week(), shoppers_per_day: [], missed_days: [1] })
+    == (:out_of_range, "a missed day is 1, but has to be from 1 to 0")
+}
+
+test "a missed day is given once" {
+  expect refusal(Scenario { ..quiet_week(), missed_days: [3, 5, 3] })
+    == (:duplicate, "day 3 appears twice in the missed days")
+}
+
 fn changed_week(change: RangeChange) -> Plan {
   Plan.new(quiet_week()).changed(quiet_week(), change).plan
 }

@@ -12,6 +12,9 @@ pub data Scenario {
   safety_days: Int,
   // The same seed brings the same shoppers, whatever is on the shelf.
   seed: Int,
+  // The days on which nothing is delivered, in any order, and each only once. The first day is 1,
+  // and the last is the number of days in the run.
+  missed_days: List<Int> = [],
 }
 
 pub data Product {

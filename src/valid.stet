@@ -13,6 +13,12 @@ pub spec fn is_valid(scenario: Scenario) -> Bool {
     and every shoppers in scenario.shoppers_per_day { is_from(0, shoppers) }
     and is_from(1, scenario.forecast_days)
     and is_from(0, scenario.safety_days)
+    and are_valid_missed_days(scenario.missed_days, scenario.shoppers_per_day.size)
+}
+
+pub spec fn are_valid_missed_days(days: [Int], last_day: Int) -> Bool {
+  every day in days { 1 <= day <= last_day }
+    and every i in 0..days.size, j in 0..i { days[i] != days[j] }
 }
 
 pub spec fn is_valid_drop(skus: [Text], scenario: Scenario) -> Bool {
