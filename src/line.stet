@@ -5,7 +5,7 @@ part proofs/line
 import ./forecast { Forecast, expected_sales, last_days }
 import ./numbers { Count, Total }
 import ./orders { Order, Orders }
-import ./plan { Listing, Policy }
+import ./plan { Listing, MissedDays, Policy }
 import ./problem { Problem, narrow }
 import ./promises {
   adds_up, arrives_on_time, cases_due, carries_stock_over, days_add_up, keeps_dates, keeps_dates_on,
@@ -17,6 +17,8 @@ import ./stock { Habit, Stock }
 pub type Line {
   pub readonly listing: Listing,
   pub readonly policy: Policy,
+  // The store gets no warning of these, so no order looks at them.
+  pub readonly missed_days: MissedDays,
   pub readonly stock: Stock,
   orders: Orders,
   forecast: Forecast,
@@ -128,7 +130,7 @@ pub spec fn Line.has_ordered_tonight(self) -> Bool {
 }
 
 // Starts with an ordinary order that's due on the first morning, so the shelf doesn't open empty.
-pub fn Line.new(listing: Listing, policy: Policy) -> Line fails Problem {
+pub fn Line.new(listing: Listing, policy: Policy, missed_days: MissedDays) -> Line fails Problem {
   claim if succeeds { result.listing == listing and result.policy == policy }
   claim if succeeds { result.past_days == [] and not result.is_open }
   claim if succeeds { result.has_ordered_just_enough(result.opening_cases, 1) }
@@ -136,6 +138,7 @@ pub fn Line.new(listing: Listing, policy: Policy) -> Line fails Problem {
   var line = Line {
     listing,
     policy,
+    missed_days,
     stock: Stock.new(listing.capacity_on(1), listing.life_days),
     orders: Orders.new(listing.case_size),
     forecast: Forecast.new(policy.forecast_days, listing.recent_sales),
@@ -154,13 +157,19 @@ pub fn Line.open_day(edit self) {
   capacity = @listing.capacity_on(@stock.today)
   if capacity != @stock.capacity { @stock.resize(capacity) }
 
-  packs = @orders.deliver(@stock.today)
+  packs = if @can_receive(@stock.today) { @orders.deliver(@stock.today) } else { 0 }
   @stock.receive(packs)
   spec delivered = @stock
   @stock.refill()
   @today = DayReport { received: packs }
   @is_open = proof_only(true)
   proof morning_keeps_dates(old @stock, delivered, @stock, @past_days, @today)
+}
+
+// Late cases don't come on a day that the product couldn't have ordered for, either. So once it's
+// run down or dropped, they stay on the way.
+fn Line.can_receive(self, day: Int) -> Bool {
+  not @missed_days.has(day) and @listing.facings_to_order(day) > 0
 }
 
 // Returns false if the shopper finds no pack to take.

@@ -12,7 +12,7 @@ fn run_alone(
   scenario.products[1] = product
   plan = Plan.new(scenario)
 
-  var line = Line.new(Listing { ..plan.listings[1], change }, plan.policy)
+  var line = Line.new(Listing { ..plan.listings[1], change }, plan.policy, plan.missed_days)
   for shoppers in shoppers_per_day {
     line.open_day()
     for _ in 0..shoppers {

@@ -53,7 +53,7 @@ pub fn Orders.cover(edit self, packs: Int, due_day: Int) fails Problem {
   @cases_ordered += Int(cases)
 }
 
-// Takes in the orders that are due, and returns how many packs they bring.
+// Takes in the orders that are due or late, and returns how many packs they bring.
 pub fn Orders.deliver(edit self, today: Int) -> Total {
   claim result == (@cases_delivered - old @cases_delivered) * @case_size
   claim @pending == (old @pending).filter(order => order.due_day > today)

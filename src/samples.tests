@@ -42,6 +42,30 @@ pub fn quiet_week() -> Scenario {
   }
 }
 
+// Four packs fit on its shelf, and they last five days.
+pub fn small_yogurt(sku: Str) -> Product {
+  Product {
+    ..yogurt(sku),
+    shelf_width: 80,
+    packs_per_facing: 4,
+    case_size: 4,
+    delivery_days: 1,
+    life_days: 5,
+  }
+}
+
+// Everyone wants fig, and will take plain.
+pub fn fig_and_plain(days: Size, shoppers: Int, seed: Int) -> Scenario {
+  Scenario {
+    products: [small_yogurt("fig"), small_yogurt("plain")],
+    segments: [fans_of("fig", ["plain"])],
+    shoppers_per_day: List.filled(days, shoppers),
+    forecast_days: 7,
+    safety_days: 1,
+    seed,
+  }
+}
+
 pub fn change_on(day: Int, widths: [(Str, Int)], run_down_days: Int = 0) -> RangeChange {
   RangeChange {
     day,

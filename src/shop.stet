@@ -125,7 +125,7 @@ pub fn Shop.new(plan: Plan) -> Shop fails Problem {
 
   claim if succeeds { result.is_closed_after(0) and result.outcomes.is_empty() }
 
-  lines = plan.listings.map(listing => Line.new(listing, plan.policy))
+  lines = plan.listings.map(listing => Line.new(listing, plan.policy, plan.missed_days))
   Shop { lines, profiles: plan.profiles }
 }
 

@@ -3,33 +3,9 @@
 import /src/numbers { max_input }
 import /src/problem { Problem }
 import /src/report { DroppedProduct, Leftover, ListedProduct }
-import /src/samples { change_on, fans_of, yogurt }
+import /src/samples { change_on, fans_of, fig_and_plain, small_yogurt }
 import /src/scenario { Product, Scenario }
 import /yogurtshelf { replan }
-
-// Four packs fit on its shelf, and they last five days.
-fn small_yogurt(sku: Str) -> Product {
-  Product {
-    ..yogurt(sku),
-    shelf_width: 80,
-    packs_per_facing: 4,
-    case_size: 4,
-    delivery_days: 1,
-    life_days: 5,
-  }
-}
-
-// Everyone wants fig, and will take plain.
-fn fig_and_plain(days: Size, shoppers: Int, seed: Int) -> Scenario {
-  Scenario {
-    products: [small_yogurt("fig"), small_yogurt("plain")],
-    segments: [fans_of("fig", ["plain"])],
-    shoppers_per_day: List.filled(days, shoppers),
-    forecast_days: 7,
-    safety_days: 1,
-    seed,
-  }
-}
 
 // Everyone would rather have greek, which isn't stocked.
 fn with_greek(days: Size, seed: Int) -> Scenario {
