@@ -6,8 +6,8 @@ import /yogurtshelf { compare, replan }
 
 fn extreme(edit rng: random.Rng, least: Int) -> Int { [least, 2, max_input][rng.below(3)] }
 
-fn extreme_scenario(edit rng: random.Rng) -> Scenario {
-  var scenario = quiet_week()
+fn extreme_scenario(edit rng: random.Rng, missed_days: [Int]) -> Scenario {
+  var scenario = Scenario { ..quiet_week(), missed_days }
   scenario.forecast_days = extreme(edit rng, 1)
   scenario.safety_days = extreme(edit rng, 0)
   scenario.segments[0].share = extreme(edit rng, 1)
@@ -28,10 +28,11 @@ fn extreme_scenario(edit rng: random.Rng) -> Scenario {
 }
 
 test "with numbers at the ends of their ranges, a run finishes or says that a total is too large" {
+  missed_days: List<Int> = each([], [1, 3, 4, 7])
   var finished = 0
   for seed in 0..3_000 {
     var rng = random.new(seed)
-    scenario = extreme_scenario(edit rng)
+    scenario = extreme_scenario(edit rng, missed_days)
     _ = compare(scenario, ["fig"]) catch problem {
       expect problem.reason == :too_large
       continue
@@ -44,10 +45,11 @@ test "with numbers at the ends of their ranges, a run finishes or says that a to
 }
 
 test "so does a replan, in which two products swap their widths" {
+  missed_days: List<Int> = each([], [1, 3, 4, 7])
   var finished = 0
   for seed in 0..3_000 {
     var rng = random.new(seed)
-    scenario = extreme_scenario(edit rng)
+    scenario = extreme_scenario(edit rng, missed_days)
     widths = [
       ("fig", scenario.products[0].shelf_width),
       ("plain", scenario.products[1].shelf_width),

@@ -3,7 +3,7 @@
 import random
 import /src/scenario { NewWidth, Product, RangeChange, Scenario, Segment, Substitute }
 
-pub fn made_up_scenario(seed: Int) -> Scenario {
+pub fn made_up_scenario(seed: Int, misses_days: Bool = false) -> Scenario {
   var rng = random.new(seed), products = List<Product>(), segments = List<Segment>()
   for at in 0..rng.between(1, 5) { products.push(made_up_product(edit rng, "product {at}")) }
   for at in 0..rng.between(1, 4) {
@@ -18,7 +18,7 @@ pub fn made_up_scenario(seed: Int) -> Scenario {
   rng.shuffle(edit products)
   rng.shuffle(edit segments)
 
-  Scenario {
+  var scenario = Scenario {
     products,
     segments,
     shoppers_per_day: numbers(edit rng, 40, 25),
@@ -26,6 +26,18 @@ pub fn made_up_scenario(seed: Int) -> Scenario {
     safety_days: rng.between(0, 3),
     seed,
   }
+
+  if misses_days {
+    scenario.missed_days = made_up_days(edit rng, scenario.shoppers_per_day.size)
+  }
+
+  scenario
+}
+
+// Any number of a run's days, in any order, though more often a few than most.
+fn made_up_days(edit rng: random.Rng, days: Size) -> List<Int> {
+  count = min(rng.between(0, days), rng.between(0, days))
+  rng.sample(List.filled_by(days, at => at + 1), count)
 }
 
 // Any number of its SKUs, from none to all, in any order.

@@ -62,6 +62,10 @@ fn ModelProduct.is_dropped(self) -> Bool { @terms.shelf_width > 0 and @width(@ch
 
 fn ModelProduct.is_listed(self) -> Bool { @terms.shelf_width == 0 and @width(@change.day) > 0 }
 
+fn ModelProduct.is_run_down(self, day: Int) -> Bool {
+  @is_dropped() and @change.day - @change.run_down_days <= day < @change.day
+}
+
 fn ModelProduct.expected_sales(self, scenario: Scenario, days: Int) -> Int {
   window = @sales[max(0, @sales.size - scenario.forecast_days)..]
   var packs = 0
@@ -71,8 +75,7 @@ fn ModelProduct.expected_sales(self, scenario: Scenario, days: Int) -> Int {
 
 // Adds one case at a time until there's enough, and returns how many that took.
 fn ModelProduct.order(edit self, scenario: Scenario, tonight: Int, due: Int) -> Int {
-  if @width(due) == 0 { return 0 }
-  if @is_dropped() and @change.day - @change.run_down_days <= due < @change.day { return 0 }
+  if @width(due) == 0 or @is_run_down(due) { return 0 }
   packs = @shelf + @back_room
   usable = packs.count(date => date >= due)
     + min(packs.count(date => date < due), @expected_sales(scenario, due - tonight - 1))
@@ -88,7 +91,13 @@ fn ModelProduct.order(edit self, scenario: Scenario, tonight: Int, due: Int) -> 
   cases
 }
 
-fn ModelProduct.morning(edit self, day: Int) {
+fn ModelProduct.morning(edit self, scenario: Scenario, day: Int) {
+  if scenario.missed_days.has(day) or @width(day) == 0 or @is_run_down(day) {
+    for edit due in @cases_due {
+      if due == day { due += 1 }
+    }
+  }
+
   received = @cases_due.count(due => due == day) * @terms.case_size
   @cases_due.retain(due => due != day)
   for _ in 0..received { @back_room.push(day + @terms.life_days - 1) }
@@ -174,7 +183,7 @@ fn run_model(scenario: Scenario, change: RangeChange = no_change) -> ModelRun {
   for edit product in products { _ = product.order(scenario, 0, 1) }
 
   for day in 1..=scenario.shoppers_per_day.size {
-    for edit product in products { product.morning(day) }
+    for edit product in products { product.morning(scenario, day) }
     for _ in 0..scenario.shoppers_per_day[day - 1] {
       shopper = draw_shopper(edit rng, scenario.segments)
       var trip = Trip { segment: shopper.segment.name, bought: none }
@@ -287,15 +296,17 @@ fn model_replan(scenario: Scenario, change: RangeChange) -> ReplanResult {
 }
 
 test "a run agrees with the model, in every figure and in the order of its rows" {
+  misses_days = each(false, true)
   for seed in 0..500 {
-    scenario = made_up_scenario(seed)
+    scenario = made_up_scenario(seed, misses_days)
     expect simulate(scenario) == run_model(scenario).report
   }
 }
 
 test "the table only has purchases that the segment accepts, and agrees with the till" {
+  misses_days = each(false, true)
   for seed in 0..500 {
-    scenario = made_up_scenario(seed)
+    scenario = made_up_scenario(seed, misses_days)
     report = simulate(scenario)
     for row in report.switches {
       segment = scenario.segments.first_where(segment => segment.name == row.segment)
@@ -313,8 +324,9 @@ test "the table only has purchases that the segment accepts, and agrees with the
 }
 
 test "a comparison agrees with two runs of the model, shopper by shopper" {
+  misses_days = each(false, true)
   for seed in 0..500 {
-    scenario = made_up_scenario(seed)
+    scenario = made_up_scenario(seed, misses_days)
     skus = made_up_drop(scenario)
     comparison = compare(scenario, skus)
     expect comparison
@@ -325,9 +337,10 @@ test "a comparison agrees with two runs of the model, shopper by shopper" {
 }
 
 test "the change in packs sold is those gained, less those displaced and lost" {
+  misses_days = each(false, true)
   var with_all_three = 0
   for seed in 0..500 {
-    scenario = made_up_scenario(seed)
+    scenario = made_up_scenario(seed, misses_days)
     comparison = compare(scenario, made_up_drop(scenario))
     lost = comparison.dropped.sum(product => product.lost)
     expect comparison.sold_change == comparison.gained - comparison.displaced - lost
@@ -339,9 +352,10 @@ test "the change in packs sold is those gained, less those displaced and lost" {
 }
 
 test "a replan agrees with two runs of the model, shopper by shopper" {
+  misses_days = each(false, true)
   var with_leftover = 0, with_taken = 0, with_new = 0
   for seed in 0..500 {
-    scenario = made_up_scenario(seed)
+    scenario = made_up_scenario(seed, misses_days)
     change = made_up_change(scenario) else continue
     result = replan(scenario, change)
     expect result == model_replan(scenario, change)
@@ -355,8 +369,9 @@ test "a replan agrees with two runs of the model, shopper by shopper" {
 }
 
 test "a replan's two reports are what simulating gives, if the change is on day 1" {
+  misses_days = each(false, true)
   for seed in 0..500 {
-    var scenario = made_up_scenario(seed)
+    var scenario = made_up_scenario(seed, misses_days)
     change = made_up_change(scenario) else continue
     comparison = replan(scenario, RangeChange { ..change, day: 1 }).comparison
     expect comparison.before == simulate(scenario)
@@ -369,4 +384,18 @@ test "a replan's two reports are what simulating gives, if the change is on day 
 
     expect comparison.after == simulate(scenario)
   }
+}
+
+test "some of the random replans leave a dropped product's late cases on the way" {
+  var stranded = 0
+  for seed in 0..500 {
+    scenario = made_up_scenario(seed, misses_days: true)
+    change = made_up_change(scenario) else continue
+    products = run_model(scenario, change).products
+    if products.any(product => product.is_dropped() and not product.cases_due.is_empty()) {
+      stranded += 1
+    }
+  }
+
+  expect stranded >= 10
 }

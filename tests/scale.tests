@@ -18,6 +18,22 @@ test "a forecast over a long history doesn't slow each night down" {
   expect simulate(scenario).products.map(product => product.sold) == [0, 4 * days, 0]
 }
 
+test "a long stoppage doesn't slow each morning down, though the late orders pile up" {
+  days = 100_000
+  var scenario = Scenario {
+    ..quiet_week(),
+    shoppers_per_day: List.filled(days, 6),
+    safety_days: days,
+    missed_days: List.filled_by(days - 2, at => at + 2),
+  }
+
+  // Fig opens with enough for the whole run, and orders a case each night for the one that it sold.
+  scenario.products[1].life_days = max_input
+  scenario.products[1].recent_sales = [6]
+  fig = simulate(scenario).products[1]
+  expect fig.sold == 6 * days and fig.days[days - 1].received == 6 * (days - 2)
+}
+
 const many = 200_000
 
 fn many_skus() -> List<Text> { List.filled_by(many, at => "sku {at.zero_pad(6)}") }
