@@ -11,6 +11,7 @@ type Scenario struct {
 	ForecastDays   int64   // How many days of sales the forecast averages. At least 1.
 	SafetyDays     int64   // How many days of expected sales to hold as a buffer.
 	Seed           int64   // The same seed brings the same shoppers, whatever is on the shelf.
+	MissedDays     []int64 // Days of the run with no deliveries, in any order, each once. The first is 1.
 }
 
 // Product is one SKU, with its place on the shelf and its supplier's terms.

@@ -154,6 +154,7 @@ func (c *call) scenario(s Scenario) C.yogurtshelf_Scenario {
 		forecast_days:    C.int64_t(s.ForecastDays),
 		safety_days:      C.int64_t(s.SafetyDays),
 		seed:             C.int64_t(s.Seed),
+		missed_days:      c.numbers(s.MissedDays),
 	}
 	scenario.products.data, scenario.products.size = lend(c, s.Products, c.product)
 	scenario.segments.data, scenario.segments.size = lend(c, s.Segments, c.segment)

@@ -224,6 +224,45 @@ func TestBadChangesAreRefused(t *testing.T) {
 	}
 }
 
+func TestAllThreeCallsMissTheSameDays(t *testing.T) {
+	scenario := withoutGreek()
+	scenario.MissedDays = []int64{2, 1}
+	report := simulate(t, scenario)
+	plain := report.Products[1].Days
+	expectEqual(t, [3]int64{plain[0].Received, plain[1].Received, plain[2].Received}, [3]int64{0, 0, 12})
+
+	comparison, err := Compare(scenario)
+	expectEqual(t, err, nil)
+	expectEqual(t, comparison, Comparison{Before: report, After: report})
+	result, err := Replan(scenario, RangeChange{Day: 2})
+	expectEqual(t, err, nil)
+	expectEqual(t, result.Comparison, comparison)
+}
+
+func TestBadMissedDaysAreRefused(t *testing.T) {
+	for _, test := range []struct {
+		days    []int64
+		kind    error
+		message string
+	}{
+		{[]int64{0}, ErrOutOfRange, "missed day is 0"},
+		{[]int64{-1}, ErrOutOfRange, "missed day is -1"},
+		{[]int64{11}, ErrOutOfRange, "missed day is 11"},
+		{[]int64{3, 3}, ErrDuplicate, "day 3 appears twice"},
+	} {
+		scenario := withoutGreek()
+		scenario.MissedDays = test.days
+		_, simulateErr := Simulate(scenario)
+		_, compareErr := Compare(scenario, "fig")
+		_, replanErr := Replan(scenario, RangeChange{Day: 3})
+		for _, err := range []error{simulateErr, compareErr, replanErr} {
+			if !errors.Is(err, test.kind) || !strings.Contains(err.Error(), test.message) {
+				t.Errorf("got %v, want %v with %q", err, test.kind, test.message)
+			}
+		}
+	}
+}
+
 // This is 500 products for three years, with 5,000 shoppers a day.
 func TestAWholeDairyAisleAddsUp(t *testing.T) {
 	const products, days, shoppersPerDay = 500, 1095, 5000

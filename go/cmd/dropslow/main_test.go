@@ -54,6 +54,28 @@ func TestDroppingFigAlone(t *testing.T) {
 	}
 }
 
+// README.md quotes these figures.
+func TestMissingTwoDaysOfDeliveries(t *testing.T) {
+	sold := func(missedDays ...int64) (packs int64, comparison shelf.Comparison) {
+		scenario := sampleShelf()
+		scenario.MissedDays = missedDays
+		comparison, err := shelf.Compare(scenario, "rhubarb", "fig")
+		if err != nil {
+			t.Fatal(err)
+		}
+		for _, product := range comparison.Before.Products {
+			packs += product.Sold
+		}
+		return packs, comparison
+	}
+	usual, _ := sold()
+	missed, comparison := sold(89, 90)
+	got := [4]int64{usual, missed, comparison.SoldChange, comparison.MarginChange}
+	if want := [4]int64{16032, 16009, -127, 11172}; got != want {
+		t.Errorf("got %v, want %v", got, want)
+	}
+}
+
 func TestAnUnknownYogurtPrintsNoTable(t *testing.T) {
 	var out strings.Builder
 	if err := run(&out, []string{"kiwi"}); !errors.Is(err, shelf.ErrUnknownProduct) || out.Len() > 0 {
