@@ -8,7 +8,7 @@ import ./orders { Order, Orders }
 import ./plan { Listing, MissedDays, Policy }
 import ./problem { Problem, narrow }
 import ./promises {
-  adds_up, arrives_on_time, cases_due, carries_stock_over, days_add_up, keeps_dates, keeps_dates_on,
+  adds_up, cases_due_by, carries_stock_over, days_add_up, keeps_dates, keeps_dates_on,
   opening_cases_of, received_between, stock_before,
 }
 import ./report { DayReport, ProductReport }
@@ -51,23 +51,18 @@ pub type Line {
   // The forecast has the sales at the till on the days that had a width, and nothing else.
   claim @forecast.window_days == @policy.forecast_days
   claim @forecast.daily_sales == all_sales(@listing, @past_days)
-  // Each order has come on its day, or is still due on it.
+  // Each order has come on the first day that it could, or is still on the way.
   claim @orders.cases_ordered == @opening_cases + @past_days.sum(day => day.cases_ordered)
-  claim every at, day in @past_days {
-    day.received
-      == cases_due(@past_days, @opening_cases, @listing.delivery_days, at) * @listing.case_size
-  }
+  claim @has_received_what_it_could()
   claim if @is_open {
-    @today.received
-      == cases_due(@past_days, @opening_cases, @listing.delivery_days, @past_days.size)
-        * @listing.case_size
-  }
-  claim every order in @orders.pending { order.due_day >= @next_morning() }
-  claim every day: Int {
-    if day >= @next_morning() {
-      @orders.cases_due_on(day)
-        == cases_due(@past_days, @opening_cases, @listing.delivery_days, day - 1)
+    if @can_receive(@stock.today) {
+      @orders.cases_delivered == @cases_due_by(@past_days.size)
+    } else {
+      @today.received == 0
     }
+  }
+  claim every day: Int {
+    if day >= @stock.today { @orders.cases_due_by(day) == @cases_due_by(day - 1) }
   }
   // A day's sales all come from that morning's shelf.
   claim every at, day in @past_days { day.sold <= @listing.capacity_on(at + 1) }
@@ -95,12 +90,30 @@ spec fn on_days_with_width(listing: Listing, sales: [Int]) -> [Int] {
   if listing.facings_on(sales.size) > 0 { earlier + [last] } else { earlier }
 }
 
+// Days are counted from 0 here.
+pub spec fn Line.cases_due_by(self, day: Int) -> Int {
+  cases_due_by(@past_days, @opening_cases, @listing.delivery_days, day)
+}
+
+pub spec fn Line.has_received_what_it_could(self) -> Bool {
+  every at, day in @past_days {
+    if @can_receive(at + 1) {
+      received_between(@past_days, 0, at + 1) == @cases_due_by(at) * @listing.case_size
+    } else {
+      day.received == 0
+    }
+  }
+}
+
 spec fn Line.next_morning(self) -> Int {
   if @is_open { @stock.today + 1 } else { @stock.today }
 }
 
 pub spec fn Line.has_same_terms(self, other: Line) -> Bool {
-  @listing == other.listing and @policy == other.policy and @opening_cases == other.opening_cases
+  @listing == other.listing
+    and @policy == other.policy
+    and @opening_cases == other.opening_cases
+    and identical(@missed_days, other.missed_days)
 }
 
 // The reorder rule, in README.md's words. This is how far the usable stock is below its target, if
@@ -132,6 +145,7 @@ pub spec fn Line.has_ordered_tonight(self) -> Bool {
 // Starts with an ordinary order that's due on the first morning, so the shelf doesn't open empty.
 pub fn Line.new(listing: Listing, policy: Policy, missed_days: MissedDays) -> Line fails Problem {
   claim if succeeds { result.listing == listing and result.policy == policy }
+  claim if succeeds { identical(result.missed_days, missed_days) }
   claim if succeeds { result.past_days == [] and not result.is_open }
   claim if succeeds { result.has_ordered_just_enough(result.opening_cases, 1) }
 
@@ -154,10 +168,10 @@ pub fn Line.open_day(edit self) {
   claim @is_open and @has_same_terms(old self) and @past_days == old @past_days
   claim @stock.is_refilled() and @stock.sold == old @stock.sold
 
+  packs = if @can_receive(@stock.today) { @orders.deliver(@stock.today) } else { 0 }
   capacity = @listing.capacity_on(@stock.today)
   if capacity != @stock.capacity { @stock.resize(capacity) }
 
-  packs = if @can_receive(@stock.today) { @orders.deliver(@stock.today) } else { 0 }
   @stock.receive(packs)
   spec delivered = @stock
   @stock.refill()
@@ -267,7 +281,6 @@ pub spec fn Line.is_reported_in(self, row: ProductReport) -> Bool {
     })
     and adds_up(row, @listing.price, @listing.cost, @listing.case_size)
     and days_add_up(row)
-    and arrives_on_time(row, @listing.case_size, @listing.delivery_days)
 }
 
 pub fn Line.report(self) -> ProductReport fails Problem {

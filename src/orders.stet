@@ -22,8 +22,9 @@ pub fn Orders.cases_on_the_way(self) -> Total {
   @cases_ordered - @cases_delivered
 }
 
-pub spec fn Orders.cases_due_on(self, day: Int) -> Int {
-  @pending.sum(order => if order.due_day == day { order.cases } else { 0 })
+// The cases that have come, and those on the way that should have by that day.
+pub spec fn Orders.cases_due_by(self, day: Int) -> Int {
+  @cases_delivered + @pending.sum(order => if order.due_day > day { 0 } else { order.cases })
 }
 
 // Orders the fewest cases that, with those already on the way, bring this many packs.
@@ -57,12 +58,9 @@ pub fn Orders.cover(edit self, packs: Int, due_day: Int) fails Problem {
 pub fn Orders.deliver(edit self, today: Int) -> Total {
   claim result == (@cases_delivered - old @cases_delivered) * @case_size
   claim @pending == (old @pending).filter(order => order.due_day > today)
-  claim if every order in old @pending { order.due_day >= today } {
-    result == (old self).cases_due_on(today) * @case_size
-  }
-
+  claim @cases_delivered == (old self).cases_due_by(today)
   claim every day: Int {
-    day <= today or @cases_due_on(day) == (old self).cases_due_on(day)
+    day < today or @cases_due_by(day) == (old self).cases_due_by(day)
   }
 
   claim @case_size == old @case_size and @cases_ordered == old @cases_ordered

@@ -11,12 +11,14 @@ pub spec fn is_sound(report: Report, scenario: Scenario, dropped_skus: [Text]) -
   is_consistent(report, scenario)
     and stocks_the_range(report, scenario, dropped_skus)
     and respects_space(report, scenario)
+    and catches_up(report, scenario)
 }
 
 // All that holds whatever widths the products have.
 pub spec fn is_consistent(report: Report, scenario: Scenario) -> Bool {
   opaque
   balances(report, scenario)
+    and respects_missed_days(report, scenario)
     and days_match_totals(report, scenario)
     and respects_dates(report, scenario)
     and counts_every_shopper(report, scenario)
@@ -33,8 +35,7 @@ pub spec fn adds_up(row: ProductReport, price: Int, cost: Int, case_size: Int) -
     and row.margin == row.revenue - row.sold * cost - row.waste_cost
 }
 
-// Each product's packs, cases and money add up, and its orders come on time, on the terms that the
-// caller gave.
+// Each product's packs, cases and money add up, on the terms that the caller gave.
 spec fn balances(report: Report, scenario: Scenario) -> Bool {
   report.products.size == scenario.products.size
     and report.margin == report.products.sum(product => product.margin)
@@ -42,8 +43,28 @@ spec fn balances(report: Report, scenario: Scenario) -> Bool {
     and every at, product in scenario.products {
       report.products[at].sku == product.sku
         and adds_up(report.products[at], product.price, product.cost, product.case_size)
-        and arrives_on_time(report.products[at], product.case_size, product.delivery_days)
     }
+}
+
+// Nothing is delivered on a missed day. If there are none, every order comes on time.
+spec fn respects_missed_days(report: Report, scenario: Scenario) -> Bool {
+  report.products.size == scenario.products.size and every at, product in scenario.products {
+    row = report.products[at]
+    opening_cases_of(row) >= 0
+      and every i, day in row.days { day.received == 0 or not scenario.missed_days.has(i + 1) }
+      and if scenario.missed_days.is_empty() {
+        arrives_on_time(row, product.case_size, product.delivery_days)
+      }
+  }
+}
+
+// Each morning that isn't missed brings all that's due or late, and nothing else.
+spec fn catches_up(report: Report, scenario: Scenario) -> Bool {
+  report.products.size == scenario.products.size and every at, product in scenario.products {
+    every day in 0..report.products[at].days.size {
+      scenario.missed_days.has(day + 1) or is_caught_up(report.products[at], product, day)
+    }
+  }
 }
 
 // A product that has no width, or was dropped, is never ordered or sold. Every other is ordered.
@@ -58,11 +79,17 @@ spec fn stocks_the_range(report: Report, scenario: Scenario, dropped_skus: [Text
   }
 }
 
-// On a replan's changed shelf, each product keeps to each day's width.
+// On a replan's changed shelf, each product keeps to each day's width. Late cases come on the first
+// morning that isn't missed, and on which the product takes a delivery.
 pub spec fn follows_change(report: Report, scenario: Scenario, change: RangeChange) -> Bool {
   opaque
   report.products.size == scenario.products.size and every at, product in scenario.products {
-    keeps_to_widths(report.products[at], product, change)
+    row = report.products[at]
+    keeps_to_widths(row, product, change) and every day in 0..row.days.size {
+      if takes_delivery(product, change, day + 1) and not scenario.missed_days.has(day + 1) {
+        is_caught_up(row, product, day)
+      }
+    }
   }
 }
 
@@ -129,6 +156,23 @@ pub spec fn arrives_on_time(row: ProductReport, case_size: Int, delivery_days: I
   opening_cases >= 0 and every at, day in row.days {
     day.received == cases_due(row.days, opening_cases, delivery_days, at) * case_size
   }
+}
+
+// The cases that should have come by that day: the opening order, and those of early enough nights.
+pub spec fn cases_due_by(
+  days: [DayReport],
+  opening_cases: Int,
+  delivery_days: Int,
+  day: Int,
+) -> Int {
+  nights = max(0, min(day + 1 - delivery_days, days.size))
+  opening_cases + days[..nights].sum(night => night.cases_ordered)
+}
+
+// What has come by that day is just what was due by then.
+pub spec fn is_caught_up(row: ProductReport, product: Product, day: Int) -> Bool {
+  received_between(row.days, 0, day + 1)
+    == cases_due_by(row.days, opening_cases_of(row), product.delivery_days, day) * product.case_size
 }
 
 // The packs that came from the first of these days up to, but not on, the other.

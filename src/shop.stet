@@ -60,7 +60,9 @@ pub spec fn is_row_for(row: Switch, profile: Profile, lines: [Line]) -> Bool {
 
 pub spec fn Shop.follows(self, plan: Plan) -> Bool {
   @profiles == plan.profiles and @lines.size == plan.listings.size and every at, line in @lines {
-    line.listing == plan.listings[at] and line.policy == plan.policy
+    line.listing == plan.listings[at]
+      and line.policy == plan.policy
+      and identical(line.missed_days, plan.missed_days)
   }
 }
 

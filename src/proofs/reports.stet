@@ -4,8 +4,9 @@
 import ../line { Line }
 import ../plan { Plan, has_changing_width_of }
 import ../promises {
-  accounts_for_drop, accounts_for_listing, follows_change, is_consistent, is_sound, keeps_to_widths,
-  later_buyers, moves_explain_sales, shows_fates, shows_origins,
+  accounts_for_drop, accounts_for_listing, arrives_on_time, cases_due, received_between,
+  follows_change, is_consistent, is_sound, keeps_to_widths, later_buyers, moves_explain_sales,
+  shows_fates, shows_origins,
 }
 import ../report { Comparison, ListedProduct, ProductReport, ReplanResult, Report }
 import ../scenario { NewWidth, Product, RangeChange, Scenario, dropped_by, listed_by }
@@ -28,6 +29,52 @@ pub proof fn report_is_sound(
   require plan.is_for(scenario, dropped_skus), shop.has_run(plan), shop.is_reported_in(report)
   require every product in scenario.products { is_valid_product(product) }
   claim is_sound(report, scenario, dropped_skus)
+
+  orders_are_on_time(report, shop, plan, scenario)
+}
+
+proof fn orders_are_on_time(report: Report, shop: Shop, plan: Plan, scenario: Scenario) {
+  require plan.has_terms_of(scenario), shop.has_run(plan), shop.is_reported_in(report)
+  claim if scenario.missed_days.is_empty() {
+    every at, product in scenario.products {
+      arrives_on_time(report.products[at], product.case_size, product.delivery_days)
+    }
+  } by {
+    prove every at, line in shop.lines {
+      arrives_on_time(report.products[at], line.listing.case_size, line.listing.delivery_days)
+    } by {
+      row_is_on_time(report.products[at], line)
+    }
+  }
+}
+
+proof fn row_is_on_time(row: ProductReport, line: Line) {
+  require line.is_reported_in(row), every day: Int { not line.missed_days.has(day) }
+  require (line.opening_cases > 0) == (line.listing.facings_to_order(1) > 0)
+  claim arrives_on_time(row, line.listing.case_size, line.listing.delivery_days)
+
+  prove every at, day in row.days {
+    day.received
+      == cases_due(row.days, line.opening_cases, line.listing.delivery_days, at)
+        * line.listing.case_size
+  } by {
+    is_never_behind(line, at)
+  }
+}
+
+// Nothing is ordered for a day that takes no delivery, so only a missed day can make a case late.
+proof fn is_never_behind(line: Line, at: Int) {
+  spec days = line.past_days
+  spec due = cases_due(days, line.opening_cases, line.listing.delivery_days, at)
+
+  require 0 <= at < days.size, every day: Int { not line.missed_days.has(day) }
+  require (line.opening_cases > 0) == (line.listing.facings_to_order(1) > 0)
+
+  claim received_between(days, 0, at + 1) == line.cases_due_by(at) * line.listing.case_size
+  claim days[at].received == due * line.listing.case_size
+
+  if at > 0 { is_never_behind(line, at - 1) }
+  prove line.cases_due_by(at) == due + if at > 0 { line.cases_due_by(at - 1) } else { 0 }
 }
 
 // A product that's dropped from the first day has no buyers on both shelves.
@@ -53,6 +100,7 @@ pub proof fn report_follows_change(
   require plan.is_for_change(scenario, change), shop.has_run(plan), shop.is_reported_in(report)
   claim is_consistent(report, scenario) and follows_change(report, scenario, change)
 
+  orders_are_on_time(report, shop, plan, scenario)
   prove every at, product in scenario.products {
     keeps_to_widths(report.products[at], product, change)
   } by {
