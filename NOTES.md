@@ -20,7 +20,7 @@
 ## Other rules
 - Each shopper decides on each substitute separately, before seeing the shelf. So a missing second choice doesn't make them less willing to take the third.
 - The forecast averages the days that it has, and expects nothing if it has none. Days when the product was sold out count like any other, and so do those when a listed product has its width and is waiting for a late first order. Days when it has no width don't count.
-- A product can order every night, the last included, unless it would have no width on the day that the order arrives, or is being run down by then. The supplier is never short, and only late after a missed day. The back room has no limit.
+- A product can order every night, the last included, unless it would have no width on the day that the order is due, or is being run down by then. The supplier is never short, and only late after a missed day. The back room has no limit.
 - Cases that were due on a missed day come on the first later morning that isn't missed, and their life starts then. Until then they count as on the way, and each order is worked out as if it would come on time.
 - On a replan's changed shelf, a dropped product's late cases never come once its run-down days have begun or its width has gone. They're still on the way at the end, aren't in its leftover, and cost nothing.
 - A missed day outside the run is out of range, and one that's given twice is a duplicate. The first such day in the list is the one that's named.

@@ -87,15 +87,30 @@ result, err := shelf.Replan(scenario, shelf.RangeChange{
 The shelf is changed on that morning, before it's filled. Products that you don't name keep their widths, and the total can't be more than the scenario's. A product whose width goes to 0 is *dropped*, and one whose width was 0, and now isn't, is *listed*. So to try a new product, put it in the scenario with a `ShelfWidth` of 0 and an estimate in `RecentSales`, and in the choices of the segments that would buy it.
 
 On the changed shelf:
-- Each order is for the facings that the product has on the day that the order arrives. With none that day, nothing is ordered. The opening order counts as one that arrives on day 1.
+- Each order is for the facings that the product has on the day that the order is due. With none that day, nothing is ordered. The opening order is due on day 1.
 - So a listed product is first ordered in time for the change day. If the change comes too soon for its delivery days, it arrives late.
-- A dropped product also places no order that would arrive in the run-down days, which come just before the change day, and may reach back past day 1. It goes on selling what it has until the change.
+- A dropped product also places no order that would be due in the run-down days, which come just before the change day, and may reach back past day 1. It goes on selling what it has until the change.
 - Packs that no longer fit go to the back room, freshest first. A dropped product's packs all go there, and are discarded on their dates, as waste like any other.
 - A day on which a product has no width doesn't count in its forecast, so a listed product's estimate still stands when it's first ordered.
 
 The result has a comparison's figures, for the whole run and with the same meanings. A shopper who buys a dropped product on both shelves is neither `Moved` nor `Lost`. It also has two lists, in the order that you gave the widths:
 - `Leftovers` has each dropped product's packs in stock on the morning of the change, and what they cost. That cost isn't an extra charge.
 - `Listed` has each listed product's buyers who bought something else on the unchanged shelf (`Taken`), and those who left it with nothing (`New`).
+
+## Missing a day's deliveries
+To see how a range copes with snow or a strike, list the days on which nothing comes. That works for all three calls, and in a comparison or a replan, both shelves miss the same days.
+```go
+scenario.MissedDays = []int64{89, 90} // In any order. The first day is 1.
+```
+- Nothing is delivered on a missed day, for any product. That goes for the opening order too.
+- The cases that were due stay on the way, and come on the first later morning that they can, with whatever else is due then. Later orders aren't pushed back, and a pack's life starts on the day that it really arrives.
+- The store gets no warning, so it works out each night's order as usual, and counts the late cases as on the way.
+- The rest of the day is as usual. The shelf is filled from the back room, shoppers come, packs expire, and the day's sales count in the forecast.
+- On a replan's changed shelf, a dropped product takes no deliveries in its run-down days or after the change. Late cases that haven't come by then never do. They end the run in `CasesOnTheWay`, aren't part of the leftover, and aren't charged.
+
+A day outside the run gives `ErrOutOfRange`, and one that's given twice gives `ErrDuplicate`.
+
+On the sample shelf with days 89 and 90 missed, the full range sells 16,009 packs in place of 16,032. Dropping rhubarb and fig then changes packs sold by -127, and the margin by 111.72.
 
 ## Limits
 - Stock that's left at the end, or on the way, isn't charged to the margin or counted as waste. Run for several of a slow product's lives, or it will look better than it is. That goes for a replan's leftover too, so run on past the change for a dropped product's life.
@@ -105,18 +120,20 @@ The result has a comparison's figures, for the whole run and with the same meani
 - The forecast learns only from the till, so a product with no recent sales can stay short for months. Give it an estimate of its daily sales in `RecentSales`, in place of an empty list or a run of zeros.
 
 ## A day at the shelf
-1. **Morning.** The cases that are due arrive in the back room, and the shelf is filled from there, oldest packs at the front. It holds as many whole facings as fit its width, times the packs in a facing, and isn't filled again until tomorrow.
+1. **Morning.** Unless the day is missed, the cases that are due or late arrive in the back room. The shelf is filled from there, oldest packs at the front. It holds as many whole facings as fit its width, times the packs in a facing, and isn't filled again until tomorrow.
 2. **Shoppers.** Each comes for one pack. They try their favorite, and then each substitute that they accept, best first. Most look only at the front pack, and some reach behind for the freshest on the shelf. If that pack's date is too near, they move on.
 3. **Night.** Packs whose last day it was are discarded. Then each product orders the fewest whole cases that bring its usable stock, with the cases on the way, up to a target.
 
-The target is the expected sales for the delivery days and the safety days, plus one pack for each facing. Expected sales are the average of the last few days at the till, times the days, rounded up. A pack that will expire before the order arrives is only usable as far as sales are expected by then. The shelf opens with one such order, which arrives on the first morning.
+The target is the expected sales for the delivery days and the safety days, plus one pack for each facing. Expected sales are the average of the last few days at the till, times the days, rounded up. A pack that will expire before the order is due is only usable as far as sales are expected by then. The shelf opens with one such order, which is due on the first morning.
 
 ## What's proved
 The claims on the three exports in [yogurtshelf.stet](yogurtshelf.stet) state the first three lists. Their terms, in [src/promises.stet](src/promises.stet) and [src/scenario.stet](src/scenario.stet), only read what you pass in and what you get back.
 
 In every report that `Simulate`, `Compare` or `Replan` returns:
 - Each product's received packs equal those in stock, sold and discarded. Each day's stock follows from the day before, and the days add up to those totals.
-- What was received is a whole number of cases: those ordered, less those still on the way. Each night's order arrives in full after your delivery days, and nothing else arrives but the opening order.
+- What was received is a whole number of cases: those ordered, less those still on the way.
+- Nothing is delivered on a missed day. Each night's order is due after your delivery days, and the opening order on day 1. Every morning that isn't missed brings all that's due or late, and nothing else, except as a replan's changed shelf forbids, below.
+- With no missed days, each order arrives in full on the day that it's due.
 - No day sells more than fits in that day's shelf width, or more than was delivered within your product's life. No day discards more than the delivery whose last day it is, or keeps more overnight than came after that one.
 - A product that has no width is never ordered or sold, and every other is ordered unless it was dropped. A replan's changed shelf has its own rule, below.
 - Revenue, waste and margin follow from those counts and your prices, and the totals are their sums.
@@ -130,7 +147,7 @@ In every comparison and replan:
 - `Gained` is at most the number who left with nothing in the table before. That number, less `Gained`, plus `Displaced` and all the `Lost`, is the number who leave with nothing in the table after.
 
 In every replan:
-- On the changed shelf, nothing is delivered or sold on a day when the product has no width. Nothing is delivered in a dropped product's run-down days, or ordered for either kind of day. A product has an opening order unless day 1 is such a day.
+- On the changed shelf, nothing is delivered or sold on a day when the product has no width. Nothing is delivered in a dropped product's run-down days, or ordered for either kind of day. That goes for late cases too. A product has an opening order unless day 1 is such a day.
 - Each product's sales on the changed shelf are those on the unchanged one, less the moves away from it, plus the moves to it.
 - The dropped and the listed products are just those that your widths make so, in your order.
 - A leftover is the product's stock on the night before the change, at your cost.
@@ -142,18 +159,19 @@ At each step inside a run, on the numbers that you gave:
 - A shelf never holds more than that day's width does, and each morning it's filled as far as the stock allows. No pack waits in the back room while a fresher one is on the shelf.
 - A shopper's choices are their segment's favorite and then some of its substitutes, in its order. They insist on its days left. A share of 0, and 0 or 100 percent, are exact.
 - A shopper looks at one pack of each product: the oldest on the shelf, or the freshest if they reach behind. They buy the best of their own choices whose pack has a date they accept, and leave with nothing only if there's none.
-- Each order is the fewest cases that, with those on the way, bring the usable stock up to the target, as "A day at the shelf" defines them. The target is for the facings on the day of arrival, and the forecast has just the days that had a width.
+- Each order is the fewest cases that, with those on the way, bring the usable stock up to the target, as "A day at the shelf" defines them. The target is for the facings on the day that the order is due, missed or not, and the forecast has just the days that had a width.
 
 A scenario, a drop or a change that breaks the rules in [src/valid.stet](src/valid.stet) is always refused. Any other is only refused by the check that a total fits in 64 bits, which runs on every call. For the packs ordered, it's proved to refuse only what doesn't fit. For money, that's only tested.
 
 ## What's only tested
-Whole reports, comparisons and replans are checked against a slow model that draws its own shoppers and follows every pack, on 500 random scenarios. That's what covers:
+Whole reports, comparisons and replans are checked against a slow model that draws its own shoppers and follows every pack, on 500 random scenarios, each with and without missed days. That's what covers:
 - that each row of moves pairs a shopper's own two purchases, since what's proved is how many leave and join each row of the table
 - that a table's rows are in order, and none is repeated
 - that a comparison's two reports are just what `Simulate` would return
 - that a replan's report of the unchanged shelf is too, and so is the other if the change is on day 1
 - that with nothing dropped or changed there are no moves, and `Displaced`, `Gained` and `SoldChange` are 0
+- that with no missed days, every figure is what it was before a day could be missed, since what's proved is that orders come on time
 
-The shoppers' proportions, which error a refusal gives, and the time that a long history or a large range takes have tests of their own. So does the Go code, which no proof covers: it copies your scenario in and the results out.
+The shoppers' proportions, which error a refusal gives, and the time that a long history, a long stoppage or a large range takes have tests of their own. So does the Go code, which no proof covers: it copies your scenario in and the results out.
 
 The proofs are about calls that return. That a valid scenario never stops on an overflow or a bad index is only tested, and would give `ErrStopped`.
