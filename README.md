@@ -127,51 +127,56 @@ On the sample shelf with days 89 and 90 missed, the full range sells 16,009 pack
 The target is the expected sales for the delivery days and the safety days, plus one pack for each facing. Expected sales are the average of the last few days at the till, times the days, rounded up. A pack that will expire before the order is due is only usable as far as sales are expected by then. The shelf opens with one such order, which is due on the first morning.
 
 ## What's proved
-The claims on the three exports in [yogurtshelf.stet](yogurtshelf.stet) state the first three lists. Their terms, in [src/promises.stet](src/promises.stet) and [src/scenario.stet](src/scenario.stet), only read what you pass in and what you get back.
+The first three lists are about what you pass in and what you get back. Their claims are in [yogurtshelf.stet](yogurtshelf.stet), and use the definitions in [src/promises.stet](src/promises.stet) and [src/scenario.stet](src/scenario.stet).
 
 In every report that `Simulate`, `Compare` or `Replan` returns:
 - Each product's received packs equal those in stock, sold and discarded. Each day's stock follows from the day before, and the days add up to those totals.
 - What was received is a whole number of cases: those ordered, less those still on the way.
-- Nothing is delivered on a missed day. Each night's order is due after your delivery days, and the opening order on day 1. Every morning that isn't missed brings all that's due or late, and nothing else, except as a replan's changed shelf forbids, below.
+- Nothing is delivered on a missed day. Each night's order is due after your delivery days, and the opening order on day 1. Every morning that isn't missed brings all that's due or late, and nothing else, unless a replan has stopped that product's deliveries.
 - With no missed days, each order arrives in full on the day that it's due.
-- No day sells more than fits in that day's shelf width, or more than was delivered within your product's life. No day discards more than the delivery whose last day it is, or keeps more overnight than came after that one.
-- A product that has no width is never ordered or sold, and every other is ordered unless it was dropped. A replan's changed shelf has its own rule, below.
+- No day sells more of a product than fits in that day's shelf width.
+- No more packs are sold, or kept for the next day, than came in deliveries that are still in date. No more are discarded than came in the delivery that expires that night.
+- A product that has no width is never ordered or sold, and every other is ordered at least once, unless it was dropped. A replan's changed shelf has its own rule, below.
 - Revenue, waste and margin follow from those counts and your prices, and the totals are their sums.
 - The table of switches adds up to the number of shoppers, and its rows for a product add up to what that product sold. No row has a purchase that its segment doesn't accept, or one whose whole life is too short for them.
 
 In every comparison and replan:
-- The moves lead from the table before to the table after, row by row, and never take more shoppers from a row than it had.
+- The moves account for every difference between the two tables of switches, and never take more shoppers from a row than it had.
 - A dropped product's moved and lost sales are those that the moves show. In a comparison they add up to what it sold before, and it's never ordered or sold after.
 - The change in margin is the difference between the two reports' margins, and `SoldChange` is the difference between their packs sold.
 - `Displaced` and `Gained` are those that the moves show, and `SoldChange` is `Gained`, less `Displaced`, less all the `Lost`.
-- `Gained` is at most the number who left with nothing in the table before. That number, less `Gained`, plus `Displaced` and all the `Lost`, is the number who leave with nothing in the table after.
+- The number who leave with nothing goes up by `Displaced` and all the `Lost`, and down by `Gained`. No more are gained than left with nothing before.
 
 In every replan:
-- On the changed shelf, nothing is delivered or sold on a day when the product has no width. Nothing is delivered in a dropped product's run-down days, or ordered for either kind of day. That goes for late cases too. A product has an opening order unless day 1 is such a day.
+- On the changed shelf, a product isn't sold on a day when it has no width.
+- Its deliveries are stopped on those days, and in its run-down days if it's dropped: nothing is ordered for them, and no late cases come. It has an opening order unless its deliveries are stopped on day 1.
 - Each product's sales on the changed shelf are those on the unchanged one, less the moves away from it, plus the moves to it.
 - The dropped and the listed products are just those that your widths make so, in your order.
 - A leftover is the product's stock on the night before the change, at your cost.
 - A listed product's `Taken` and `New` are those that the moves show, and add up to what it sold.
 
 At each step inside a run, on the numbers that you gave:
-- A day opens, serves its shoppers and closes, in that order. It gets your number of shoppers for that day, and the draws start from your seed. In a comparison or a replan, both shelves get each shopper who comes.
+- A day opens, serves its shoppers and closes, in that order. It gets your number of shoppers for that day. In a comparison or a replan, both shelves get each shopper who comes.
 - No pack past its date is in stock or sold, and a night's discards are just the packs whose last day it was.
-- A shelf never holds more than that day's width does, and each morning it's filled as far as the stock allows. No pack waits in the back room while a fresher one is on the shelf.
-- A shopper's choices are their segment's favorite and then some of its substitutes, in its order. They insist on its days left. A share of 0, and 0 or 100 percent, are exact.
+- A shelf never holds more than that day's width does, and each morning it's filled until it has no more room or the back room is empty. No pack waits in the back room while a fresher one is on the shelf.
+- A shopper's choices are their segment's favorite and then some of its substitutes, in its order. They insist on its `MinDaysLeft`. A segment with a share of 0 never comes, 0 percent means nobody, and 100 percent means everybody.
 - A shopper looks at one pack of each product: the oldest on the shelf, or the freshest if they reach behind. They buy the best of their own choices whose pack has a date they accept, and leave with nothing only if there's none.
 - Each order is the fewest cases that, with those on the way, bring the usable stock up to the target, as "A day at the shelf" defines them. The target is for the facings on the day that the order is due, missed or not, and the forecast has just the days that had a width.
 
-A scenario, a drop or a change that breaks the rules in [src/valid.stet](src/valid.stet) is always refused. Any other is only refused by the check that a total fits in 64 bits, which runs on every call. For the packs ordered, it's proved to refuse only what doesn't fit. For money, that's only tested.
+Two parts of the rules on filling and ordering are only tested: that a shelf has room for every pack that fits its width, and that an order uses the right number of facings for each day.
+
+A scenario, a drop or a change that breaks the rules in [src/valid.stet](src/valid.stet) is always refused. The only other refusal is for a total that doesn't fit in 64 bits, which is checked on every call. That this check never refuses a total that does fit is proved for the packs ordered, and only tested for money.
 
 ## What's only tested
 Whole reports, comparisons and replans are checked against a slow model that draws its own shoppers and follows every pack, on 500 random scenarios, each with and without missed days. That's what covers:
+- that your seed decides which shoppers come
 - that each row of moves pairs a shopper's own two purchases, since what's proved is how many leave and join each row of the table
 - that a table's rows are in order, and none is repeated
 - that a comparison's two reports are just what `Simulate` would return
-- that a replan's report of the unchanged shelf is too, and so is the other if the change is on day 1
+- that a replan's report of the unchanged shelf is too, and so is that of the changed shelf if the change is on day 1
 - that with nothing dropped or changed there are no moves, and `Displaced`, `Gained` and `SoldChange` are 0
-- that with no missed days, every figure is what it was before a day could be missed, since what's proved is that orders come on time
+- that with no missed days, every figure is that of a supplier who never fails, since what's proved is that orders come on time
 
 The shoppers' proportions, which error a refusal gives, and the time that a long history, a long stoppage or a large range takes have tests of their own. So does the Go code, which no proof covers: it copies your scenario in and the results out.
 
-The proofs are about calls that return. That a valid scenario never stops on an overflow or a bad index is only tested, and would give `ErrStopped`.
+The proofs are about calls that return. It's only tested that a valid scenario never stops on an overflow or a bad index. If one did, you'd get `ErrStopped`.
