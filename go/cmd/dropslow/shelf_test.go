@@ -1,0 +1,57 @@
+package main
+
+import (
+	"reflect"
+	"testing"
+
+	shelf "yogurtshelf"
+)
+
+func expectEqual[T any](t *testing.T, got, want T) {
+	t.Helper()
+	if !reflect.DeepEqual(got, want) {
+		t.Errorf("got %+v, want %+v", got, want)
+	}
+}
+
+func dropping(t *testing.T, scenario shelf.Scenario, sku string) shelf.Comparison {
+	t.Helper()
+	comparison, err := shelf.Compare(scenario, sku)
+	if err != nil {
+		t.Fatal(err)
+	}
+	return comparison
+}
+
+func plainOn(t *testing.T, scenario shelf.Scenario) shelf.ProductReport {
+	t.Helper()
+	report, err := shelf.Simulate(scenario)
+	if err != nil {
+		t.Fatal(err)
+	}
+	return report.Products[0]
+}
+
+// plainLasting is the sample shelf, with that life for plain and cooks who take any date.
+func plainLasting(lifeDays int64) shelf.Scenario {
+	scenario := sampleShelf()
+	scenario.Products[0].LifeDays = lifeDays
+	scenario.Segments[0].MinDaysLeft = 0
+	return scenario
+}
+
+func TestPlainIsWorthKeepingWithALifeOfTwoDays(t *testing.T) {
+	for safetyDays := range int64(3) {
+		scenario := plainLasting(2)
+		scenario.SafetyDays = safetyDays
+		plain := plainOn(t, scenario)
+		expectEqual(t, [3]int64{plain.Sold, plain.Discarded, plain.Margin}, [3]int64{5743, 142, 187452})
+	}
+	comparison := dropping(t, plainLasting(2), "plain")
+	expectEqual(t, [2]int64{comparison.SoldChange, comparison.MarginChange}, [2]int64{-4270, -107910})
+}
+
+func TestPlainEarnsAboutAsMuchWithALongerLife(t *testing.T) {
+	expectEqual(t, plainOn(t, plainLasting(3)).Margin, 186696)
+	expectEqual(t, plainOn(t, plainLasting(4)).Margin, 185656)
+}
