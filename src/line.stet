@@ -120,8 +120,9 @@ pub spec fn Line.has_same_terms(self, other: Line) -> Bool {
 // an order would come on that day.
 spec fn Line.shortfall(self, due_day: Int) -> Int {
   sales = last_days(all_sales(@listing, @past_days), @policy.forecast_days)
-  target = expected_sales(sales, @listing.delivery_days + @policy.safety_days)
-    + @listing.facings_to_order(due_day)
+  safety_days = max(0, min(@policy.safety_days, @listing.life_days - 2))
+  target =
+    expected_sales(sales, @listing.delivery_days + safety_days) + @listing.facings_to_order(due_day)
   lasting =
     @stock.lots.sum(lot => if lot.last_day >= due_day { lot.on_shelf + lot.in_back } else { 0 })
   expiring =
@@ -140,6 +141,16 @@ spec fn Line.has_ordered_just_enough(self, cases: Int, due_day: Int) -> Bool {
 pub spec fn Line.has_ordered_tonight(self) -> Bool {
   @past_days.last() is some(tonight)
     and @has_ordered_just_enough(tonight.cases_ordered, @past_days.size + @listing.delivery_days)
+}
+
+// Apart from the front row and the rounding up to a case, all that's on the way, or will still be
+// in date when the order is due, is expected to sell before that order expires.
+spec fn Line.expects_to_sell_order(self, due_day: Int) -> Bool {
+  sales = last_days(all_sales(@listing, @past_days), @policy.forecast_days)
+  packs = @orders.pending.sum(order => order.cases) * @listing.case_size
+    + @stock.lots.sum(lot => if lot.last_day >= due_day { lot.on_shelf + lot.in_back } else { 0 })
+  spare = @listing.facings_to_order(due_day) + @listing.case_size - 1
+  packs - spare <= expected_sales(sales, due_day + @listing.life_days - @stock.today)
 }
 
 // Starts with an ordinary order that's due on the first morning, so the shelf doesn't open empty.
@@ -210,6 +221,11 @@ pub fn Line.close_day(edit self) fails Problem {
       and @past_days[@past_days.size - 1].cases_ordered == cases
       and @orders.pending
         == old @orders.pending + if cases == 0 { [] } else { [Order { due_day, cases }] }
+  }
+
+  // However many safety days the caller asks for, no night buys a buffer that can't sell.
+  claim if succeeds and @orders.cases_ordered > old @orders.cases_ordered {
+    @expects_to_sell_order(old @stock.today + @listing.delivery_days)
   }
 
   due_day = @stock.today + @listing.delivery_days

@@ -73,13 +73,20 @@ fn ModelProduct.expected_sales(self, scenario: Scenario, days: Int) -> Int {
   packs
 }
 
+// Takes one more of the scenario's safety days while that leaves two days of the product's life.
+fn ModelProduct.safety_days(self, scenario: Scenario) -> Int {
+  var days = 0
+  while days < scenario.safety_days and @terms.life_days - (days + 1) >= 2 { days += 1 }
+  days
+}
+
 // Adds one case at a time until there's enough, and returns how many that took.
 fn ModelProduct.order(edit self, scenario: Scenario, tonight: Int, due: Int) -> Int {
   if @width(due) == 0 or @is_run_down(due) { return 0 }
   packs = @shelf + @back_room
   usable = packs.count(date => date >= due)
     + min(packs.count(date => date < due), @expected_sales(scenario, due - tonight - 1))
-  target = @expected_sales(scenario, @terms.delivery_days + scenario.safety_days) + @facings(due)
+  target = @expected_sales(scenario, @terms.delivery_days + @safety_days(scenario)) + @facings(due)
 
   var cases = 0
   while usable + @cases_due.size * @terms.case_size < target {
