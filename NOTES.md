@@ -15,7 +15,9 @@
 9. Each of those three figures agrees with the two reports and the table of moves that come with it. `Displaced` is the shoppers who bought a product that isn't dropped and now leave with nothing, `Gained` is those who left with nothing and now buy, and `SoldChange` is the packs sold after less the packs sold before.
 10. In a replan, a listed product's `Taken` and `New` add up to what it sold.
 11. Nothing is delivered on a missed day, on either shelf.
-12. With no missed days, every order comes on the day that it's due, and every answer is what it was before a day could be missed.
+12. With no missed days, every order comes on the day that it's due, and every answer is that of a supplier who never fails.
+13. No order is for more safety days than its product's life allows: its life less 2, and never below 0.
+14. Where every product's life allows the scenario's safety days, that limit changes no answer.
 
 ## Other rules
 - Each shopper decides on each substitute separately, before seeing the shelf. So a missing second choice doesn't make them less willing to take the third.

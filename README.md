@@ -126,6 +126,8 @@ On the sample shelf with days 89 and 90 missed, the full range sells 16,009 pack
 
 The target is the expected sales for the delivery days and the safety days, plus one pack for each facing. Expected sales are the average of the last few days at the till, times the days, rounded up. A pack that will expire before the order is due is only usable as far as sales are expected by then. The shelf opens with one such order, which is due on the first morning.
 
+A product's safety days are your `SafetyDays`, but no more than its `LifeDays` less 2, and never below 0. So a life of 1 or 2 days gets none, and a life of 3 gets one at most. A buffer has to sell before it expires, and the second day is held back because the packs for the facings, and rounding up to cases, come on top. That goes for every order, the opening one too, and a larger `SafetyDays` isn't refused.
+
 ## What's proved
 The first three lists are about what you pass in and what you get back. Their claims are in [yogurtshelf.stet](yogurtshelf.stet), and use the definitions in [src/promises.stet](src/promises.stet) and [src/scenario.stet](src/scenario.stet).
 
@@ -162,6 +164,8 @@ At each step inside a run, on the numbers that you gave:
 - A shopper's choices are their segment's favorite and then some of its substitutes, in its order. They insist on its `MinDaysLeft`. A segment with a share of 0 never comes, 0 percent means nobody, and 100 percent means everybody.
 - A shopper looks at one pack of each product: the oldest on the shelf, or the freshest if they reach behind. They buy the best of their own choices whose pack has a date they accept, and leave with nothing only if there's none.
 - Each order is the fewest cases that, with those on the way, bring the usable stock up to the target, as "A day at the shelf" defines them. The target is for the facings on the day that the order is due, missed or not, and the forecast has just the days that had a width.
+- That target has your safety days if the product's life allows them, and otherwise the most that it does allow.
+- After a night's order, the packs on the way and those that will be in date when it's due are no more than the forecast expects to sell before that order expires, plus a pack for each facing and less than a case. This leaves out the opening order, which covers the delivery days even if the life is shorter.
 
 Two parts of the rules on filling and ordering are only tested: that a shelf has room for every pack that fits its width, and that an order uses the right number of facings for each day.
 

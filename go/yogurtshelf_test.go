@@ -15,7 +15,7 @@ func smallScenario() Scenario {
 	return Scenario{
 		Products: []Product{
 			{SKU: "fig", Price: 100, Cost: 60, ShelfWidth: 170, PackWidth: 80, PacksPerFacing: 5,
-				CaseSize: 7, DeliveryDays: 3, LifeDays: 2, RecentSales: []int64{90, 3, 5}},
+				CaseSize: 7, DeliveryDays: 4, LifeDays: 2, RecentSales: []int64{90, 3, 5}},
 			{SKU: "crème", Price: 50, Cost: 20, ShelfWidth: 80, PackWidth: 80, PacksPerFacing: 4,
 				CaseSize: 100, DeliveryDays: 1, LifeDays: 30},
 		},
@@ -83,7 +83,7 @@ func TestBadScenariosAreRefused(t *testing.T) {
 		{func(s *Scenario) { s.Segments[0].Favorite = "kiwi" }, ErrUnknownProduct, `"kiwi"`},
 		{func(s *Scenario) { s.Segments[0].Name = "\xff" }, ErrStopped, "UTF-8"},
 		{func(s *Scenario) {
-			s.Products[0].RecentSales, s.SafetyDays = []int64{math.MaxInt32}, math.MaxInt32
+			s.Products[0].RecentSales, s.Products[0].DeliveryDays = []int64{math.MaxInt32}, math.MaxInt32
 		}, ErrTooLarge, `waste of "fig"`},
 	} {
 		scenario := smallScenario()

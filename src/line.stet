@@ -276,8 +276,12 @@ fn Line.packs_needed(self, due_day: Int) -> Int {
 // Tonight's order has to last until tomorrow night's comes. The front row is on top of that, so a
 // product that has sold nothing lately is still on the shelf, where its sales can recover.
 fn Line.target_stock(self, facings: Count) -> Int {
-  @forecast.over(@listing.delivery_days + @policy.safety_days) + facings
+  @forecast.over(@listing.delivery_days + @safety_days()) + facings
 }
+
+// A buffer has to sell within a pack's life. The first day of that goes to the day's own sales, and
+// a second is held back because the front row and the rounding up to cases come on top.
+fn Line.safety_days(self) -> Count { min(@policy.safety_days, max(@listing.life_days - 2, 0)) }
 
 // Packs that expire before the order is due only count as far as they're expected to sell by then.
 fn Line.usable_stock(self, due_day: Int) -> Int {

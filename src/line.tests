@@ -62,7 +62,14 @@ test "a product with no width is never ordered" {
 
 test "waste too large to count is refused" {
   most = 2_147_483_647
-  product = Product { ..yogurt("fig"), cost: most, life_days: 1, recent_sales: [most] }
+  product = Product {
+    ..yogurt("fig"),
+    cost: most,
+    delivery_days: 3,
+    life_days: 1,
+    recent_sales: [most],
+  }
+
   expect run_alone(product, [0]) fails Problem { reason: :too_large, .. }
 }
 

@@ -8,7 +8,8 @@ pub data Scenario {
   shoppers_per_day: List<Int>,
   // How many days of sales the forecast averages. At least 1.
   forecast_days: Int,
-  // How many days of expected sales to hold as a buffer.
+  // How many days of expected sales to hold as a buffer. A product gets at most its life_days less
+  // 2, and never below 0.
   safety_days: Int,
   // The same seed brings the same shoppers, whatever is on the shelf.
   seed: Int,

@@ -59,9 +59,9 @@ test "the opening order can be late, and its life starts when it arrives" (seed:
   var scenario = Scenario { ..fig_alone([1], seed), shoppers_per_day: [4, 4, 4] }
   scenario.products[0].life_days = 1
   fig = simulate(scenario).products[0]
-  expect received(fig) == [0, 12, 8] and sold(fig) == [0, 4, 4]
-  expect fig.days.map(day => day.discarded) == [0, 8, 4]
-  expect fig.margin == -400
+  expect received(fig) == [0, 8, 4] and sold(fig) == [0, 4, 4]
+  expect fig.days.map(day => day.discarded) == [0, 4, 0]
+  expect fig.margin == 80
 }
 
 test "with every day missed, the opening order is all that's ever ordered" (seed: Int) {
