@@ -1,0 +1,21 @@
+#!/bin/sh
+# Sets up a caller's own module as README.md says, and runs it before and after `go mod vendor`. It
+# runs in the package's folder.
+set -e
+
+work=$(mktemp -d)
+trap 'rm -rf "$work"' EXIT
+
+# hosts.sh builds go/lib at the same time, so this has its own copy of the library.
+mkdir "$work/library" "$work/caller"
+cp go/go.mod go/*.go go/*.c "$work/library"
+stet build yogurtshelf.stet --lib c -o "$work/library/lib"
+
+cp go/example_test.go "$work/caller"
+cd "$work/caller"
+go mod init caller
+go mod edit -require yogurtshelf@v0.0.0 -replace yogurtshelf=../library
+go test -count=1 ./...
+
+go mod vendor
+go test -count=1 -mod=vendor ./...
