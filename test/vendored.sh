@@ -11,11 +11,17 @@ mkdir "$work/library" "$work/caller"
 cp go/go.mod go/*.go go/*.c "$work/library"
 stet build yogurtshelf.stet --lib c -o "$work/library/lib"
 
-cp go/example_test.go "$work/caller"
+# Between them, README.md's example and dropslow's tests make all three calls.
+cp -R go/example_test.go go/cmd/dropslow "$work/caller"
 cd "$work/caller"
 go mod init caller
 go mod edit -require yogurtshelf@v0.0.0 -replace yogurtshelf=../library
 go test -count=1 ./...
+go run ./dropslow > "$work/before"
 
+# With the original gone, the build can only use what was vendored.
 go mod vendor
+rm -r "$work/library"
 go test -count=1 -mod=vendor ./...
+go run -mod=vendor ./dropslow > "$work/after"
+diff "$work/before" "$work/after"
