@@ -18,6 +18,7 @@
 12. With no missed days, every order comes on the day that it's due, and every answer is that of a supplier who never fails.
 13. No order is for more safety days than its product's life allows: its life less 2, and never below 0.
 14. Where every product's life allows the scenario's safety days, that limit changes no answer.
+15. A caller that vendors the library builds from that copy alone, and gets the same answers as one that doesn't.
 
 ## Other rules
 - Each shopper decides on each substitute separately, before seeing the shelf. So a missing second choice doesn't make them less willing to take the third.

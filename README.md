@@ -36,7 +36,7 @@ The margin changes by 64.39.
 With `-rundown 7` before the widths, neither has a leftover, packs sold change by -39, and the margin by 77.99. Every product on the sample shelf has a width, so to see the figures for a new one, add it to [shelf.go](go/cmd/dropslow/shelf.go) with a width of 0.
 
 ## Call it from Go
-In your own module, run `go mod edit -require yogurtshelf@v0.0.0 -replace yogurtshelf=PATH/TO/go`, and `import shelf "yogurtshelf"`.
+In your own module, run `go mod edit -require yogurtshelf@v0.0.0 -replace yogurtshelf=PATH/TO/go`, and `import shelf "yogurtshelf"`. If you vendor your dependencies, `go mod vendor` copies all that the build needs. Build the library first, as above, and vendor again whenever you rebuild it.
 ```go
 plain := shelf.Product{
 	SKU: "plain", Price: 89, Cost: 55, ShelfWidth: 320, PackWidth: 80, PacksPerFacing: 8,

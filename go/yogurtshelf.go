@@ -10,7 +10,7 @@ package yogurtshelf
 import "C"
 
 import (
-	_ "embed"
+	"embed"
 	"fmt"
 	"runtime"
 	"strings"
@@ -18,10 +18,11 @@ import (
 	"unsafe"
 )
 
-// Go's build cache ignores an archive in LDFLAGS, so this makes it notice a new build.
+// Go only knows of the files in lib/ if they're embedded. So this makes its build cache notice a new
+// build, and makes `go mod vendor` copy them. The linker leaves the unused copy out of the program.
 //
-//go:embed lib/libyogurtshelf.a
-var _ string
+//go:embed lib
+var _ embed.FS
 
 // Simulate runs the scenario, and reports its margin, its waste and what its shoppers left with.
 func Simulate(scenario Scenario) (Report, error) {
