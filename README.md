@@ -116,7 +116,7 @@ On the sample shelf with days 89 and 90 missed, the full range sells 16,009 pack
 - Stock that's left at the end, or on the way, isn't charged to the margin or counted as waste. Run for several of a slow product's lives, or it will look better than it is. That goes for a replan's leftover too, so run on past the change for a dropped product's life.
 - An order counts packs that shoppers refuse for their date, until they expire, since a store can't see why somebody walked away. If a product both wastes packs and misses sales, run it again with `MinDaysLeft` at 0 to see how much of that is down to its dates.
 - `Compare` has a dropped product absent from the first day, with no last stock to sell through, and leaves its width empty. Giving that width to a neighbor can reverse the answer, so try the layout that you plan with [`Replan`](#changing-the-range-on-a-given-day). Dropping peach costs 163.98, but only 52.65 in `go run ./cmd/dropslow replan -day 1 peach=0 strawberry=560`.
-- Cases on the way count in full, however short the product's life, so one that keeps for fewer days than its delivery takes can have gaps and waste that a cleverer order would avoid. Try it with fewer `DeliveryDays` before you judge it a poor seller.
+- Cases on the way count in full, however short the product's life, so one that keeps for fewer days than its delivery takes can have gaps and waste that a cleverer order would avoid. Before you judge it a poor seller, try it first with shoppers who take any date (`MinDaysLeft` at 0). Fewer `DeliveryDays` can go either way. With a life of 3 days, the sample's plain earns 613.04 with 5 delivery days, and only 162.76 with 1. If cooks take any date, it earns 1,773.10 and 1,866.96.
 - The forecast learns only from the till, so a product with no recent sales can stay short for months. Give it an estimate of its daily sales in `RecentSales`, in place of an empty list or a run of zeros.
 
 ## A day at the shelf

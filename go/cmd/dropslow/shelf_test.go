@@ -55,3 +55,15 @@ func TestPlainEarnsAboutAsMuchWithALongerLife(t *testing.T) {
 	expectEqual(t, plainOn(t, plainLasting(3)).Margin, 186696)
 	expectEqual(t, plainOn(t, plainLasting(4)).Margin, 185656)
 }
+
+// README.md quotes these figures.
+func TestFewerDeliveryDaysCanGoEitherWay(t *testing.T) {
+	margin := func(minDaysLeft, deliveryDays int64) int64 {
+		scenario := plainLasting(3)
+		scenario.Segments[0].MinDaysLeft = minDaysLeft
+		scenario.Products[0].DeliveryDays = deliveryDays
+		return plainOn(t, scenario).Margin
+	}
+	expectEqual(t, [2]int64{margin(1, 5), margin(1, 1)}, [2]int64{61304, 16276})
+	expectEqual(t, [2]int64{margin(0, 5), margin(0, 1)}, [2]int64{177310, 186696})
+}
