@@ -86,6 +86,8 @@ result, err := shelf.Replan(scenario, shelf.RangeChange{
 ```
 The shelf is changed on that morning, before it's filled. Products that you don't name keep their widths, and the total can't be more than the scenario's. A product whose width goes to 0 is *dropped*, and one whose width was 0, and now isn't, is *listed*. So to try a new product, put it in the scenario with a `ShelfWidth` of 0 and an estimate in `RecentSales`, and in the choices of the segments that would buy it.
 
+Editing the segments can change which shoppers a seed brings. Add mango to the sample with no width, as a substitute that 0 percent of lunchers accept, and dropping fig gains 35.11 in place of 48.77. So to choose between new products, put every candidate in one scenario, and vary only the change.
+
 On the changed shelf:
 - Each order is for the facings that the product has on the day that the order is due. With none that day, nothing is ordered. The opening order is due on day 1.
 - So a listed product is first ordered in time for the change day. If the change comes too soon for its delivery days, it arrives late.

@@ -10,7 +10,7 @@ type Scenario struct {
 	ShoppersPerDay []int64 // The run lasts as many days as this has entries.
 	ForecastDays   int64   // How many days of sales the forecast averages. At least 1.
 	SafetyDays     int64   // How many days of expected sales to hold as a buffer. A product gets at most its LifeDays less 2, and never below 0.
-	Seed           int64   // The same seed brings the same shoppers, whatever is on the shelf.
+	Seed           int64   // The same seed and segments bring the same shoppers, whatever is on the shelf.
 	MissedDays     []int64 // Days of the run with no deliveries, in any order, each once. The first is 1.
 }
 

@@ -11,7 +11,7 @@ pub data Scenario {
   // How many days of expected sales to hold as a buffer. A product gets at most its life_days less
   // 2, and never below 0.
   safety_days: Int,
-  // The same seed brings the same shoppers, whatever is on the shelf.
+  // The same seed and segments bring the same shoppers, whatever is on the shelf.
   seed: Int,
   // The days on which nothing is delivered, in any order, and each only once. The first day is 1,
   // and the last is the number of days in the run.

@@ -67,3 +67,36 @@ func TestFewerDeliveryDaysCanGoEitherWay(t *testing.T) {
 	expectEqual(t, [2]int64{margin(1, 5), margin(1, 1)}, [2]int64{61304, 16276})
 	expectEqual(t, [2]int64{margin(0, 5), margin(0, 1)}, [2]int64{177310, 186696})
 }
+
+// addCandidate adds a product with no width, as the lunchers' last choice.
+func addCandidate(scenario *shelf.Scenario, sku string, acceptPercent int64) {
+	scenario.Products = append(scenario.Products, yogurt(sku, 119, 70, 0, 12, 2, 14, []int64{5}))
+	lunchers := &scenario.Segments[3]
+	lunchers.Substitutes = append(lunchers.Substitutes, shelf.Substitute{SKU: sku, AcceptPercent: acceptPercent})
+}
+
+// README.md quotes these figures.
+func TestASubstituteThatNobodyAcceptsChangesWhoComes(t *testing.T) {
+	scenario := sampleShelf()
+	expectEqual(t, dropping(t, scenario, "fig").MarginChange, 4877)
+	addCandidate(&scenario, "mango", 0)
+	expectEqual(t, dropping(t, scenario, "fig").MarginChange, 3511)
+}
+
+func TestCandidatesInOneScenarioGetTheSameShoppers(t *testing.T) {
+	scenario := sampleShelf()
+	addCandidate(&scenario, "mango", 50)
+	addCandidate(&scenario, "lemon", 30)
+	inPlaceOfPeach := func(sku string) shelf.ReplanResult {
+		result, err := shelf.Replan(scenario, shelf.RangeChange{Day: 92,
+			Widths: []shelf.NewWidth{{SKU: "peach"}, {SKU: sku, ShelfWidth: 160}}})
+		if err != nil {
+			t.Fatal(err)
+		}
+		return result
+	}
+	mango, lemon := inPlaceOfPeach("mango"), inPlaceOfPeach("lemon")
+	expectEqual(t, [2]int64{mango.MarginChange, lemon.MarginChange}, [2]int64{-10138, -13071})
+	expectEqual(t, mango.Before, lemon.Before)
+	expectEqual(t, mango.Before.Margin, 639595)
+}
