@@ -1,8 +1,5 @@
 # Notes
 
-## Open questions
-- Should a dropped product's late cases come in its run-down days? Cases held up by a missed day come on the first later morning "that they can". Rule 5 stops them from the change day on. They're stopped in the run-down days too, since callers have been promised that a dropped product takes no deliveries then. If a run-down is only meant to stop new orders, they should come, and that promise has to go.
-
 ## Rules that must always hold
 1. Every pack that was received is in stock, sold or discarded.
 2. No pack is sold after its date, and none is thrown away before it.

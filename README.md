@@ -120,6 +120,8 @@ On the sample shelf with days 89 and 90 missed, the full range sells 16,009 pack
 - `Compare` has a dropped product absent from the first day, with no last stock to sell through, and leaves its width empty. Giving that width to a neighbor can reverse the answer, so try the layout that you plan with [`Replan`](#changing-the-range-on-a-given-day). Dropping peach costs 163.98, but only 52.65 in `go run ./cmd/dropslow replan -day 1 peach=0 strawberry=560`.
 - Cases on the way count in full, however short the product's life, so one that keeps for fewer days than its delivery takes can have gaps and waste that a cleverer order would avoid. Before you judge it a poor seller, try it first with shoppers who take any date (`MinDaysLeft` at 0). Fewer `DeliveryDays` can go either way. With a life of 3 days, the sample's plain earns 613.04 with 5 delivery days, and only 162.76 with 1. If cooks take any date, it earns 1,773.10 and 1,866.96.
 - The forecast learns only from the till, so a product with no recent sales can stay short for months. Give it an estimate of its daily sales in `RecentSales`, in place of an empty list or a run of zeros.
+- A stoppage just before a drop can flatter it, since the dropped product's late cases never come, and aren't paid for. Missing day 91 lifts the gain of the replan in [Try it](#try-it) from 64.39 to 70.00.
+- With no safety days, a stoppage can cost sales for a week after deliveries resume, since its empty days lower the forecast. A product with a life of 1 or 2 days has none, whatever your `SafetyDays`.
 
 ## A day at the shelf
 1. **Morning.** Unless the day is missed, the cases that are due or late arrive in the back room. The shelf is filled from there, oldest packs at the front. It holds as many whole facings as fit its width, times the packs in a facing, and isn't filled again until tomorrow.

@@ -3,7 +3,7 @@
 import /src/problem { Problem, Reason }
 import /src/report { DroppedProduct, Leftover, ProductReport, Switch }
 import /src/samples { change_on, fans_of, fig_and_plain, small_yogurt }
-import /src/scenario { Scenario }
+import /src/scenario { Product, Scenario }
 import /yogurtshelf { compare, replan, simulate }
 
 // Six days of four shoppers, who want fig and will take plain.
@@ -48,6 +48,29 @@ test "the shelf runs out in a long stoppage, and late cases aren't ordered again
   expect report.switches[1]
     == Switch { segment: "fig fans", wanted: "fig", bought: none, shoppers: 4 }
   expect report.margin == 800
+}
+
+test "with no safety days, a stoppage costs sales for a week after it ends" (seed: Int) {
+  (safety_days, lost_after, short_days) = each((0, 84, 8), (1, 0, 0))
+  scenario = Scenario {
+    ..fig_alone([10, 11, 12, 13, 14, 15, 16], seed),
+    products: [
+      Product {
+        ..small_yogurt("fig"),
+        shelf_width: 480,
+        packs_per_facing: 8,
+        case_size: 12,
+        life_days: 18,
+        recent_sales: List.filled(7, 40),
+      },
+    ],
+    shoppers_per_day: List.filled(30, 40),
+    safety_days,
+  }
+
+  after = sold(simulate(scenario).products[0])[16..]
+  expect after.sum(packs => 40 - packs) == lost_after
+  expect after.count(packs => packs < 40) == short_days
 }
 
 test "the cases that miss the last day are still on the way" (seed: Int) {

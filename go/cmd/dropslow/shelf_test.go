@@ -100,3 +100,12 @@ func TestCandidatesInOneScenarioGetTheSameShoppers(t *testing.T) {
 	expectEqual(t, mango.Before, lemon.Before)
 	expectEqual(t, mango.Before.Margin, 639595)
 }
+
+// README.md quotes this margin.
+func TestAStoppageJustBeforeADropFlattersIt(t *testing.T) {
+	scenario := sampleShelf()
+	scenario.MissedDays = []int64{91}
+	expectLines(t, scenario, "-day 92 rhubarb=0 fig=0 greek=560",
+		"On day 92, fig has a leftover of 3 that cost 2.85.",
+		"The margin changes by 70.00.")
+}
