@@ -169,7 +169,7 @@ At each step inside a run, on the numbers that you gave:
 - A shopper looks at one pack of each product: the oldest on the shelf, or the freshest if they reach behind. They buy the best of their own choices whose pack has a date they accept, and leave with nothing only if there's none.
 - Each order is the fewest cases that, with those on the way, bring the usable stock up to the target, as "A day at the shelf" defines them. The target is for the facings on the day that the order is due, missed or not, and the forecast has just the days that had a width.
 - That target has your safety days if the product's life allows them, and otherwise the most that it does allow.
-- After a night's order, the packs on the way and those that will be in date when it's due are no more than the forecast expects to sell before that order expires, plus a pack for each facing and less than a case. This leaves out the opening order, which covers the delivery days even if the life is shorter.
+- Whenever a night orders any cases, the packs on the way and those that will be in date when that order is due are no more than the forecast expects to sell before it expires, plus a pack for each facing and less than a case. This leaves out the opening order, which covers the delivery days even if the life is shorter.
 
 Two parts of the rules on filling and ordering are only tested: that a shelf has room for every pack that fits its width, and that an order uses the right number of facings for each day.
 
@@ -185,6 +185,6 @@ Whole reports, comparisons and replans are checked against a slow model that dra
 - that with nothing dropped or changed there are no moves, and `Displaced`, `Gained` and `SoldChange` are 0
 - that with no missed days, every figure is that of a supplier who never fails, since what's proved is that orders come on time
 
-The shoppers' proportions, which error a refusal gives, and the time that a long history, a long stoppage or a large range takes have tests of their own. So does the Go code, which no proof covers: it copies your scenario in and the results out.
+The shoppers' proportions, which error a refusal gives, and the time that a long history, a long stoppage or a large range takes have tests of their own. So does the Go code, which no proof covers: it copies your scenario in and the results out. A test also builds a caller from its vendored copy alone, and checks that all three calls give the same answers.
 
 The proofs are about calls that return. It's only tested that a valid scenario never stops on an overflow or a bad index. If one did, you'd get `ErrStopped`.
