@@ -1,5 +1,5 @@
 import ./plan { FacingChange, Listing, Plan }
-import ./samples { quiet_week, yogurt }
+import ./samples { cases_ordered, discarded, in_stock, quiet_week, received, sold, yogurt }
 import ./scenario { Product, Scenario }
 
 // Runs one product with that many shoppers on each day, and one safety day.
@@ -28,22 +28,22 @@ fn run_alone(
 test "steady sales are reordered in cases that come two days later" {
   // The target is three days of four packs and a front row of two, so it opens with three cases.
   row = run_alone(yogurt("fig"), List.filled(6, 4))
-  expect row.days.map(day => day.received) == [18, 0, 0, 6, 6, 0]
-  expect row.days.map(day => day.in_stock) == [14, 10, 6, 8, 10, 6]
-  expect row.days.map(day => day.cases_ordered) == [0, 1, 1, 0, 1, 1]
+  expect received(row) == [18, 0, 0, 6, 6, 0]
+  expect in_stock(row) == [14, 10, 6, 8, 10, 6]
+  expect cases_ordered(row) == [0, 1, 1, 0, 1, 1]
   expect (row.cases_ordered, row.cases_on_the_way, row.sold, row.margin) == (7, 2, 24, 960)
 }
 
 test "packs about to expire are replaced in time, and their cost comes off the margin" {
   row = run_alone(Product { ..yogurt("fig"), life_days: 3, recent_sales: [] }, [0, 0, 0, 1])
-  expect row.days.map(day => day.received) == [6, 0, 0, 6]
-  expect row.days.map(day => day.discarded) == [0, 0, 6, 0]
+  expect received(row) == [6, 0, 0, 6]
+  expect discarded(row) == [0, 0, 6, 0]
   expect (row.revenue, row.waste_cost, row.margin) == (100, 360, -320)
 }
 
 test "a day's sales stop at what the shelf holds" {
   row = run_alone(Product { ..yogurt("fig"), recent_sales: [50] }, [50, 50])
-  expect row.days.map(day => day.sold) == [20, 20]
+  expect sold(row) == [20, 20]
 }
 
 test "orders follow what was sold, and not the shoppers who found nothing" {
@@ -76,29 +76,29 @@ test "waste too large to count is refused" {
 test "a product that loses its facings gets nothing from that day on, and stops selling" {
   change = FacingChange { day: 5, facings: 0, run_down_days: 0 }
   row = run_alone(yogurt("fig"), List.filled(6, 4), change)
-  expect row.days.map(day => day.received) == [18, 0, 0, 6, 0, 0]
-  expect row.days.map(day => day.sold) == [4, 4, 4, 4, 0, 0]
+  expect received(row) == [18, 0, 0, 6, 0, 0]
+  expect sold(row) == [4, 4, 4, 4, 0, 0]
   expect (row.in_stock, row.cases_on_the_way) == (8, 0)
 }
 
 test "in its run-down days it gets nothing, and sells what it has" {
   change = FacingChange { day: 5, facings: 0, run_down_days: 1 }
   row = run_alone(yogurt("fig"), List.filled(6, 4), change)
-  expect row.days.map(day => day.received) == [18, 0, 0, 0, 0, 0]
-  expect row.days.map(day => day.sold) == [4, 4, 4, 4, 0, 0]
+  expect received(row) == [18, 0, 0, 0, 0, 0]
+  expect sold(row) == [4, 4, 4, 4, 0, 0]
 }
 
 test "a product that keeps some facings isn't run down" {
   change = FacingChange { day: 5, facings: 1, run_down_days: 3 }
   row = run_alone(yogurt("fig"), List.filled(6, 4), change)
-  expect row.days.map(day => day.received) == [18, 0, 0, 6, 6, 0]
+  expect received(row) == [18, 0, 0, 6, 6, 0]
 }
 
 test "an order is for the facings on the day that it arrives" {
   // Nothing sells, so the target is just the front row.
   product = Product { ..yogurt("fig"), case_size: 1, recent_sales: [] }
   row = run_alone(product, [0, 0, 0, 0, 0], FacingChange { day: 4, facings: 5, run_down_days: 0 })
-  expect row.days.map(day => day.received) == [2, 0, 0, 3, 0]
+  expect received(row) == [2, 0, 0, 3, 0]
 }
 
 test "the days before a product has a width don't count in its forecast" {

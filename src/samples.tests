@@ -1,5 +1,6 @@
-// Small scenarios for tests to start from.
+// Small scenarios for tests to start from, and ways to read their reports.
 
+import ./report { ProductReport }
 import ./scenario { NewWidth, Product, RangeChange, Scenario, Segment, Substitute }
 
 // Twenty packs fit on its shelf, in two facings.
@@ -54,16 +55,37 @@ pub fn small_yogurt(sku: Str) -> Product {
   }
 }
 
-// Everyone wants fig, and will take plain.
-pub fn fig_and_plain(days: Size, shoppers: Int, seed: Int) -> Scenario {
+const six_days_of_four: [Int] = [4, 4, 4, 4, 4, 4]
+
+// Everyone wants the first of these products, and will take the others, in order.
+pub fn small_shelf(
+  products: [Product],
+  seed: Int,
+  shoppers_per_day: [Int] = six_days_of_four,
+  missed_days: [Int] = [],
+) -> Scenario {
+  skus = products.map(product => product.sku)
   Scenario {
-    products: [small_yogurt("fig"), small_yogurt("plain")],
-    segments: [fans_of("fig", ["plain"])],
-    shoppers_per_day: List.filled(days, shoppers),
+    products,
+    segments: [fans_of(skus[0], skus[1..])],
+    shoppers_per_day,
     forecast_days: 7,
     safety_days: 1,
     seed,
+    missed_days,
   }
+}
+
+pub fn fig_alone(seed: Int, missed_days: [Int] = []) -> Scenario {
+  small_shelf([small_yogurt("fig")], seed, missed_days: missed_days)
+}
+
+pub fn fig_and_plain(
+  seed: Int,
+  shoppers_per_day: [Int] = six_days_of_four,
+  missed_days: [Int] = [],
+) -> Scenario {
+  small_shelf([small_yogurt("fig"), small_yogurt("plain")], seed, shoppers_per_day, missed_days)
 }
 
 pub fn change_on(day: Int, widths: [(Str, Int)], run_down_days: Int = 0) -> RangeChange {
@@ -73,3 +95,15 @@ pub fn change_on(day: Int, widths: [(Str, Int)], run_down_days: Int = 0) -> Rang
     widths: widths.map(((sku, shelf_width)) => NewWidth { sku, shelf_width }),
   }
 }
+
+// Each of these gives one of a product's figures, day by day.
+
+pub fn received(row: ProductReport) -> List<Int> { row.days.map(day => day.received) }
+
+pub fn sold(row: ProductReport) -> List<Int> { row.days.map(day => day.sold) }
+
+pub fn discarded(row: ProductReport) -> List<Int> { row.days.map(day => day.discarded) }
+
+pub fn in_stock(row: ProductReport) -> List<Int> { row.days.map(day => day.in_stock) }
+
+pub fn cases_ordered(row: ProductReport) -> List<Int> { row.days.map(day => day.cases_ordered) }

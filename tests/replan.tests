@@ -3,13 +3,16 @@
 import /src/numbers { max_input }
 import /src/problem { Problem }
 import /src/report { DroppedProduct, Leftover, ListedProduct }
-import /src/samples { change_on, fans_of, fig_and_plain, small_yogurt }
+import /src/samples {
+  cases_ordered, change_on, discarded, fans_of, fig_and_plain, received, small_shelf, small_yogurt,
+  sold,
+}
 import /src/scenario { Product, Scenario }
 import /yogurtshelf { replan }
 
-// Everyone would rather have greek, which isn't stocked.
+// Six shoppers a day want greek, which isn't stocked, and will take plain. Nobody buys fig.
 fn with_greek(days: Size, seed: Int) -> Scenario {
-  var scenario = fig_and_plain(days, 6, seed)
+  var scenario = fig_and_plain(seed, shoppers_per_day: List.filled(days, 6))
   scenario.products.push(Product {
     ..small_yogurt("greek"),
     shelf_width: 0,
@@ -17,31 +20,31 @@ fn with_greek(days: Size, seed: Int) -> Scenario {
     delivery_days: 2,
   })
 
-  scenario.segments[0].favorite = "greek"
+  scenario.segments = [fans_of("greek", ["plain"])]
   scenario
 }
 
 test "a dropped product sells until the change, and its leftover goes to waste" (seed: Int) {
-  result = replan(fig_and_plain(6, 4, seed), change_on(3, [("fig", 0)]))
-  fig = result.comparison.after.products[0].days
-  expect fig.map(day => day.received) == [12, 4, 0, 0, 0, 0]
-  expect fig.map(day => day.sold) == [4, 4, 0, 0, 0, 0]
-  expect fig.map(day => day.discarded) == [0, 0, 0, 0, 4, 4]
+  result = replan(fig_and_plain(seed), change_on(3, [("fig", 0)]))
+  fig = result.comparison.after.products[0]
+  expect received(fig) == [12, 4, 0, 0, 0, 0]
+  expect sold(fig) == [4, 4, 0, 0, 0, 0]
+  expect discarded(fig) == [0, 0, 0, 0, 4, 4]
   expect result.comparison.dropped == [DroppedProduct { sku: "fig", moved: 16, lost: 0 }]
   expect result.leftovers == [Leftover { sku: "fig", packs: 8, cost: 480 }]
   expect result.comparison.margin_change == 240
 }
 
 test "a run-down day leaves less behind" (seed: Int) {
-  result = replan(fig_and_plain(6, 4, seed), change_on(3, [("fig", 0)], 1))
-  expect result.comparison.after.products[0].days.map(day => day.received) == [12, 0, 0, 0, 0, 0]
+  result = replan(fig_and_plain(seed), change_on(3, [("fig", 0)], 1))
+  expect received(result.comparison.after.products[0]) == [12, 0, 0, 0, 0, 0]
   expect result.comparison.dropped == [DroppedProduct { sku: "fig", moved: 16, lost: 0 }]
   expect result.leftovers == [Leftover { sku: "fig", packs: 4, cost: 240 }]
   expect result.comparison.margin_change == 480
 }
 
 test "a run-down that reaches day 1 stops the opening order too" (seed: Int) {
-  result = replan(fig_and_plain(6, 4, seed), change_on(3, [("fig", 0)], each(2, 50, max_input)))
+  result = replan(fig_and_plain(seed), change_on(3, [("fig", 0)], each(2, 50, max_input)))
   expect result.comparison.after.products[0].cases_ordered == 0
   expect result.comparison.dropped == [DroppedProduct { sku: "fig", moved: 24, lost: 0 }]
   expect result.leftovers == [Leftover { sku: "fig", packs: 0, cost: 0 }]
@@ -49,7 +52,7 @@ test "a run-down that reaches day 1 stops the opening order too" (seed: Int) {
 }
 
 test "a drop displaces a neighbor's buyers while its width stays empty" (seed: Int) {
-  result = replan(fig_and_plain(4, 8, seed), change_on(3, [("fig", 0)]))
+  result = replan(fig_and_plain(seed, shoppers_per_day: [8, 8, 8, 8]), change_on(3, [("fig", 0)]))
   comparison = result.comparison
   expect (comparison.dropped[0].moved, result.leftovers[0].packs) == (8, 8)
   expect (comparison.displaced, comparison.sold_change, comparison.margin_change) == (8, -8, -320)
@@ -57,47 +60,37 @@ test "a drop displaces a neighbor's buyers while its width stays empty" (seed: I
 
 test "none are displaced if the neighbor gets that width" (seed: Int) {
   change = change_on(3, [("fig", 0), ("plain", 160)])
-  comparison = replan(fig_and_plain(4, 8, seed), change).comparison
-  expect comparison.after.products[1].days.map(day => day.sold) == [4, 4, 8, 8]
+  comparison = replan(fig_and_plain(seed, shoppers_per_day: [8, 8, 8, 8]), change).comparison
+  expect sold(comparison.after.products[1]) == [4, 4, 8, 8]
   expect (comparison.displaced, comparison.sold_change, comparison.margin_change) == (0, 0, 0)
 }
 
 test "a narrower shelf puts the fresher packs out of reach" (seed: Int) {
-  var scenario = Scenario {
-    ..fig_and_plain(0, 0, seed),
-    products: [
-      Product { ..small_yogurt("fig"), shelf_width: 160, life_days: 3, recent_sales: [2] },
-    ],
-    segments: [fans_of("fig")],
-    shoppers_per_day: [4, 0, 2],
-  }
-
+  fig = Product { ..small_yogurt("fig"), shelf_width: 160, life_days: 3, recent_sales: [2] }
+  var scenario = small_shelf([fig], seed, shoppers_per_day: [4, 0, 2])
   scenario.segments[0].reach_percent = 100
   comparison = replan(scenario, change_on(3, [("fig", 80)])).comparison
-  before = comparison.before.products[0].days
-  after = comparison.after.products[0].days
-  for days in [before, after] {
-    expect days.map(day => day.received) == [8, 4, 0] and days.map(day => day.sold) == [4, 0, 2]
-  }
-
-  expect (before[2].discarded, after[2].discarded) == (4, 2)
+  before = comparison.before.products[0]
+  after = comparison.after.products[0]
+  for row in [before, after] { expect received(row) == [8, 4, 0] and sold(row) == [4, 0, 2] }
+  expect (discarded(before)[2], discarded(after)[2]) == (4, 2)
   expect comparison.moves == [] and comparison.margin_change == 120
 }
 
 test "a listed product is ordered in time for the change day" (seed: Int) {
   result = replan(with_greek(10, seed), change_on(9, [("fig", 0), ("greek", 80)]))
-  greek = result.comparison.after.products[2].days
-  expect greek[..7].map(day => day.cases_ordered) == [0, 0, 0, 0, 0, 0, 4]
-  expect greek.map(day => day.sold) == [0, 0, 0, 0, 0, 0, 0, 0, 6, 6]
+  greek = result.comparison.after.products[2]
+  expect cases_ordered(greek)[..7] == [0, 0, 0, 0, 0, 0, 4]
+  expect sold(greek) == [0, 0, 0, 0, 0, 0, 0, 0, 6, 6]
   expect result.listed == [ListedProduct { sku: "greek", taken: 8, new: 4 }]
   expect result.comparison.sold_change == 4
 }
 
 test "it arrives late if the change comes too soon" (seed: Int) {
   result = replan(with_greek(4, seed), change_on(2, [("fig", 0), ("greek", 80)]))
-  greek = result.comparison.after.products[2].days
-  expect greek.find_where(day => day.cases_ordered > 0) == 0
-  expect greek.find_where(day => day.sold > 0) == 2
+  greek = result.comparison.after.products[2]
+  expect greek.days.find_where(day => day.cases_ordered > 0) == 0
+  expect greek.days.find_where(day => day.sold > 0) == 2
 }
 
 test "the lists are in the order given, without a product that never has a width" {
@@ -114,13 +107,13 @@ test "the lists are in the order given, without a product that never has a width
 }
 
 test "with no new widths, nothing changes" (seed: Int) {
-  result = replan(fig_and_plain(6, 4, seed), change_on(each(1..7), []))
+  result = replan(fig_and_plain(seed), change_on(each(1..7), []))
   expect result.comparison.before == result.comparison.after and result.comparison.moves == []
   expect result.comparison.dropped == [] and result.leftovers == [] and result.listed == []
 }
 
 test "a change that can't be made is refused" (seed: Int) {
-  scenario = fig_and_plain(6, 4, seed)
+  scenario = fig_and_plain(seed)
   out_of_range = [
     change_on(0, []),
     change_on(7, []),
@@ -146,14 +139,12 @@ test "a change that can't be made is refused" (seed: Int) {
 }
 
 test "a run of no days has no day to change on" {
-  expect replan(fig_and_plain(0, 0, 1), change_on(each(0, 1), [])) fails Problem {
-    reason: :out_of_range,
-    ..,
-  }
+  scenario = fig_and_plain(seed: 1, shoppers_per_day: [])
+  expect replan(scenario, change_on(each(0, 1), [])) fails Problem { reason: :out_of_range, .. }
 }
 
 test "a leftover too costly to count is refused, though it never becomes waste" {
-  var scenario = Scenario { ..fig_and_plain(2, 0, 1), safety_days: 10 }
+  var scenario = Scenario { ..fig_and_plain(seed: 1, shoppers_per_day: [0, 0]), safety_days: 10 }
   scenario.products[0].cost = max_input
   scenario.products[0].recent_sales = [max_input]
   expect replan(scenario, change_on(2, [("fig", 0)])) fails Problem {

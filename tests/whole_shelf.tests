@@ -1,27 +1,8 @@
 // What a drop does to the whole shelf, on one that's small enough to work out by hand.
 
 import /src/report { Comparison, DroppedProduct, Move }
-import /src/samples { fans_of, yogurt }
-import /src/scenario { Product, Scenario }
+import /src/samples { fig_and_plain, small_shelf, small_yogurt }
 import /yogurtshelf { compare }
-
-// Fig and its substitutes, with four packs of each on the shelf. Everyone wants fig.
-fn small_shelf(shoppers_per_day: [Int], seed: Int, substitutes: [Text] = ["plain"]) -> Scenario {
-  Scenario {
-    products: (["fig"] + substitutes).map(sku => Product {
-      ..yogurt(sku),
-      shelf_width: 80,
-      packs_per_facing: 4,
-      case_size: 4,
-      delivery_days: 1,
-    }),
-    segments: [fans_of("fig", substitutes)],
-    shoppers_per_day,
-    forecast_days: 7,
-    safety_days: 1,
-    seed,
-  }
-}
 
 data Figures { displaced: Int, gained: Int, sold_change: Int }
 
@@ -34,19 +15,19 @@ fn figures(comparison: Comparison) -> Figures {
 }
 
 test "a neighbor's buyers are displaced, but not those who go without on both shelves" (seed: Int) {
-  comparison = compare(small_shelf([each(8, 10)], seed), ["fig"])
+  comparison = compare(fig_and_plain(seed, shoppers_per_day: [each(8, 10)]), ["fig"])
   expect comparison.dropped == [DroppedProduct { sku: "fig", moved: 4, lost: 0 }]
   expect figures(comparison) == Figures { displaced: 4, gained: 0, sold_change: -4 }
 }
 
 test "nobody is displaced while the neighbor has enough" (seed: Int) {
-  comparison = compare(small_shelf([3], seed), ["fig"])
+  comparison = compare(fig_and_plain(seed, shoppers_per_day: [3]), ["fig"])
   expect comparison.dropped == [DroppedProduct { sku: "fig", moved: 3, lost: 0 }]
   expect figures(comparison) == Figures { displaced: 0, gained: 0, sold_change: 0 }
 }
 
 test "the buyers of a neighbor that's dropped too are lost, and not displaced" (seed: Int) {
-  comparison = compare(small_shelf([8], seed), ["fig", "plain"])
+  comparison = compare(fig_and_plain(seed, shoppers_per_day: [8]), ["fig", "plain"])
   expect comparison.dropped == [
     DroppedProduct { sku: "fig", moved: 0, lost: 4 },
     DroppedProduct { sku: "plain", moved: 0, lost: 4 },
@@ -55,12 +36,13 @@ test "the buyers of a neighbor that's dropped too are lost, and not displaced" (
 }
 
 test "with nothing dropped, all three figures are 0" (seed: Int) {
-  comparison = compare(small_shelf([8], seed), [])
+  comparison = compare(fig_and_plain(seed, shoppers_per_day: [8]), [])
   expect figures(comparison) == Figures { displaced: 0, gained: 0, sold_change: 0 }
 }
 
 test "a neighbor's buyer who now buys something else isn't displaced" (seed: Int) {
-  comparison = compare(small_shelf([10], seed, ["plain", "greek"]), ["fig"])
+  products = [small_yogurt("fig"), small_yogurt("plain"), small_yogurt("greek")]
+  comparison = compare(small_shelf(products, seed, shoppers_per_day: [10]), ["fig"])
   expect comparison.dropped == [DroppedProduct { sku: "fig", moved: 4, lost: 0 }]
   expect comparison.moves == [
     Move { segment: "fig fans", before: "fig", after: "plain", shoppers: 4 },
@@ -71,7 +53,7 @@ test "a neighbor's buyer who now buys something else isn't displaced" (seed: Int
 }
 
 test "a busier neighbor orders more, and gains shoppers who went without" (seed: Int) {
-  var scenario = small_shelf([4, 10], seed)
+  var scenario = fig_and_plain(seed, shoppers_per_day: [4, 10])
   scenario.products[1].packs_per_facing = 12
   scenario.products[1].recent_sales = []
   comparison = compare(scenario, ["fig"])
