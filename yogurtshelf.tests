@@ -48,7 +48,7 @@ test "a run of no days receives and sells nothing" {
 }
 
 test "a total too large to count is refused, though each product's fits" {
-  var scenario = Scenario { ..quiet_week(), shoppers_per_day: [0], safety_days: 0 }
+  var scenario = Scenario { ..quiet_week(), shoppers_per_day: [0] }
   for edit product in scenario.products {
     product.cost = 2_000_000_000
     product.recent_sales = [1_000_000_000]
@@ -63,7 +63,7 @@ test "a total too large to count is refused, though each product's fits" {
 
 test "totals that only just fit are reported" {
   most = 2_147_483_647
-  var scenario = Scenario { ..quiet_week(), shoppers_per_day: [0], safety_days: 0 }
+  var scenario = Scenario { ..quiet_week(), shoppers_per_day: [0] }
   scenario.products[0] = Product {
     ..yogurt("plain"),
     cost: most,

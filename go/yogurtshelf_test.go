@@ -10,7 +10,8 @@ import (
 	"testing"
 )
 
-// Ten packs of fig fit on the shelf, and they last two days. Crème has plenty of stock.
+// Ten packs of fig fit on the shelf, and they last two days, so only crème gets the safety day.
+// Crème has plenty of stock.
 func smallScenario() Scenario {
 	return Scenario{
 		Products: []Product{

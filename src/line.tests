@@ -2,7 +2,7 @@ import ./plan { FacingChange, Listing, Plan }
 import ./samples { cases_ordered, discarded, in_stock, quiet_week, received, sold, yogurt }
 import ./scenario { Product, Scenario }
 
-// Runs one product with that many shoppers on each day, and one safety day.
+// Runs one product with that many shoppers on each day, and one safety day if its life allows.
 fn run_alone(
   product: Product,
   shoppers_per_day: [Int],

@@ -144,7 +144,8 @@ test "a run of no days has no day to change on" {
 }
 
 test "a leftover too costly to count is refused, though it never becomes waste" {
-  var scenario = Scenario { ..fig_and_plain(seed: 1, shoppers_per_day: [0, 0]), safety_days: 10 }
+  // Fig opens with four days' sales: one for its delivery day, and three as a buffer.
+  var scenario = Scenario { ..fig_and_plain(seed: 1, shoppers_per_day: [0, 0]), safety_days: 3 }
   scenario.products[0].cost = max_input
   scenario.products[0].recent_sales = [max_input]
   expect replan(scenario, change_on(2, [("fig", 0)])) fails Problem {
