@@ -1,5 +1,5 @@
 import ./src/report { DroppedProduct, Move, Switch }
-import ./src/samples { fans_of, quiet_week, yogurt }
+import ./src/samples { fans_of, quiet_week, small_shelf, small_yogurt, yogurt }
 import ./src/scenario { Product }
 
 fn fig_fans(bought: Text?, shoppers: Int) -> Switch {
@@ -116,4 +116,13 @@ test "a neighbor that sells out sooner loses its own regulars" {
 test "each dropped product has to exist, and be named once" {
   expect compare(quiet_week(), ["kiwi"]) fails Problem { reason: :unknown_product, .. }
   expect compare(quiet_week(), ["fig", "fig"]) fails Problem { reason: :duplicate, .. }
+}
+
+test "SKUs are compared exactly" (seed: Int) {
+  scenario = small_shelf([small_yogurt("fig"), small_yogurt("Fig")], seed)
+  comparison = compare(scenario, ["fig"])
+  expect comparison.dropped == [DroppedProduct { sku: "fig", moved: 24, lost: 0 }]
+  expect comparison.moves
+    == [Move { segment: "fig fans", before: "fig", after: "Fig", shoppers: 24 }]
+  expect compare(scenario, ["FIG"]) fails Problem { reason: :unknown_product, .. }
 }

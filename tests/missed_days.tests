@@ -111,6 +111,14 @@ test "a listed product's first order is late if the change day is missed" (seed:
   expect received(fig)[..4] == [0, 0, 0, 12] and sold(fig) == [0, 0, 0, 4, 4, 4]
 }
 
+test "a shelf that's widened on a missed day is filled from the back room" (seed: Int) {
+  scenario = fig_and_plain(seed, shoppers_per_day: [8, 8, 8, 8], missed_days: [3])
+  comparison = replan(scenario, change_on(3, [("fig", 0), ("plain", 160)])).comparison
+  plain = comparison.after.products[1]
+  expect received(plain) == [12, 4, 0, 12] and sold(plain) == [4, 4, 8, 8]
+  expect (comparison.displaced, comparison.sold_change) == (0, 0)
+}
+
 fn expect_refusal(scenario: Scenario, reason: Reason, message: Str) {
   problem = Problem { reason, message }
   expect simulate(scenario) fails problem
@@ -127,4 +135,11 @@ test "all three calls refuse a missed day that's outside the run, or given twice
     :duplicate,
     "day 3 appears twice in the missed days",
   )
+}
+
+test "the first bad missed day is the one that's named" (seed: Int) {
+  too_late = "a missed day is 9, but has to be from 1 to 6"
+  twice = "day 3 appears twice in the missed days"
+  expect_refusal(fig_alone(seed, missed_days: [3, 9, 3]), :out_of_range, too_late)
+  expect_refusal(fig_alone(seed, missed_days: [3, 3, 9]), :duplicate, twice)
 }

@@ -7,8 +7,8 @@ import /src/samples {
   cases_ordered, change_on, discarded, fans_of, fig_and_plain, received, small_shelf, small_yogurt,
   sold,
 }
-import /src/scenario { Product, Scenario }
-import /yogurtshelf { replan }
+import /src/scenario { Product, RangeChange, Scenario }
+import /yogurtshelf { compare, replan }
 
 // Six shoppers a day want greek, which isn't stocked, and will take plain. Nobody buys fig.
 fn with_greek(days: Size, seed: Int) -> Scenario {
@@ -33,6 +33,15 @@ test "a dropped product sells until the change, and its leftover goes to waste" 
   expect result.comparison.dropped == [DroppedProduct { sku: "fig", moved: 16, lost: 0 }]
   expect result.leftovers == [Leftover { sku: "fig", packs: 8, cost: 480 }]
   expect result.comparison.margin_change == 240
+}
+
+test "a leftover that's still in date at the end isn't charged" (seed: Int) {
+  result = replan(fig_and_plain(seed), change_on(6, [("fig", 0)]))
+  fig = result.comparison.after.products[0]
+  expect result.leftovers == [Leftover { sku: "fig", packs: 8, cost: 480 }]
+  expect (fig.discarded, fig.in_stock) == (0, 8)
+  expect result.comparison.dropped == [DroppedProduct { sku: "fig", moved: 4, lost: 0 }]
+  expect result.comparison.margin_change == 0
 }
 
 test "a run-down day leaves less behind" (seed: Int) {
@@ -93,6 +102,16 @@ test "it arrives late if the change comes too soon" (seed: Int) {
   expect greek.days.find_where(day => day.sold > 0) == 2
 }
 
+test "its days of waiting count in its forecast" (seed: Int) {
+  slow_to_come = Product { ..small_yogurt("mango"), shelf_width: 0, delivery_days: 3 }
+  scenario = small_shelf([small_yogurt("fig"), slow_to_come], seed)
+  result = replan(scenario, change_on(2, [("fig", 0), ("mango", 80)]))
+  mango = result.comparison.after.products[1]
+  expect cases_ordered(mango) == [5, 0, 0, 0, 0, 2]
+  expect received(mango) == [0, 0, 0, 20, 0, 0] and sold(mango) == [0, 0, 0, 4, 4, 4]
+  expect result.listed == [ListedProduct { sku: "mango", taken: 12, new: 0 }]
+}
+
 test "the lists are in the order given, without a product that never has a width" {
   var scenario = with_greek(4, 1)
   for sku in ["oat", "lime"] {
@@ -104,6 +123,19 @@ test "the lists are in the order given, without a product that never has a width
   expect result.comparison.dropped.map(product => product.sku) == ["plain", "fig"]
   expect result.leftovers.map(product => product.sku) == ["plain", "fig"]
   expect result.listed.map(product => product.sku) == ["lime", "greek"]
+}
+
+test "a product with no width is among a comparison's dropped, but not a replan's" (seed: Int) {
+  mango = Product { ..small_yogurt("mango"), shelf_width: 0 }
+  scenario = small_shelf([small_yogurt("fig"), small_yogurt("plain"), mango], seed)
+
+  comparison = compare(scenario, ["mango"])
+  expect comparison.dropped == [DroppedProduct { sku: "mango", moved: 0, lost: 0 }]
+  expect comparison.before == comparison.after
+
+  result = replan(scenario, change_on(1, [("mango", 0)]))
+  expect result.comparison.dropped == [] and result.leftovers == []
+  expect result.comparison.before == result.comparison.after
 }
 
 test "with no new widths, nothing changes" (seed: Int) {
@@ -136,6 +168,36 @@ test "a change that can't be made is refused" (seed: Int) {
     reason: :duplicate,
     ..,
   }
+}
+
+fn refusal(scenario: Scenario, change: RangeChange) -> Text? {
+  _ = replan(scenario, change) catch problem { return problem.message }
+  none
+}
+
+test "a replan with several faults is refused for one at a time" (seed: Int) {
+  var scenario = Scenario { ..fig_and_plain(seed), forecast_days: 0 }
+  var change = change_on(0, [("fig", 79), ("plain", 500), ("kiwi", 0)], -1)
+  expect refusal(scenario, change)
+    == "the forecast's number of days is 0, but has to be from 1 to 2147483647"
+
+  scenario.forecast_days = 7
+  expect refusal(scenario, change) == "the change day is 0, but has to be from 1 to 6"
+
+  change.day = 3
+  expect refusal(scenario, change)
+    == "the number of run-down days is -1, but has to be from 0 to 2147483647"
+
+  change.run_down_days = 0
+  expect refusal(scenario, change) == "the new widths: there's no product \"kiwi\""
+
+  change.widths.retain(given => given.sku != "kiwi")
+  expect refusal(scenario, change)
+    == "the change to product \"fig\": a pack 80 wide doesn't fit in a shelf width of 79"
+
+  change.widths.retain(given => given.sku != "fig")
+  expect refusal(scenario, change)
+    == "the changed shelf's widths add up to 580, but the scenario only has 160"
 }
 
 test "a run of no days has no day to change on" {

@@ -1,7 +1,7 @@
 // Safety days for products with short lives, on a shelf that's small enough to work out by hand.
 
 import /src/numbers { max_input }
-import /src/samples { change_on, fig_alone, received, small_shelf, small_yogurt, sold }
+import /src/samples { change_on, discarded, fig_alone, received, small_shelf, small_yogurt, sold }
 import /src/scenario { Product, Scenario }
 import /yogurtshelf { compare, replan, simulate }
 
@@ -25,6 +25,14 @@ test "a short life wastes nothing, however many safety days are asked for" (seed
   expect received(fig) == [12, 4, 4, 4, 4, 4]
   expect sold(fig) == [4, 4, 4, 4, 4, 4]
   expect (fig.discarded, fig.margin) == (0, 960)
+}
+
+test "the opening order covers the delivery days, even if the life is shorter" (seed: Int) {
+  product = Product { ..small_yogurt("fig"), life_days: 2, delivery_days: 5 }
+  fig = simulate(small_shelf([product], seed)).products[0]
+  expect received(fig) == [24, 0, 0, 0, 0, 8] and sold(fig) == [4, 4, 0, 0, 0, 4]
+  expect discarded(fig) == [0, 16, 0, 0, 0, 0]
+  expect fig.margin == -480
 }
 
 test "a listed product's first order keeps to its life too" (seed: Int) {
