@@ -44,6 +44,14 @@ func expectEqual[T any](t *testing.T, got, want T) {
 	}
 }
 
+// expectRefusal checks that the error is of that kind, and has those words in it.
+func expectRefusal(t *testing.T, err, kind error, words string) {
+	t.Helper()
+	if !errors.Is(err, kind) || !strings.Contains(err.Error(), words) {
+		t.Errorf("got %v, want %v with %q", err, kind, words)
+	}
+}
+
 func TestAScenarioWorkedByHand(t *testing.T) {
 	// Fig opens with 4 days of 4 packs and a front row of 2, which is 3 cases. On the first night
 	// it wants 32 and has 11, and on the second it wants 26 and has 21 on the way.
@@ -90,9 +98,7 @@ func TestBadScenariosAreRefused(t *testing.T) {
 		scenario := smallScenario()
 		test.spoil(&scenario)
 		_, err := Simulate(scenario)
-		if !errors.Is(err, test.kind) || !strings.Contains(err.Error(), test.message) {
-			t.Errorf("got %v, want %v with %q", err, test.kind, test.message)
-		}
+		expectRefusal(t, err, test.kind, test.message)
 	}
 }
 
@@ -116,9 +122,8 @@ func TestCallsAtOnceDoNotDisturbEachOther(t *testing.T) {
 		go func() {
 			defer group.Done()
 			for range 100 {
-				if _, err := Simulate(Scenario{Products: []Product{{SKU: "\xff"}}}); !errors.Is(err, ErrStopped) {
-					t.Errorf("got %v, want ErrStopped", err)
-				}
+				_, err := Simulate(Scenario{Products: []Product{{SKU: "\xff"}}})
+				expectRefusal(t, err, ErrStopped, "UTF-8")
 				report, err := Simulate(seeded(seed))
 				expectEqual(t, err, nil)
 				expectEqual(t, report, alone)
@@ -159,9 +164,8 @@ func TestDroppingNothingChangesNothing(t *testing.T) {
 }
 
 func TestDroppingAnUnknownProductIsRefused(t *testing.T) {
-	if _, err := Compare(smallScenario(), "kiwi"); !errors.Is(err, ErrUnknownProduct) {
-		t.Errorf("got %v, want ErrUnknownProduct", err)
-	}
+	_, err := Compare(smallScenario(), "kiwi")
+	expectRefusal(t, err, ErrUnknownProduct, `"kiwi"`)
 }
 
 // Six shoppers a day would like greek, which isn't stocked, and will take plain. Nobody buys fig.
@@ -219,9 +223,7 @@ func TestBadChangesAreRefused(t *testing.T) {
 		{RangeChange{Day: 3, Widths: []NewWidth{{"\xff", 0}}}, ErrStopped, "UTF-8"},
 	} {
 		_, err := Replan(withoutGreek(), test.change)
-		if !errors.Is(err, test.kind) || !strings.Contains(err.Error(), test.message) {
-			t.Errorf("got %v, want %v with %q", err, test.kind, test.message)
-		}
+		expectRefusal(t, err, test.kind, test.message)
 	}
 }
 
@@ -257,9 +259,7 @@ func TestBadMissedDaysAreRefused(t *testing.T) {
 		_, compareErr := Compare(scenario, "fig")
 		_, replanErr := Replan(scenario, RangeChange{Day: 3})
 		for _, err := range []error{simulateErr, compareErr, replanErr} {
-			if !errors.Is(err, test.kind) || !strings.Contains(err.Error(), test.message) {
-				t.Errorf("got %v, want %v with %q", err, test.kind, test.message)
-			}
+			expectRefusal(t, err, test.kind, test.message)
 		}
 	}
 }
