@@ -12,7 +12,7 @@ import (
 
 // README.md quotes these lines.
 func TestGreekTakesTheWidthOfRhubarbAndFig(t *testing.T) {
-	expectEnding(t, strings.Fields("replan -day 92 rhubarb=0 fig=0 greek=560"), `
+	expectEnding(t, "replan -day 92 rhubarb=0 fig=0 greek=560", `
 Without rhubarb, 54 sales move to its neighbors and 9 are lost.
 Without fig, 86 sales move to its neighbors and 48 are lost.
 On day 92, rhubarb has a leftover of 2 that cost 1.40.
@@ -23,29 +23,25 @@ The margin changes by 64.39.
 `)
 }
 
-func expectLines(t *testing.T, scenario shelf.Scenario, args string, lines ...string) {
-	t.Helper()
-	var out strings.Builder
-	if err := replan(&out, scenario, strings.Fields(args)); err != nil {
-		t.Fatal(err)
-	}
-	for _, line := range lines {
-		if !strings.Contains(out.String(), "\n"+line+"\n") {
-			t.Errorf("%q isn't in:\n%s", line, out.String())
-		}
-	}
-}
-
 func TestAWeekOfRunDownLeavesNothingBehind(t *testing.T) {
-	expectLines(t, sampleShelf(), "-day 92 -rundown 7 rhubarb=0 fig=0 greek=560",
+	expectReplanLines(t, sampleShelf(), "-day 92 -rundown 7 rhubarb=0 fig=0 greek=560",
 		"On day 92, rhubarb has a leftover of 0 that cost 0.00.",
 		"On day 92, fig has a leftover of 0 that cost 0.00.",
 		"The number of packs sold changes by -39.",
 		"The margin changes by 77.99.")
 }
 
+// README.md quotes this margin.
+func TestAStoppageJustBeforeADropFlattersIt(t *testing.T) {
+	scenario := sampleShelf()
+	scenario.MissedDays = []int64{91}
+	expectReplanLines(t, scenario, "-day 92 rhubarb=0 fig=0 greek=560",
+		"On day 92, fig has a leftover of 3 that cost 2.85.",
+		"The margin changes by 70.00.")
+}
+
 func TestStrawberryTakesPeachsWidthFromTheFirstDay(t *testing.T) {
-	expectLines(t, sampleShelf(), "-day 1 peach=0 strawberry=560",
+	expectReplanLines(t, sampleShelf(), "-day 1 peach=0 strawberry=560",
 		"The number of packs sold changes by -135.",
 		"The margin changes by -52.65.")
 }
@@ -53,17 +49,14 @@ func TestStrawberryTakesPeachsWidthFromTheFirstDay(t *testing.T) {
 func TestAListedProductsBuyersArePrinted(t *testing.T) {
 	// Every product on the sample shelf has a width, so this takes fig's away first.
 	scenario := sampleShelf()
-	scenario.Products[5].ShelfWidth = 0
-	result, err := shelf.Replan(scenario, shelf.RangeChange{Day: 92,
+	productIn(&scenario, "fig").ShelfWidth = 0
+	result := mustReplan(t, scenario, shelf.RangeChange{Day: 92,
 		Widths: []shelf.NewWidth{{SKU: "rhubarb"}, {SKU: "fig", ShelfWidth: 160}}})
-	if err != nil {
-		t.Fatal(err)
-	}
 	fig := result.Listed[0]
-	if fig.Taken == fig.New || fig.Taken+fig.New != result.After.Products[5].Sold {
+	if fig.Taken == fig.New || fig.Taken+fig.New != rowIn(result.After, "fig").Sold {
 		t.Fatalf("got %+v", fig)
 	}
-	expectLines(t, scenario, "-day 92 rhubarb=0 fig=160",
+	expectReplanLines(t, scenario, "-day 92 rhubarb=0 fig=160",
 		fmt.Sprintf("With fig, %d sales are taken from its neighbors and %d are new.", fig.Taken, fig.New))
 }
 
@@ -78,19 +71,16 @@ func TestNumbersAreDecimal(t *testing.T) {
 func TestABadCommandLinePrintsNoTable(t *testing.T) {
 	for _, args := range []string{"-day", "-day soon", "-week 3", "-day 3 fig", "-day 3 fig=wide",
 		"fig=0 -day 3", "-day 3 fig=0 -rundown=2"} {
-		var out strings.Builder
-		err := run(&out, strings.Fields("replan "+args))
-		if err == nil || !strings.HasSuffix(err.Error(), replanUsage) || out.Len() > 0 {
-			t.Errorf("%s: got %v, and %q", args, err, out.String())
+		if err := failureOf(t, "replan "+args); !strings.HasSuffix(err.Error(), replanUsage) {
+			t.Errorf("%s: got %v", args, err)
 		}
 	}
 }
 
 func TestARefusedChangePrintsNoTable(t *testing.T) {
 	for _, args := range []string{"fig=0", "-day 183", "-day 3 greek=241"} {
-		var out strings.Builder
-		if err := run(&out, strings.Fields("replan "+args)); !errors.Is(err, shelf.ErrOutOfRange) || out.Len() > 0 {
-			t.Errorf("%s: got %v, and %q", args, err, out.String())
+		if err := failureOf(t, "replan "+args); !errors.Is(err, shelf.ErrOutOfRange) {
+			t.Errorf("%s: got %v", args, err)
 		}
 	}
 }
