@@ -146,7 +146,7 @@ export fn replan(scenario: Scenario, change: RangeChange) -> ReplanResult fails 
   trial = Trial.run(plan, changeover.plan)
   comparison = trial.compare(plan, changeover.dropped)
   leftovers = changeover.dropped.map(product => {
-    leftover(comparison.after.products[product], change.day, plan.listings[product].cost)
+    leftover(comparison.after.products[product], change.day, plan.items[product].cost)
   })
 
   origins = trial.moves.origins(plan)

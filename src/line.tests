@@ -1,4 +1,4 @@
-import ./plan { FacingChange, Listing, Plan }
+import ./plan { FacingChange, Item, Plan }
 import ./samples { cases_ordered, discarded, in_stock, quiet_week, received, sold, yogurt }
 import ./scenario { Product, Scenario }
 
@@ -12,7 +12,7 @@ fn run_alone(
   scenario.products[1] = product
   plan = Plan.new(scenario)
 
-  var line = Line.new(Listing { ..plan.listings[1], change }, plan.policy, plan.missed_days)
+  var line = Line.new(Item { ..plan.items[1], change }, plan.policy, plan.missed_days)
   for shoppers in shoppers_per_day {
     line.open_day()
     for _ in 0..shoppers {

@@ -85,13 +85,13 @@ pub fn Moves.record(edit self, segment: Size, before: Size?, after: Size?) {
 
 // Says where each product's former buyers went, in the plan's order.
 pub fn Moves.fates(self, plan: Plan) -> List<DroppedProduct> {
-  claim result.size == plan.listings.size and every product, fate in result {
-    fate.sku == plan.listings[product].sku
+  claim result.size == plan.items.size and every product, fate in result {
+    fate.sku == plan.items[product].sku
       and fate.moved == @giving_up(product, is_lost: false)
       and fate.lost == @giving_up(product, is_lost: true)
   }
 
-  var fates = plan.listings.map(listing => DroppedProduct { sku: listing.sku, moved: 0, lost: 0 })
+  var fates = plan.items.map(item => DroppedProduct { sku: item.sku, moved: 0, lost: 0 })
   for change, shoppers in @shoppers {
     product = change.before else continue
     edit fate = fates[product]
@@ -103,13 +103,13 @@ pub fn Moves.fates(self, plan: Plan) -> List<DroppedProduct> {
 
 // Says where each product's new buyers came from, in the plan's order.
 pub fn Moves.origins(self, plan: Plan) -> List<ListedProduct> {
-  claim result.size == plan.listings.size and every product, origin in result {
-    origin.sku == plan.listings[product].sku
+  claim result.size == plan.items.size and every product, origin in result {
+    origin.sku == plan.items[product].sku
       and origin.taken == @taking_up(product, is_new: false)
       and origin.new == @taking_up(product, is_new: true)
   }
 
-  var origins = plan.listings.map(listing => ListedProduct { sku: listing.sku, taken: 0, new: 0 })
+  var origins = plan.items.map(item => ListedProduct { sku: item.sku, taken: 0, new: 0 })
   for change, shoppers in @shoppers {
     product = change.after else continue
     edit origin = origins[product]
@@ -125,12 +125,12 @@ pub fn Moves.rows(self, plan: Plan) -> List<Move> {
   claim every name: Text, sku: Text? { moved_from(result, name, sku) == @leaving(plan, name, sku) }
   claim every name: Text, sku: Text? { moved_to(result, name, sku) == @joining(plan, name, sku) }
 
-  claim every product in 0..plan.listings.size, is_lost: Bool {
-    former_buyers(result, plan.listings[product].sku, is_lost) == @giving_up(product, is_lost)
+  claim every product in 0..plan.items.size, is_lost: Bool {
+    former_buyers(result, plan.items[product].sku, is_lost) == @giving_up(product, is_lost)
   }
 
-  claim every product in 0..plan.listings.size, is_new: Bool {
-    later_buyers(result, plan.listings[product].sku, is_new) == @taking_up(product, is_new)
+  claim every product in 0..plan.items.size, is_new: Bool {
+    later_buyers(result, plan.items[product].sku, is_new) == @taking_up(product, is_new)
   }
 
   var entries = @shoppers.entry_list()
@@ -139,8 +139,8 @@ pub fn Moves.rows(self, plan: Plan) -> List<Move> {
   )
   rows = entries.map(entry => Move {
     segment: plan.profiles[entry.key.segment].name,
-    before: entry.key.before.map(product => plan.listings[product].sku),
-    after: entry.key.after.map(product => plan.listings[product].sku),
+    before: entry.key.before.map(product => plan.items[product].sku),
+    after: entry.key.after.map(product => plan.items[product].sku),
     shoppers: entry.value,
   })
 
@@ -174,15 +174,15 @@ pub fn Moves.rows(self, plan: Plan) -> List<Move> {
       })
   }
 
-  prove every product in 0..plan.listings.size, is_lost: Bool {
-    former_buyers(rows, plan.listings[product].sku, is_lost) == @giving_up(product, is_lost)
+  prove every product in 0..plan.items.size, is_lost: Bool {
+    former_buyers(rows, plan.items[product].sku, is_lost) == @giving_up(product, is_lost)
   } by {
     prove every at, entry in entries {
-      (rows[at].before == plan.listings[product].sku) == (entry.key.before == product)
+      (rows[at].before == plan.items[product].sku) == (entry.key.before == product)
         and (rows[at].after is none) == (entry.key.after is none)
     }
 
-    prove former_buyers(rows, plan.listings[product].sku, is_lost)
+    prove former_buyers(rows, plan.items[product].sku, is_lost)
       == entries.sum(
         entry => if entry.key.before == product and (entry.key.after is none) == is_lost {
           entry.value
@@ -192,15 +192,15 @@ pub fn Moves.rows(self, plan: Plan) -> List<Move> {
       )
   }
 
-  prove every product in 0..plan.listings.size, is_new: Bool {
-    later_buyers(rows, plan.listings[product].sku, is_new) == @taking_up(product, is_new)
+  prove every product in 0..plan.items.size, is_new: Bool {
+    later_buyers(rows, plan.items[product].sku, is_new) == @taking_up(product, is_new)
   } by {
     prove every at, entry in entries {
-      (rows[at].after == plan.listings[product].sku) == (entry.key.after == product)
+      (rows[at].after == plan.items[product].sku) == (entry.key.after == product)
         and (rows[at].before is none) == (entry.key.before is none)
     }
 
-    prove later_buyers(rows, plan.listings[product].sku, is_new)
+    prove later_buyers(rows, plan.items[product].sku, is_new)
       == entries.sum(
         entry => if entry.key.after == product and (entry.key.before is none) == is_new {
           entry.value

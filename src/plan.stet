@@ -13,7 +13,7 @@ import ./valid {
 }
 
 pub data Plan {
-  listings: List<Listing>,
+  items: List<Item>,
   profiles: List<Profile>,
   shoppers_per_day: List<Count>,
   policy: Policy,
@@ -27,7 +27,7 @@ pub type MissedDays = Frozen<Set<Int>>
 pub data Policy { forecast_days: Positive, safety_days: Count }
 
 // A checked Product.
-pub data Listing {
+pub data Item {
   sku: Text,
   price: Count,
   cost: Count,
@@ -45,14 +45,14 @@ pub data Listing {
 // The facings that a product has from the morning of that day on.
 pub data FacingChange { day: Total, facings: Count, run_down_days: Count }
 
-pub fn Listing.facings_on(self, day: Int) -> Count {
+pub fn Item.facings_on(self, day: Int) -> Count {
   if @change is some(change) and day >= change.day { change.facings } else { @facings }
 }
 
-pub fn Listing.capacity_on(self, day: Int) -> Total { @facings_on(day) * @packs_per_facing }
+pub fn Item.capacity_on(self, day: Int) -> Total { @facings_on(day) * @packs_per_facing }
 
 // The facings that an order is for, if it would arrive on that day. With 0, it isn't placed.
-pub fn Listing.facings_to_order(self, due_day: Int) -> Count {
+pub fn Item.facings_to_order(self, due_day: Int) -> Count {
   is_run_down =
     @change is some(change) and change.facings == 0 and due_day >= change.day - change.run_down_days
   if is_run_down { 0 } else { @facings_on(due_day) }
@@ -71,48 +71,48 @@ pub data Profile {
 // A checked Substitute.
 pub data Fallback { product: Size, accept_percent: Percent }
 
-// The listing has all of the product's terms, other than its width.
-spec fn has_terms_of(listing: Listing, product: Product) -> Bool {
-  listing.sku == product.sku
-    and listing.price == product.price
-    and listing.cost == product.cost
-    and listing.packs_per_facing == product.packs_per_facing
-    and listing.case_size == product.case_size
-    and listing.delivery_days == product.delivery_days
-    and listing.life_days == product.life_days
-    and listing.recent_sales == product.recent_sales
+// The item has all of the product's terms, other than its width.
+spec fn has_terms_of(item: Item, product: Product) -> Bool {
+  item.sku == product.sku
+    and item.price == product.price
+    and item.cost == product.cost
+    and item.packs_per_facing == product.packs_per_facing
+    and item.case_size == product.case_size
+    and item.delivery_days == product.delivery_days
+    and item.life_days == product.life_days
+    and item.recent_sales == product.recent_sales
 }
 
-// On every day, the listing has as many whole facings as fit in the product's width.
-spec fn has_width_of(listing: Listing, product: Product, is_dropped: Bool) -> Bool {
-  listing.facings == (if is_dropped { 0 } else { facings_of(product) }) and listing.change is none
+// On every day, the item has as many whole facings as fit in the product's width.
+spec fn has_width_of(item: Item, product: Product, is_dropped: Bool) -> Bool {
+  item.facings == (if is_dropped { 0 } else { facings_of(product) }) and item.change is none
 }
 
-// The listing has each day's facings, and orders for those of the day that the order arrives.
-pub spec fn has_changing_width_of(listing: Listing, product: Product, change: RangeChange) -> Bool {
+// The item has each day's facings, and orders for those of the day that the order arrives.
+pub spec fn has_changing_width_of(item: Item, product: Product, change: RangeChange) -> Bool {
   every day in 1..=Int.max_value() {
     facings = facings_on(product, change, day)
-    listing.facings_on(day) == facings
-      and listing.facings_to_order(day)
+    item.facings_on(day) == facings
+      and item.facings_to_order(day)
         == if takes_delivery(product, change, day) { facings } else { 0 }
   }
 }
 
-spec fn is_listed_at(listings: [Listing], at: Int, sku: Text) -> Bool {
-  0 <= at < listings.size and listings[at].sku == sku
+spec fn has_sku_at(items: [Item], at: Int, sku: Text) -> Bool {
+  0 <= at < items.size and items[at].sku == sku
 }
 
 // The profile has all of the segment's numbers, and its positions stand for the SKUs that were
 // named.
-pub spec fn has_choices_of(profile: Profile, segment: Segment, listings: [Listing]) -> Bool {
+pub spec fn has_choices_of(profile: Profile, segment: Segment, items: [Item]) -> Bool {
   profile.name == segment.name
     and profile.share == segment.share
     and profile.reach_percent == segment.reach_percent
     and profile.min_days_left == segment.min_days_left
-    and is_listed_at(listings, profile.favorite, segment.favorite)
+    and has_sku_at(items, profile.favorite, segment.favorite)
     and profile.fallbacks.size == segment.substitutes.size
     and every rank, fallback in profile.fallbacks {
-      is_listed_at(listings, fallback.product, segment.substitutes[rank].sku)
+      has_sku_at(items, fallback.product, segment.substitutes[rank].sku)
         and fallback.accept_percent == segment.substitutes[rank].accept_percent
     }
 }
@@ -120,22 +120,22 @@ pub spec fn has_choices_of(profile: Profile, segment: Segment, listings: [Listin
 // The plan has the caller's own numbers, except that the dropped products have no width.
 pub spec fn Plan.is_for(self, scenario: Scenario, dropped_skus: [Text]) -> Bool {
   @has_terms_of(scenario) and every at, product in scenario.products {
-    has_width_of(@listings[at], product, dropped_skus.has(product.sku))
+    has_width_of(@items[at], product, dropped_skus.has(product.sku))
   }
 }
 
 // The plan has the caller's own numbers, and its widths follow their change.
 pub spec fn Plan.is_for_change(self, scenario: Scenario, change: RangeChange) -> Bool {
   @has_terms_of(scenario) and every at, product in scenario.products {
-    has_changing_width_of(@listings[at], product, change)
+    has_changing_width_of(@items[at], product, change)
   }
 }
 
 pub spec fn Plan.has_terms_of(self, scenario: Scenario) -> Bool {
-  @listings.size == scenario.products.size
-    and every at, product in scenario.products { has_terms_of(@listings[at], product) }
+  @items.size == scenario.products.size
+    and every at, product in scenario.products { has_terms_of(@items[at], product) }
     and @profiles.size == scenario.segments.size
-    and every at, segment in scenario.segments { has_choices_of(@profiles[at], segment, @listings) }
+    and every at, segment in scenario.segments { has_choices_of(@profiles[at], segment, @items) }
     and @shoppers_per_day == scenario.shoppers_per_day
     and @policy.forecast_days == scenario.forecast_days
     and @policy.safety_days == scenario.safety_days
@@ -145,7 +145,7 @@ pub spec fn Plan.has_terms_of(self, scenario: Scenario) -> Bool {
 
 // So a row's names say which segment and product it's about.
 pub spec fn Plan.has_distinct_names(self) -> Bool {
-  every i in 0..@listings.size, j in 0..i { @listings[i].sku != @listings[j].sku }
+  every i in 0..@items.size, j in 0..i { @items[i].sku != @items[j].sku }
     and every i in 0..@profiles.size, j in 0..i { @profiles[i].name != @profiles[j].name }
 }
 
@@ -153,8 +153,8 @@ pub spec fn Plan.has_distinct_names(self) -> Bool {
 pub spec fn Plan.is_comparable_with(self, other: Plan) -> Bool {
   @profiles == other.profiles
     and @shoppers_per_day == other.shoppers_per_day
-    and @listings.size == other.listings.size
-    and every at, listing in @listings { listing.sku == other.listings[at].sku }
+    and @items.size == other.items.size
+    and every at, item in @items { item.sku == other.items[at].sku }
 }
 
 // A segment's position and a product's have these names in a table. None is leaving with nothing.
@@ -162,14 +162,14 @@ pub spec fn Plan.is_named(self, segment: Size, bought: Size?, name: Text, sku: T
   segment < @profiles.size
     and @profiles[segment].name == name
     and if bought is some(product) {
-      product < @listings.size and sku == @listings[product].sku
+      product < @items.size and sku == @items[product].sku
     } else {
       sku is none
     }
 }
 
 pub spec fn Plan.skus_at(self, positions: [Size]) -> [Text] {
-  positions.map(at => if at < @listings.size { @listings[at].sku } else { "" })
+  positions.map(at => if at < @items.size { @items[at].sku } else { "" })
 }
 
 pub fn Plan.new(scenario: Scenario) -> Plan fails Problem {
@@ -179,17 +179,16 @@ pub fn Plan.new(scenario: Scenario) -> Plan fails Problem {
   refuse_repeats(scenario.products.map(product => product.sku), "products")
   refuse_repeats(scenario.segments.map(segment => segment.name), "segments")
 
-  listings = check_products(scenario.products)
-  catalog = Catalog.new(listings)
-  prove catalog.listings.map(listing => listing.sku)
-    == scenario.products.map(product => product.sku)
+  items = check_products(scenario.products)
+  catalog = Catalog.new(items)
+  prove catalog.items.map(item => item.sku) == scenario.products.map(product => product.sku)
   profiles = check_segments(scenario.segments, catalog)
   if not profiles.any(profile => profile.share > 0) {
     fail Problem { reason: :out_of_range, message: "no segment has a share above 0" }
   }
 
   Plan {
-    listings,
+    items: items,
     profiles,
     shoppers_per_day: scenario.shoppers_per_day.map(n => count(n, "a day's number of shoppers")),
     policy: Policy {
@@ -204,27 +203,26 @@ pub fn Plan.new(scenario: Scenario) -> Plan fails Problem {
 // Returns the positions of the products in one of the caller's lists.
 pub fn Plan.find_products(self, skus: [Text], place: Str) -> List<Size> fails Problem {
   claim succeeds
-    == (are_distinct(skus) and every sku in skus { @listings.any(listing => listing.sku == sku) })
+    == (are_distinct(skus) and every sku in skus { @items.any(item => item.sku == sku) })
   claim if succeeds {
-    result.size == skus.size and every at, sku in skus { is_listed_at(@listings, result[at], sku) }
+    result.size == skus.size and every at, sku in skus { has_sku_at(@items, result[at], sku) }
   }
 
   refuse_repeats(skus, place)
-  catalog = Catalog.new(@listings)
+  catalog = Catalog.new(@items)
   skus.map(sku => catalog.find(sku, place))
 }
 
 // Takes those products off the shelf. Their width stays empty.
 pub fn Plan.without(self, dropped: [Size]) -> Plan {
-  claim result == Plan { ..self, listings: result.listings }
-  claim result.listings.size == @listings.size
-  claim every at in 0..@listings.size {
-    result.listings[at]
-      == if dropped.has(at) { Listing { ..@listings[at], facings: 0 } } else { @listings[at] }
+  claim result == Plan { ..self, items: result.items }
+  claim result.items.size == @items.size
+  claim every at in 0..@items.size {
+    result.items[at] == if dropped.has(at) { Item { ..@items[at], facings: 0 } } else { @items[at] }
   }
 
   var plan = self
-  for product in dropped { plan.listings[product].facings = 0 }
+  for product in dropped { plan.items[product].facings = 0 }
   plan
 }
 
@@ -241,7 +239,7 @@ pub fn Plan.changed(self, scenario: Scenario, change: RangeChange) -> Changeover
   }
 
   claim if succeeds {
-    every product in result.dropped + result.listed { product < @listings.size }
+    every product in result.dropped + result.listed { product < @items.size }
   }
 
   claim if succeeds {
@@ -267,9 +265,9 @@ pub fn Plan.changed(self, scenario: Scenario, change: RangeChange) -> Changeover
   }
 
   var plan = self
-  for at, edit listing in plan.listings {
+  for at, edit item in plan.items {
     facings = widths[at] / scenario.products[at].pack_width
-    listing.change = FacingChange { day, facings, run_down_days }
+    item.change = FacingChange { day, facings, run_down_days }
   }
 
   var dropped = List<Size>(), listed = List<Size>()
@@ -277,7 +275,7 @@ pub fn Plan.changed(self, scenario: Scenario, change: RangeChange) -> Changeover
     invariant @skus_at(dropped) == dropped_by(change.widths[..at], scenario.products)
     invariant @skus_at(listed) == listed_by(change.widths[..at], scenario.products)
 
-    had_width = @listings[named[at]].facings > 0
+    had_width = @items[named[at]].facings > 0
     prove had_width == has_width(given.sku, scenario.products)
     if had_width and given.shelf_width == 0 { dropped.push(named[at]) }
     if not had_width and given.shelf_width > 0 { listed.push(named[at]) }
@@ -321,7 +319,7 @@ fn check_widths(new_widths: [NewWidth], named: [Size], products: [Product]) -> L
   widths
 }
 
-fn check_products(products: [Product]) -> List<Listing> fails Problem {
+fn check_products(products: [Product]) -> List<Item> fails Problem {
   claim succeeds == every product in products { is_valid_product(product) }
   claim if succeeds {
     result.size == products.size and every at, product in products {
@@ -329,12 +327,12 @@ fn check_products(products: [Product]) -> List<Listing> fails Problem {
     }
   }
 
-  var listings = List<Listing>()
-  for product in products { listings.push(check_product(product)) }
-  listings
+  var items = List<Item>()
+  for product in products { items.push(check_product(product)) }
+  items
 }
 
-fn check_product(product: Product) -> Listing fails Problem {
+fn check_product(product: Product) -> Item fails Problem {
   claim succeeds == is_valid_product(product)
   claim if succeeds {
     has_terms_of(result, product) and has_width_of(result, product, is_dropped: false)
@@ -352,7 +350,7 @@ fn check_product(product: Product) -> Listing fails Problem {
   pack_width = positive(product.pack_width, "{owner}: pack width")
   refuse_too_narrow(shelf_width, pack_width, owner)
 
-  Listing {
+  Item {
     sku: product.sku,
     price: count(product.price, "{owner}: price"),
     cost: count(product.cost, "{owner}: cost"),
@@ -377,12 +375,12 @@ fn refuse_too_narrow(shelf_width: Int, pack_width: Int, owner: Str) fails Proble
 
 fn check_segments(segments: [Segment], catalog: Catalog) -> List<Profile> fails Problem {
   claim succeeds == every segment in segments {
-    is_valid_segment(segment, catalog.listings.map(listing => listing.sku))
+    is_valid_segment(segment, catalog.items.map(item => item.sku))
   }
 
   claim if succeeds {
     result.size == segments.size
-      and every at, segment in segments { has_choices_of(result[at], segment, catalog.listings) }
+      and every at, segment in segments { has_choices_of(result[at], segment, catalog.items) }
   }
 
   var profiles = List<Profile>()
@@ -391,8 +389,8 @@ fn check_segments(segments: [Segment], catalog: Catalog) -> List<Profile> fails 
 }
 
 fn check_segment(segment: Segment, catalog: Catalog) -> Profile fails Problem {
-  claim succeeds == is_valid_segment(segment, catalog.listings.map(listing => listing.sku))
-  claim if succeeds { has_choices_of(result, segment, catalog.listings) }
+  claim succeeds == is_valid_segment(segment, catalog.items.map(item => item.sku))
+  claim if succeeds { has_choices_of(result, segment, catalog.items) }
 
   owner = "segment \"{segment.name}\""
   skus = [segment.favorite] + segment.substitutes.map(substitute => substitute.sku)
@@ -428,21 +426,21 @@ fn check_missed_days(days: [Int], last_day: Int) -> MissedDays fails Problem {
 }
 
 // Finds a product by its SKU, without searching through them all.
-type Catalog { listings: [Listing], positions: Map<Text, Size> }
-  claim every sku, at in @positions { is_listed_at(@listings, at, sku) }
-  claim every listing in @listings { @positions.has(listing.sku) }
+type Catalog { items: [Item], positions: Map<Text, Size> }
+  claim every sku, at in @positions { has_sku_at(@items, at, sku) }
+  claim every item in @items { @positions.has(item.sku) }
 
-fn Catalog.new(listings: [Listing]) -> Catalog {
-  claim result.listings == listings
+fn Catalog.new(items: [Item]) -> Catalog {
+  claim result.items == items
 
   var positions = Map<Text, Size>()
-  for at, listing in listings { positions[listing.sku] = at }
-  Catalog { listings, positions }
+  for at, item in items { positions[item.sku] = at }
+  Catalog { items, positions }
 }
 
 fn Catalog.find(self, sku: Str, owner: Str) -> Size fails Problem {
-  claim fails == not @listings.any(listing => listing.sku == sku)
-  claim if succeeds { result < @listings.size and @listings[result].sku == sku }
+  claim fails == not @items.any(item => item.sku == sku)
+  claim if succeeds { result < @items.size and @items[result].sku == sku }
 
   @positions.get(sku)
     else fail Problem { reason: :unknown_product, message: "{owner}: there's no product \"{sku}\"" }

@@ -8,7 +8,7 @@ fn refusal(scenario: Scenario) -> (Reason, Text)? {
 
 test "widths become whole facings, and SKUs become positions" {
   plan = Plan.new(quiet_week())
-  expect plan.listings[0].facings == 2
+  expect plan.items[0].facings == 2
   expect plan.profiles[0].favorite == 1
   expect plan.profiles[0].fallbacks == [Fallback { product: 0, accept_percent: 100 }]
 }
@@ -48,7 +48,7 @@ test "every number is checked at both ends" {
 test "a product has no width at all, or room for a pack" {
   var scenario = quiet_week()
   scenario.products[0].shelf_width = 0
-  expect Plan.new(scenario).listings[0].facings == 0
+  expect Plan.new(scenario).items[0].facings == 0
   scenario.products[0].shelf_width = 79
   expect refusal(scenario)
     == (:out_of_range, "product \"plain\": a pack 80 wide doesn't fit in a shelf width of 79")
@@ -109,8 +109,8 @@ fn change_refusal(change: RangeChange) -> (Reason, Text)? {
 
 test "new widths become whole facings on the change day, and other products keep theirs" {
   plan = changed_week(change_on(3, [("lime", 0), ("plain", 319)]))
-  expect plan.listings.map(listing => listing.facings_on(2)) == [2, 2, 2]
-  expect plan.listings.map(listing => listing.facings_on(3)) == [3, 2, 0]
+  expect plan.items.map(item => item.facings_on(2)) == [2, 2, 2]
+  expect plan.items.map(item => item.facings_on(3)) == [3, 2, 0]
 }
 
 test "the change day is one of the run's" {

@@ -19,10 +19,10 @@ pub type Shop {
   claim every _, shoppers in @outcomes { shoppers > 0 }
   // Each pack that was sold has its buyer in the table.
   claim every product, line in @lines { line.stock.sold == count_buyers(@outcomes, product) }
-  claim every i in 0..@lines.size, j in 0..i { @lines[i].listing.sku != @lines[j].listing.sku }
+  claim every i in 0..@lines.size, j in 0..i { @lines[i].item.sku != @lines[j].item.sku }
   // Just the products that take a delivery on day 1 opened with an order.
   claim every line in @lines {
-    (line.opening_cases > 0) == (line.listing.facings_to_order(1) > 0)
+    (line.opening_cases > 0) == (line.item.facings_to_order(1) > 0)
   }
   // It keeps the terms that it was set up with.
   claim every method {
@@ -36,7 +36,7 @@ pub spec fn count_buyers(outcomes: Map<Outcome, Int>, product: Int) -> Int {
 spec fn would_buy(profile: Profile, product: Int, lines: [Line]) -> Bool {
   0 <= product < lines.size
     and may_buy(profile, product)
-    and lines[product].listing.life_days > profile.min_days_left
+    and lines[product].item.life_days > profile.min_days_left
 }
 
 spec fn is_allowed(outcome: Outcome, profiles: [Profile], lines: [Line]) -> Bool {
@@ -50,17 +50,17 @@ pub spec fn is_row_for(row: Switch, profile: Profile, lines: [Line]) -> Bool {
   row.segment == profile.name
     and profile.share > 0
     and profile.favorite < lines.size
-    and row.wanted == lines[profile.favorite].listing.sku
+    and row.wanted == lines[profile.favorite].item.sku
     and if row.bought is some(sku) {
       any product in 0..lines.size {
-        lines[product].listing.sku == sku and would_buy(profile, product, lines)
+        lines[product].item.sku == sku and would_buy(profile, product, lines)
       }
     }
 }
 
 pub spec fn Shop.follows(self, plan: Plan) -> Bool {
-  @profiles == plan.profiles and @lines.size == plan.listings.size and every at, line in @lines {
-    line.listing == plan.listings[at]
+  @profiles == plan.profiles and @lines.size == plan.items.size and every at, line in @lines {
+    line.item == plan.items[at]
       and line.policy == plan.policy
       and identical(line.missed_days, plan.missed_days)
   }
@@ -75,8 +75,8 @@ pub spec fn Shop.has_run(self, plan: Plan) -> Bool {
 
 pub spec fn Shop.has_names_of(self, plan: Plan) -> Bool {
   @profiles == plan.profiles
-    and @lines.size == plan.listings.size
-    and every at, line in @lines { line.listing.sku == plan.listings[at].sku }
+    and @lines.size == plan.items.size
+    and every at, line in @lines { line.item.sku == plan.items[at].sku }
 }
 
 // The shoppers who belong in the row that has these names.
@@ -127,7 +127,7 @@ pub fn Shop.new(plan: Plan) -> Shop fails Problem {
 
   claim if succeeds { result.is_closed_after(0) and result.outcomes.is_empty() }
 
-  lines = plan.listings.map(listing => Line.new(listing, plan.policy, plan.missed_days))
+  lines = plan.items.map(item => Line.new(item, plan.policy, plan.missed_days))
   Shop { lines, profiles: plan.profiles }
 }
 
@@ -168,7 +168,7 @@ pub fn Shop.serve(edit self, shopper: Shopper) -> Size? {
   claim is_best_choice(result, old @lines, shopper)
   claim has_sold_only(result, @lines, old @lines, shopper)
   claim if result is some(product) {
-    product < @lines.size and @lines[product].listing.facings_on(@lines[product].stock.today) > 0
+    product < @lines.size and @lines[product].item.facings_on(@lines[product].stock.today) > 0
   }
 
   claim every product: Size {
@@ -276,7 +276,7 @@ fn Shop.switches(self) -> List<Switch> {
   claim result.sum(row => row.shoppers) == @shoppers_served()
   claim every row in result { row.shoppers > 0 }
   claim @is_tabled_in(result)
-  claim every line in @lines { line.stock.sold == buyers_of(result, line.listing.sku) }
+  claim every line in @lines { line.stock.sold == buyers_of(result, line.item.sku) }
   claim every row in result {
     any profile in @profiles { is_row_for(row, profile, @lines) }
   }
@@ -285,13 +285,13 @@ fn Shop.switches(self) -> List<Switch> {
   entries.sort_by(entry => (entry.key.segment, table_position(entry.key.bought)))
   rows = entries.map(entry => Switch {
     segment: @profiles[entry.key.segment].name,
-    wanted: @lines[@profiles[entry.key.segment].favorite].listing.sku,
-    bought: entry.key.bought.map(product => @lines[product].listing.sku),
+    wanted: @lines[@profiles[entry.key.segment].favorite].item.sku,
+    bought: entry.key.bought.map(product => @lines[product].item.sku),
     shoppers: entry.value,
   })
 
-  prove every product, line in @lines { line.stock.sold == buyers_of(rows, line.listing.sku) } by {
-    prove buyers_of(rows, line.listing.sku)
+  prove every product, line in @lines { line.stock.sold == buyers_of(rows, line.item.sku) } by {
+    prove buyers_of(rows, line.item.sku)
       == entries.sum(entry => if entry.key.bought == product { entry.value } else { 0 })
   }
 

@@ -66,7 +66,7 @@ pub fn Trial.compare(self, plan: Plan, dropped: [Size]) -> Comparison fails Prob
   spec dropped_skus = plan.skus_at(dropped)
 
   proved require plan.has_distinct_names()
-    and every product in dropped { product < plan.listings.size }
+    and every product in dropped { product < plan.items.size }
   proved require @before.has_names_of(plan) and @after.has_names_of(plan)
   proved require @before.is_closed_after(plan.shoppers_per_day.size)
   proved require @after.is_closed_after(plan.shoppers_per_day.size)
@@ -90,8 +90,8 @@ pub fn Trial.compare(self, plan: Plan, dropped: [Size]) -> Comparison fails Prob
   }
 
   claim if succeeds {
-    every product in 0..plan.listings.size, is_new: Bool {
-      later_buyers(result.moves, plan.listings[product].sku, is_new)
+    every product in 0..plan.items.size, is_new: Bool {
+      later_buyers(result.moves, plan.items[product].sku, is_new)
         == @moves.taking_up(product, is_new)
     }
   }
@@ -103,7 +103,7 @@ pub fn Trial.compare(self, plan: Plan, dropped: [Size]) -> Comparison fails Prob
   Comparison {
     margin_change: narrow(i128(after.margin) - before.margin, "the change in margin"),
     sold_change: after.products.sum(row => row.sold) - before.products.sum(row => row.sold),
-    displaced: count_displaced(rows, dropped.map(product => plan.listings[product].sku)),
+    displaced: count_displaced(rows, dropped.map(product => plan.items[product].sku)),
     gained: count_gained(rows),
     before,
     after,

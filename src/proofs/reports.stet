@@ -41,7 +41,7 @@ proof fn orders_are_on_time(report: Report, shop: Shop, plan: Plan, scenario: Sc
     }
   } by {
     prove every at, line in shop.lines {
-      arrives_on_time(report.products[at], line.listing.case_size, line.listing.delivery_days)
+      arrives_on_time(report.products[at], line.item.case_size, line.item.delivery_days)
     } by {
       row_is_on_time(report.products[at], line)
     }
@@ -50,13 +50,12 @@ proof fn orders_are_on_time(report: Report, shop: Shop, plan: Plan, scenario: Sc
 
 proof fn row_is_on_time(row: ProductReport, line: Line) {
   require line.is_reported_in(row), every day: Int { not line.missed_days.has(day) }
-  require (line.opening_cases > 0) == (line.listing.facings_to_order(1) > 0)
-  claim arrives_on_time(row, line.listing.case_size, line.listing.delivery_days)
+  require (line.opening_cases > 0) == (line.item.facings_to_order(1) > 0)
+  claim arrives_on_time(row, line.item.case_size, line.item.delivery_days)
 
   prove every at, day in row.days {
     day.received
-      == cases_due(row.days, line.opening_cases, line.listing.delivery_days, at)
-        * line.listing.case_size
+      == cases_due(row.days, line.opening_cases, line.item.delivery_days, at) * line.item.case_size
   } by {
     is_never_behind(line, at)
   }
@@ -65,13 +64,13 @@ proof fn row_is_on_time(row: ProductReport, line: Line) {
 // Nothing is ordered for a day that takes no delivery, so only a missed day can make a case late.
 proof fn is_never_behind(line: Line, at: Int) {
   spec days = line.past_days
-  spec due = cases_due(days, line.opening_cases, line.listing.delivery_days, at)
+  spec due = cases_due(days, line.opening_cases, line.item.delivery_days, at)
 
   require 0 <= at < days.size, every day: Int { not line.missed_days.has(day) }
-  require (line.opening_cases > 0) == (line.listing.facings_to_order(1) > 0)
+  require (line.opening_cases > 0) == (line.item.facings_to_order(1) > 0)
 
-  claim received_between(days, 0, at + 1) == line.cases_due_by(at) * line.listing.case_size
-  claim days[at].received == due * line.listing.case_size
+  claim received_between(days, 0, at + 1) == line.cases_due_by(at) * line.item.case_size
+  claim days[at].received == due * line.item.case_size
 
   if at > 0 { is_never_behind(line, at - 1) }
   prove line.cases_due_by(at) == due + if at > 0 { line.cases_due_by(at - 1) } else { 0 }
@@ -114,10 +113,10 @@ proof fn row_keeps_to_widths(
   product: Product,
   change: RangeChange,
 ) {
-  require line.is_reported_in(row), has_changing_width_of(line.listing, product, change)
-  require line.listing.packs_per_facing == product.packs_per_facing,
-    line.listing.delivery_days == product.delivery_days
-  require (line.opening_cases > 0) == (line.listing.facings_to_order(1) > 0)
+  require line.is_reported_in(row), has_changing_width_of(line.item, product, change)
+  require line.item.packs_per_facing == product.packs_per_facing,
+    line.item.delivery_days == product.delivery_days
+  require (line.opening_cases > 0) == (line.item.facings_to_order(1) > 0)
   claim keeps_to_widths(row, product, change)
 }
 
@@ -154,8 +153,8 @@ pub proof fn origins_are_shown(
   plan: Plan,
   listed: [Size],
 ) {
-  require origins.size == plan.listings.size and every product, origin in origins {
-    origin.sku == plan.listings[product].sku
+  require origins.size == plan.items.size and every product, origin in origins {
+    origin.sku == plan.items[product].sku
       and origin.taken == later_buyers(replan.comparison.moves, origin.sku, is_new: false)
       and origin.new == later_buyers(replan.comparison.moves, origin.sku, is_new: true)
   }
