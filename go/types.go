@@ -95,26 +95,28 @@ type Switch struct {
 	Shoppers int64
 }
 
-// Comparison is the same shoppers at the full shelf, and at one without some of its products.
+// Comparison is the same shoppers at two shelves. Before is the scenario's own, and After is the
+// changed one, which lacks some products or has new widths.
 type Comparison struct {
 	Before, After Report
 	MarginChange  int64
-	SoldChange    int64            // The packs sold after the drop, less those sold before it.
+	SoldChange    int64            // The packs sold on the changed shelf, less those sold on the unchanged one.
 	Displaced     int64            // Shoppers who bought a product that isn't dropped, and now leave with nothing.
 	Gained        int64            // Shoppers who left with nothing, and now buy something.
 	Dropped       []DroppedProduct // In the order that they were given.
 	Moves         []Move           // Only the shoppers who did something different.
 }
 
-// DroppedProduct says what became of the sales that a product had on the full shelf.
+// DroppedProduct says what became of the sales that a product had on the unchanged shelf.
 type DroppedProduct struct {
 	SKU   string
 	Moved int64 // Its buyers who bought something else.
 	Lost  int64 // Its buyers who left with nothing.
 }
 
-// Move counts the shoppers of one segment who bought one thing before the drop, and another after
-// it. They aren't all a dropped product's buyers, since its neighbors may now sell out sooner.
+// Move counts the shoppers of one segment who bought one thing on the unchanged shelf, and another
+// on the changed one. They needn't be a dropped product's buyers, since any product may now sell
+// out sooner or later.
 type Move struct {
 	Segment       string
 	Before, After string // Either may be Nothing.

@@ -5,10 +5,11 @@ import ./promises { displaced_in, former_buyers, gained_in, later_buyers, moved_
 import ./report { DroppedProduct, ListedProduct, Move }
 import ./shop { Outcome, count_row, table_position }
 
-data Change { segment: Size, before: Size?, after: Size? }
+// What a shopper of that segment left each shelf with.
+data OutcomePair { segment: Size, before: Size?, after: Size? }
 
-pub type Moves { shoppers: Map<Change, Int> }
-  claim every change, shoppers in @shoppers { shoppers > 0 and change.before != change.after }
+pub type Moves { shoppers: Map<OutcomePair, Int> }
+  claim every pair, shoppers in @shoppers { shoppers > 0 and pair.before != pair.after }
 
 // The shoppers who left the row that has these names.
 pub spec fn Moves.leaving(self, plan: Plan, name: Text, sku: Text?) -> Int {
@@ -79,7 +80,7 @@ pub fn Moves.record(edit self, segment: Size, before: Size?, after: Size?) {
   }
 
   if before != after {
-    @shoppers.get_or_insert(Change { segment, before, after }, 0) += 1
+    @shoppers.get_or_insert(OutcomePair { segment, before, after }, 0) += 1
   }
 }
 
@@ -92,10 +93,10 @@ pub fn Moves.fates(self, plan: Plan) -> List<DroppedProduct> {
   }
 
   var fates = plan.items.map(item => DroppedProduct { sku: item.sku, moved: 0, lost: 0 })
-  for change, shoppers in @shoppers {
-    product = change.before else continue
+  for pair, shoppers in @shoppers {
+    product = pair.before else continue
     edit fate = fates[product]
-    if change.after is none { fate.lost += shoppers } else { fate.moved += shoppers }
+    if pair.after is none { fate.lost += shoppers } else { fate.moved += shoppers }
   }
 
   fates
@@ -110,10 +111,10 @@ pub fn Moves.origins(self, plan: Plan) -> List<ListedProduct> {
   }
 
   var origins = plan.items.map(item => ListedProduct { sku: item.sku, taken: 0, new: 0 })
-  for change, shoppers in @shoppers {
-    product = change.after else continue
+  for pair, shoppers in @shoppers {
+    product = pair.after else continue
     edit origin = origins[product]
-    if change.before is none { origin.new += shoppers } else { origin.taken += shoppers }
+    if pair.before is none { origin.new += shoppers } else { origin.taken += shoppers }
   }
 
   origins

@@ -47,12 +47,13 @@ pub data DayReport {
   cases_ordered: Int = 0,
 }
 
-// The same shoppers at the full shelf, and at one without some of its products.
+// The same shoppers at two shelves. `before` is the scenario's own, and `after` is the changed one,
+// which lacks some products or has new widths.
 pub data Comparison {
   before: Report,
   after: Report,
   margin_change: Int,
-  // The packs sold after the drop, less those sold before it.
+  // The packs sold on the changed shelf, less those sold on the unchanged one.
   sold_change: Int,
   // Shoppers who bought a product that isn't dropped, and now leave with nothing.
   displaced: Int,
@@ -64,7 +65,7 @@ pub data Comparison {
   moves: List<Move>,
 }
 
-// What became of the sales that a product had on the full shelf.
+// What became of the sales that a product had on the unchanged shelf.
 pub data DroppedProduct {
   sku: Text,
   // Its buyers who bought something else, and those who left with nothing.
@@ -72,8 +73,9 @@ pub data DroppedProduct {
   lost: Int,
 }
 
-// Shoppers of one segment who bought one thing before the drop, and another after it. Either may be
-// none. They aren't all a dropped product's buyers, since its neighbors may now sell out sooner.
+// Shoppers of one segment who bought one thing on the unchanged shelf, and another on the changed
+// one. Either may be none. They needn't be a dropped product's buyers, since any product may now
+// sell out sooner or later.
 pub data Move { segment: Text, before: Text?, after: Text?, shoppers: Int }
 
 // The same shoppers at the shelf as it is, and at one whose range is changed on a given day.
