@@ -6,7 +6,7 @@ import ./src/problem { Problem, narrow }
 import ./src/promises {
   accounts_for_drop, accounts_for_listing, counts_leftovers, explains_sold_change, follows_change,
   is_consistent, is_sound, measures_whole_shelf, moves_explain_sales, moves_explain_tables,
-  shows_fates, stock_before,
+  shows_fates, stock_after,
 }
 import ./src/proofs/moves { sales_are_explained }
 import ./src/proofs/reports {
@@ -174,7 +174,7 @@ fn leftover(row: ProductReport, change_day: Int, pack_cost: Int) -> Leftover fai
   claim succeeds or narrow failed _
   claim if succeeds {
     result.sku == row.sku
-      and result.packs == stock_before(row.days, change_day - 1)
+      and result.packs == stock_after(row.days, change_day - 1)
       and result.cost == result.packs * pack_cost
   }
 

@@ -9,7 +9,7 @@ import ./plan { Item, MissedDays, Policy }
 import ./problem { Problem, narrow }
 import ./promises {
   adds_up, cases_due_by, carries_stock_over, days_add_up, keeps_dates, keeps_dates_on,
-  opening_cases_of, received_between, stock_before,
+  opening_cases_of, received_between, stock_after,
 }
 import ./report { DayReport, ProductReport }
 import ./stock { Habit, Stock }
@@ -47,7 +47,7 @@ pub type Line {
   claim @stock.sold == @past_days.sum(day => day.sold) + @today.sold
   claim @stock.discarded == @past_days.sum(day => day.discarded)
   claim @stock.received - @stock.sold - @stock.discarded
-    == stock_before(@past_days, @past_days.size) + @today.received - @today.sold
+    == stock_after(@past_days, @past_days.size) + @today.received - @today.sold
   // The forecast has the sales at the till on the days that had a width, and nothing else.
   claim @forecast.window_days == @policy.forecast_days
   claim @forecast.daily_sales == all_sales(@item, @past_days)
@@ -56,13 +56,13 @@ pub type Line {
   claim @has_received_what_it_could()
   claim if @is_open {
     if @can_receive(@stock.today) {
-      @orders.cases_delivered == @cases_due_by(@past_days.size)
+      @orders.cases_delivered == @cases_due_by(@stock.today)
     } else {
       @today.received == 0
     }
   }
   claim every day: Int {
-    if day >= @stock.today { @orders.cases_due_by(day) == @cases_due_by(day - 1) }
+    if day >= @stock.today { @orders.cases_due_by(day) == @cases_due_by(day) }
   }
   // A day's sales all come from that morning's shelf.
   claim every at, day in @past_days { day.sold <= @item.capacity_on(at + 1) }
@@ -90,7 +90,6 @@ spec fn on_days_with_width(item: Item, sales: [Int]) -> [Int] {
   if item.facings_on(sales.size) > 0 { earlier + [last] } else { earlier }
 }
 
-// Days are counted from 0 here.
 pub spec fn Line.cases_due_by(self, day: Int) -> Int {
   cases_due_by(@past_days, @opening_cases, @item.delivery_days, day)
 }
@@ -98,7 +97,7 @@ pub spec fn Line.cases_due_by(self, day: Int) -> Int {
 pub spec fn Line.has_received_what_it_could(self) -> Bool {
   every at, day in @past_days {
     if @can_receive(at + 1) {
-      received_between(@past_days, 0, at + 1) == @cases_due_by(at) * @item.case_size
+      received_between(@past_days, 0, at + 1) == @cases_due_by(at + 1) * @item.case_size
     } else {
       day.received == 0
     }

@@ -1,5 +1,7 @@
 // What a report promises its caller, for claims. These terms only read what the caller gave and
 // what they get back, and call none of the code that they judge.
+//
+// A day's number counts from 1, as the caller's do. A position in a list of days counts from 0.
 
 import ./report { Comparison, DayReport, Move, ProductReport, ReplanResult, Report, Switch }
 import ./scenario {
@@ -61,8 +63,8 @@ spec fn respects_missed_days(report: Report, scenario: Scenario) -> Bool {
 // Each morning that isn't missed brings all that's due or late, and nothing else.
 spec fn catches_up(report: Report, scenario: Scenario) -> Bool {
   report.products.size == scenario.products.size and every at, product in scenario.products {
-    every day in 0..report.products[at].days.size {
-      scenario.missed_days.has(day + 1) or is_caught_up(report.products[at], product, day)
+    every day in 1..=report.products[at].days.size {
+      scenario.missed_days.has(day) or is_caught_up(report.products[at], product, day)
     }
   }
 }
@@ -85,8 +87,8 @@ pub spec fn follows_change(report: Report, scenario: Scenario, change: RangeChan
   opaque
   report.products.size == scenario.products.size and every at, product in scenario.products {
     row = report.products[at]
-    keeps_to_widths(row, product, change) and every day in 0..row.days.size {
-      if takes_delivery(product, change, day + 1) and not scenario.missed_days.has(day + 1) {
+    keeps_to_widths(row, product, change) and every day in 1..=row.days.size {
+      if takes_delivery(product, change, day) and not scenario.missed_days.has(day) {
         is_caught_up(row, product, day)
       }
     }
@@ -104,8 +106,8 @@ pub spec fn keeps_to_widths(row: ProductReport, product: Product, change: RangeC
   }
 }
 
-// What was in stock on the night before that day. Days are counted from 0 here.
-pub spec fn stock_before(days: [DayReport], day: Int) -> Int {
+// What was in stock on the night of that day. On night 0, before the run, there's nothing.
+pub spec fn stock_after(days: [DayReport], day: Int) -> Int {
   if 0 < day <= days.size { days[day - 1].in_stock } else { 0 }
 }
 
@@ -117,7 +119,7 @@ pub spec fn carries_stock_over(days: [DayReport]) -> Bool {
       and day.discarded >= 0
       and day.in_stock >= 0
       and day.cases_ordered >= 0
-      and day.in_stock == stock_before(days, at) + day.received - day.sold - day.discarded
+      and day.in_stock == stock_after(days, at) + day.received - day.sold - day.discarded
   }
 }
 
@@ -126,7 +128,7 @@ pub spec fn days_add_up(row: ProductReport) -> Bool {
     and row.received == row.days.sum(day => day.received)
     and row.sold == row.days.sum(day => day.sold)
     and row.discarded == row.days.sum(day => day.discarded)
-    and row.in_stock == stock_before(row.days, row.days.size)
+    and row.in_stock == stock_after(row.days, row.days.size)
 }
 
 spec fn days_match_totals(report: Report, scenario: Scenario) -> Bool {
@@ -138,10 +140,10 @@ spec fn days_match_totals(report: Report, scenario: Scenario) -> Bool {
 // The cases that should come on that day: the opening order, or that of an earlier night.
 pub spec fn cases_due(days: [DayReport], opening_cases: Int, delivery_days: Int, day: Int) -> Int {
   night = day - delivery_days
-  if day == 0 {
+  if day == 1 {
     opening_cases
-  } else if 0 <= night < days.size {
-    days[night].cases_ordered
+  } else if 1 <= night <= days.size {
+    days[night - 1].cases_ordered
   } else {
     0
   }
@@ -154,7 +156,7 @@ pub spec fn opening_cases_of(row: ProductReport) -> Int {
 pub spec fn arrives_on_time(row: ProductReport, case_size: Int, delivery_days: Int) -> Bool {
   opening_cases = opening_cases_of(row)
   opening_cases >= 0 and every at, day in row.days {
-    day.received == cases_due(row.days, opening_cases, delivery_days, at) * case_size
+    day.received == cases_due(row.days, opening_cases, delivery_days, at + 1) * case_size
   }
 }
 
@@ -165,17 +167,17 @@ pub spec fn cases_due_by(
   delivery_days: Int,
   day: Int,
 ) -> Int {
-  nights = max(0, min(day + 1 - delivery_days, days.size))
+  nights = max(0, min(day - delivery_days, days.size))
   opening_cases + days[..nights].sum(night => night.cases_ordered)
 }
 
 // What has come by that day is just what was due by then.
 pub spec fn is_caught_up(row: ProductReport, product: Product, day: Int) -> Bool {
-  received_between(row.days, 0, day + 1)
+  received_between(row.days, 0, day)
     == cases_due_by(row.days, opening_cases_of(row), product.delivery_days, day) * product.case_size
 }
 
-// The packs that came from the first of these days up to, but not on, the other.
+// The packs that came on the days from the first of these positions up to, but not at, the other.
 pub spec fn received_between(days: [DayReport], from: Int, to: Int) -> Int {
   start = max(from, 0)
   end = min(to, days.size)
@@ -391,7 +393,7 @@ pub spec fn counts_leftovers(
       leftover.sku == replan.comparison.dropped[place].sku
         and any at, product in scenario.products {
           product.sku == leftover.sku
-            and leftover.packs == stock_before(rows[at].days, change.day - 1)
+            and leftover.packs == stock_after(rows[at].days, change.day - 1)
             and leftover.cost == leftover.packs * product.cost
         }
     }

@@ -80,7 +80,7 @@ proof fn night_keeps_dates(
   require morning.life_days == life, morning.is_within(evening)
   require keeps_dates(days, life), is_dated_by_arrival(evening, so_far)
   require tonight.received == today.received
-  require tonight.sold <= stock_before(days, days.size) + tonight.received
+  require tonight.sold <= stock_after(days, days.size) + tonight.received
   require tonight.discarded == evening.packs_dated(evening.today, evening.today + 1)
   require tonight.in_stock == morning.lots.sum(lot => lot.on_shelf + lot.in_back)
 

@@ -55,25 +55,26 @@ proof fn row_is_on_time(row: ProductReport, line: Line) {
 
   prove every at, day in row.days {
     day.received
-      == cases_due(row.days, line.opening_cases, line.item.delivery_days, at) * line.item.case_size
+      == cases_due(row.days, line.opening_cases, line.item.delivery_days, at + 1)
+        * line.item.case_size
   } by {
-    is_never_behind(line, at)
+    is_never_behind(line, at + 1)
   }
 }
 
 // Nothing is ordered for a day that takes no delivery, so only a missed day can make a case late.
-proof fn is_never_behind(line: Line, at: Int) {
+proof fn is_never_behind(line: Line, day: Int) {
   spec days = line.past_days
-  spec due = cases_due(days, line.opening_cases, line.item.delivery_days, at)
+  spec due = cases_due(days, line.opening_cases, line.item.delivery_days, day)
 
-  require 0 <= at < days.size, every day: Int { not line.missed_days.has(day) }
+  require 1 <= day <= days.size, every other: Int { not line.missed_days.has(other) }
   require (line.opening_cases > 0) == (line.item.facings_to_order(1) > 0)
 
-  claim received_between(days, 0, at + 1) == line.cases_due_by(at) * line.item.case_size
-  claim days[at].received == due * line.item.case_size
+  claim received_between(days, 0, day) == line.cases_due_by(day) * line.item.case_size
+  claim days[day - 1].received == due * line.item.case_size
 
-  if at > 0 { is_never_behind(line, at - 1) }
-  prove line.cases_due_by(at) == due + if at > 0 { line.cases_due_by(at - 1) } else { 0 }
+  if day > 1 { is_never_behind(line, day - 1) }
+  prove line.cases_due_by(day) == due + if day > 1 { line.cases_due_by(day - 1) } else { 0 }
 }
 
 // A product that's dropped from the first day has no buyers on both shelves.
