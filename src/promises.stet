@@ -20,7 +20,8 @@ pub spec fn is_sound(report: Report, scenario: Scenario, dropped_skus: [Text]) -
 pub spec fn is_consistent(report: Report, scenario: Scenario) -> Bool {
   opaque
   balances(report, scenario)
-    and respects_missed_days(report, scenario)
+    and gets_nothing_on_missed_days(report, scenario)
+    and (if scenario.missed_days.is_empty() { orders_come_on_time(report, scenario) })
     and days_match_totals(report, scenario)
     and respects_dates(report, scenario)
     and counts_every_shopper(report, scenario)
@@ -48,15 +49,16 @@ spec fn balances(report: Report, scenario: Scenario) -> Bool {
     }
 }
 
-// Nothing is delivered on a missed day. If there are none, every order comes on time.
-spec fn respects_missed_days(report: Report, scenario: Scenario) -> Bool {
+spec fn gets_nothing_on_missed_days(report: Report, scenario: Scenario) -> Bool {
+  every row in report.products {
+    every at, day in row.days { day.received == 0 or not scenario.missed_days.has(at + 1) }
+  }
+}
+
+// Every order comes in full on the day that it's due.
+pub spec fn orders_come_on_time(report: Report, scenario: Scenario) -> Bool {
   report.products.size == scenario.products.size and every at, product in scenario.products {
-    row = report.products[at]
-    opening_cases_of(row) >= 0
-      and every i, day in row.days { day.received == 0 or not scenario.missed_days.has(i + 1) }
-      and if scenario.missed_days.is_empty() {
-        arrives_on_time(row, product.case_size, product.delivery_days)
-      }
+    arrives_on_time(report.products[at], product.case_size, product.delivery_days)
   }
 }
 
@@ -133,7 +135,9 @@ pub spec fn days_add_up(row: ProductReport) -> Bool {
 
 spec fn days_match_totals(report: Report, scenario: Scenario) -> Bool {
   every row in report.products {
-    row.days.size == scenario.shoppers_per_day.size and days_add_up(row)
+    row.days.size == scenario.shoppers_per_day.size
+      and days_add_up(row)
+      and opening_cases_of(row) >= 0
   }
 }
 

@@ -6,7 +6,7 @@ import ../plan { Plan, has_changing_width_of }
 import ../promises {
   accounts_for_drop, accounts_for_listing, arrives_on_time, cases_due, received_between,
   follows_change, is_consistent, is_sound, keeps_to_widths, later_buyers, moves_explain_sales,
-  shows_fates, shows_origins,
+  orders_come_on_time, shows_fates, shows_origins,
 }
 import ../report { Comparison, ListedProduct, ProductReport, ReplanResult, Report }
 import ../scenario { NewWidth, Product, RangeChange, Scenario, dropped_by, listed_by }
@@ -35,11 +35,7 @@ pub proof fn report_is_sound(
 
 proof fn orders_are_on_time(report: Report, shop: Shop, plan: Plan, scenario: Scenario) {
   require plan.has_terms_of(scenario), shop.has_run(plan), shop.is_reported_in(report)
-  claim if scenario.missed_days.is_empty() {
-    every at, product in scenario.products {
-      arrives_on_time(report.products[at], product.case_size, product.delivery_days)
-    }
-  } by {
+  claim if scenario.missed_days.is_empty() { orders_come_on_time(report, scenario) } by {
     prove every at, line in shop.lines {
       arrives_on_time(report.products[at], line.item.case_size, line.item.delivery_days)
     } by {
