@@ -38,7 +38,7 @@ pub type Line {
   claim if @item.facings == 0 and @item.change is none { @orders.cases_ordered == 0 }
   // No order is placed for a day that takes no delivery.
   claim every at, day in @past_days {
-    day.cases_ordered == 0 or @item.facings_to_order(at + 1 + @item.delivery_days) > 0
+    day.cases_ordered == 0 or @item.takes_delivery(at + 1 + @item.delivery_days)
   }
   // The daily figures account for every pack.
   claim @past_days.size == @stock.today - 1 and carries_stock_over(@past_days)
@@ -94,6 +94,11 @@ pub spec fn Line.cases_due_by(self, day: Int) -> Int {
   cases_due_by(@past_days, @opening_cases, @item.delivery_days, day)
 }
 
+// It has an opening order if it takes a delivery on day 1, and only then.
+pub spec fn Line.opened_with_order_if_it_could(self) -> Bool {
+  (@opening_cases > 0) == @item.takes_delivery(1)
+}
+
 pub spec fn Line.has_received_what_it_could(self) -> Bool {
   every at, day in @past_days {
     if @can_receive(at + 1) {
@@ -120,8 +125,7 @@ pub spec fn Line.has_same_terms(self, other: Line) -> Bool {
 spec fn Line.shortfall(self, due_day: Int) -> Int {
   sales = last_days(all_sales(@item, @past_days), @policy.forecast_days)
   safety_days = max(0, min(@policy.safety_days, @item.life_days - 2))
-  target =
-    expected_sales(sales, @item.delivery_days + safety_days) + @item.facings_to_order(due_day)
+  target = expected_sales(sales, @item.delivery_days + safety_days) + @item.facings_on(due_day)
   lasting =
     @stock.lots.sum(lot => if lot.last_day >= due_day { lot.on_shelf + lot.in_back } else { 0 })
   expiring =
@@ -132,7 +136,7 @@ spec fn Line.shortfall(self, due_day: Int) -> Int {
 // The latest order was the fewest cases that, with all that's on the way, make up the shortfall.
 spec fn Line.has_ordered_just_enough(self, cases: Int, due_day: Int) -> Bool {
   coming = @orders.pending.sum(order => order.cases)
-  if @item.facings_to_order(due_day) == 0 { return cases == 0 }
+  if not @item.takes_delivery(due_day) { return cases == 0 }
   coming * @item.case_size >= @shortfall(due_day)
     and (cases == 0 or (coming - 1) * @item.case_size < @shortfall(due_day))
 }
@@ -148,7 +152,7 @@ spec fn Line.expects_to_sell_order(self, due_day: Int) -> Bool {
   sales = last_days(all_sales(@item, @past_days), @policy.forecast_days)
   packs = @orders.pending.sum(order => order.cases) * @item.case_size
     + @stock.lots.sum(lot => if lot.last_day >= due_day { lot.on_shelf + lot.in_back } else { 0 })
-  spare = @item.facings_to_order(due_day) + @item.case_size - 1
+  spare = @item.facings_on(due_day) + @item.case_size - 1
   packs - spare <= expected_sales(sales, due_day + @item.life_days - @stock.today)
 }
 
@@ -193,7 +197,7 @@ pub fn Line.open_day(edit self) {
 // Late cases don't come on a day that the product couldn't have ordered for, either. So once it's
 // run down or dropped, they stay on the way.
 fn Line.can_receive(self, day: Int) -> Bool {
-  not @missed_days.has(day) and @item.facings_to_order(day) > 0
+  not @missed_days.has(day) and @item.takes_delivery(day)
 }
 
 // Returns false if the shopper finds no pack to take.
@@ -266,10 +270,10 @@ fn Line.end_day(edit self) {
 
 // How many packs should be on the way, if an order placed now would come on that day.
 fn Line.packs_needed(self, due_day: Int) -> Int {
-  claim result == if @item.facings_to_order(due_day) == 0 { 0 } else { @shortfall(due_day) }
+  claim result == if @item.takes_delivery(due_day) { @shortfall(due_day) } else { 0 }
 
-  facings = @item.facings_to_order(due_day)
-  if facings == 0 { 0 } else { @target_stock(facings) - @usable_stock(due_day) }
+  if not @item.takes_delivery(due_day) { return 0 }
+  @target_stock(@item.facings_on(due_day)) - @usable_stock(due_day)
 }
 
 // Tonight's order has to last until tomorrow night's comes. The front row is on top of that, so a

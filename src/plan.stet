@@ -51,11 +51,11 @@ pub fn Item.facings_on(self, day: Int) -> Count {
 
 pub fn Item.capacity_on(self, day: Int) -> Total { @facings_on(day) * @packs_per_facing }
 
-// The facings that an order is for, if it would arrive on that day. With 0, it isn't placed.
-pub fn Item.facings_to_order(self, due_day: Int) -> Count {
+// Whether an order may be placed for that day, and late cases may come on it.
+pub fn Item.takes_delivery(self, day: Int) -> Bool {
   is_run_down =
-    @change is some(change) and change.facings == 0 and due_day >= change.day - change.run_down_days
-  if is_run_down { 0 } else { @facings_on(due_day) }
+    @change is some(change) and change.facings == 0 and day >= change.day - change.run_down_days
+  not is_run_down and @facings_on(day) > 0
 }
 
 // A checked Segment.
@@ -88,13 +88,11 @@ spec fn has_width_of(item: Item, product: Product, is_dropped: Bool) -> Bool {
   item.facings == (if is_dropped { 0 } else { facings_of(product) }) and item.change is none
 }
 
-// The item has each day's facings, and orders for those of the day that the order arrives.
+// The item has each day's facings, and takes deliveries on just the days that the product does.
 pub spec fn has_changing_width_of(item: Item, product: Product, change: RangeChange) -> Bool {
   every day in 1..=Int.max_value() {
-    facings = facings_on(product, change, day)
-    item.facings_on(day) == facings
-      and item.facings_to_order(day)
-        == if takes_delivery(product, change, day) { facings } else { 0 }
+    item.facings_on(day) == facings_on(product, change, day)
+      and item.takes_delivery(day) == takes_delivery(product, change, day)
   }
 }
 

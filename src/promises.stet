@@ -63,7 +63,7 @@ pub spec fn orders_come_on_time(report: Report, scenario: Scenario) -> Bool {
 }
 
 // Each morning that isn't missed brings all that's due or late, and nothing else.
-spec fn catches_up(report: Report, scenario: Scenario) -> Bool {
+pub spec fn catches_up(report: Report, scenario: Scenario) -> Bool {
   report.products.size == scenario.products.size and every at, product in scenario.products {
     every day in 1..=report.products[at].days.size {
       scenario.missed_days.has(day) or is_caught_up(report.products[at], product, day)

@@ -20,10 +20,7 @@ pub type Shop {
   // Each pack that was sold has its buyer in the table.
   claim every product, line in @lines { line.stock.sold == count_buyers(@outcomes, product) }
   claim every i in 0..@lines.size, j in 0..i { @lines[i].item.sku != @lines[j].item.sku }
-  // Just the products that take a delivery on day 1 opened with an order.
-  claim every line in @lines {
-    (line.opening_cases > 0) == (line.item.facings_to_order(1) > 0)
-  }
+  claim every line in @lines { line.opened_with_order_if_it_could() }
   // It keeps the terms that it was set up with.
   claim every method {
     @profiles == old @profiles and have_same_terms(@lines, old @lines)

@@ -4,9 +4,9 @@
 import ../line { Line }
 import ../plan { Plan, has_changing_width_of }
 import ../promises {
-  accounts_for_drop, accounts_for_listing, arrives_on_time, cases_due, received_between,
-  follows_change, is_consistent, is_sound, keeps_to_widths, later_buyers, moves_explain_sales,
-  orders_come_on_time, shows_fates, shows_origins,
+  accounts_for_drop, accounts_for_listing, arrives_on_time, cases_due, catches_up, is_caught_up,
+  received_between, follows_change, is_consistent, is_sound, keeps_to_widths, later_buyers,
+  moves_explain_sales, orders_come_on_time, shows_fates, shows_origins,
 }
 import ../report { Comparison, ListedProduct, ProductReport, ReplanResult, Report }
 import ../scenario { NewWidth, Product, RangeChange, Scenario, dropped_by, listed_by }
@@ -31,6 +31,31 @@ pub proof fn report_is_sound(
   claim is_sound(report, scenario, dropped_skus)
 
   orders_are_on_time(report, shop, plan, scenario)
+  late_cases_catch_up(report, shop, plan, scenario, dropped_skus)
+}
+
+proof fn late_cases_catch_up(
+  report: Report,
+  shop: Shop,
+  plan: Plan,
+  scenario: Scenario,
+  dropped_skus: [Text],
+) {
+  require plan.is_for(scenario, dropped_skus), shop.has_run(plan), shop.is_reported_in(report)
+  claim catches_up(report, scenario)
+
+  prove every at, product in scenario.products, day in 1..=report.products[at].days.size {
+    scenario.missed_days.has(day) or is_caught_up(report.products[at], product, day)
+  } by {
+    row_is_caught_up(report.products[at], shop.lines[at], product, day)
+  }
+}
+
+proof fn row_is_caught_up(row: ProductReport, line: Line, product: Product, day: Int) {
+  require line.is_reported_in(row), 1 <= day <= row.days.size
+  require line.item.case_size == product.case_size, line.item.delivery_days == product.delivery_days
+  require line.item.takes_delivery(day) or (row.cases_ordered == 0 and row.received == 0)
+  claim line.missed_days.has(day) or is_caught_up(row, product, day)
 }
 
 proof fn orders_are_on_time(report: Report, shop: Shop, plan: Plan, scenario: Scenario) {
@@ -46,7 +71,7 @@ proof fn orders_are_on_time(report: Report, shop: Shop, plan: Plan, scenario: Sc
 
 proof fn row_is_on_time(row: ProductReport, line: Line) {
   require line.is_reported_in(row), every day: Int { not line.missed_days.has(day) }
-  require (line.opening_cases > 0) == (line.item.facings_to_order(1) > 0)
+  require line.opened_with_order_if_it_could()
   claim arrives_on_time(row, line.item.case_size, line.item.delivery_days)
 
   prove every at, day in row.days {
@@ -64,7 +89,7 @@ proof fn is_never_behind(line: Line, day: Int) {
   spec due = cases_due(days, line.opening_cases, line.item.delivery_days, day)
 
   require 1 <= day <= days.size, every other: Int { not line.missed_days.has(other) }
-  require (line.opening_cases > 0) == (line.item.facings_to_order(1) > 0)
+  require line.opened_with_order_if_it_could()
 
   claim received_between(days, 0, day) == line.cases_due_by(day) * line.item.case_size
   claim days[day - 1].received == due * line.item.case_size
@@ -113,7 +138,7 @@ proof fn row_keeps_to_widths(
   require line.is_reported_in(row), has_changing_width_of(line.item, product, change)
   require line.item.packs_per_facing == product.packs_per_facing,
     line.item.delivery_days == product.delivery_days
-  require (line.opening_cases > 0) == (line.item.facings_to_order(1) > 0)
+  require line.opened_with_order_if_it_could()
   claim keeps_to_widths(row, product, change)
 }
 
