@@ -34,8 +34,7 @@ pub type Line {
   claim @orders.case_size == @item.case_size
   claim @stock.capacity == @item.capacity_on(max(@next_morning() - 1, 1))
   claim @stock.life_days == @item.life_days
-  // A product that isn't stocked is never ordered.
-  claim if @item.facings == 0 and @item.change is none { @orders.cases_ordered == 0 }
+  claim if @item.is_never_stocked() { @orders.cases_ordered == 0 }
   // No order is placed for a day that takes no delivery.
   claim every at, day in @past_days {
     day.cases_ordered == 0 or @item.takes_delivery(at + 1 + @item.delivery_days)
@@ -299,7 +298,7 @@ pub spec fn Line.is_reported_in(self, row: ProductReport) -> Bool {
     and row.days == @past_days
     and row.cases_ordered >= @opening_cases
     and opening_cases_of(row) == @opening_cases
-    and (if @item.facings == 0 and @item.change is none {
+    and (if @item.is_never_stocked() {
       row.cases_ordered == 0 and row.received == 0 and row.sold == 0
     })
     and adds_up(row, @item.price, @item.cost, @item.case_size)

@@ -31,19 +31,22 @@ pub data Item {
   sku: Text,
   price: Count,
   cost: Count,
-  // How many packs stand side by side. It's 0 for a product that isn't stocked.
+  // How many packs stand side by side in the scenario's width, until any change.
   facings: Count,
   packs_per_facing: Positive,
   case_size: Positive,
   delivery_days: Positive,
   life_days: Positive,
   recent_sales: List<Count>,
-  // Only a replan's changed shelf has this.
+  // Only a changed shelf has this.
   change: FacingChange? = none,
 }
 
 // The facings that a product has from the morning of that day on.
 pub data FacingChange { day: Total, facings: Count, run_down_days: Count }
+
+// How a comparison drops a product.
+const dropped_from_first_day = FacingChange { day: 1, facings: 0, run_down_days: 0 }
 
 pub fn Item.facings_on(self, day: Int) -> Count {
   if @change is some(change) and day >= change.day { change.facings } else { @facings }
@@ -56,6 +59,10 @@ pub fn Item.takes_delivery(self, day: Int) -> Bool {
   is_run_down =
     @change is some(change) and change.facings == 0 and day >= change.day - change.run_down_days
   not is_run_down and @facings_on(day) > 0
+}
+
+pub spec fn Item.is_never_stocked(self) -> Bool {
+  every day in 1..=Int.max_value() { @facings_on(day) == 0 }
 }
 
 // A checked Segment.
@@ -83,9 +90,11 @@ spec fn has_terms_of(item: Item, product: Product) -> Bool {
     and item.recent_sales == product.recent_sales
 }
 
-// On every day, the item has as many whole facings as fit in the product's width.
+// On every day, the item has as many whole facings as fit in the product's width, or none if it's
+// dropped.
 spec fn has_width_of(item: Item, product: Product, is_dropped: Bool) -> Bool {
-  item.facings == (if is_dropped { 0 } else { facings_of(product) }) and item.change is none
+  item.facings == facings_of(product)
+    and if is_dropped { item.is_never_stocked() } else { item.change is none }
 }
 
 // The item has each day's facings, and takes deliveries on just the days that the product does.
@@ -216,11 +225,16 @@ pub fn Plan.without(self, dropped: [Size]) -> Plan {
   claim result == Plan { ..self, items: result.items }
   claim result.items.size == @items.size
   claim every at in 0..@items.size {
-    result.items[at] == if dropped.has(at) { Item { ..@items[at], facings: 0 } } else { @items[at] }
+    result.items[at]
+      == if dropped.has(at) {
+        Item { ..@items[at], change: dropped_from_first_day }
+      } else {
+        @items[at]
+      }
   }
 
   var plan = self
-  for product in dropped { plan.items[product].facings = 0 }
+  for product in dropped { plan.items[product].change = dropped_from_first_day }
   plan
 }
 
