@@ -1,6 +1,8 @@
 // Checks a scenario, and turns it into a plan whose numbers are in range and whose SKUs have become
 // positions in the list of products.
 
+part plan_claims
+
 import ./numbers { Count, Percent, Positive, Total, max_input }
 import ./problem { Problem }
 import ./scenario {
@@ -77,78 +79,6 @@ pub data Profile {
 
 // A checked Substitute.
 pub data Fallback { product: Size, accept_percent: Percent }
-
-// The item has all of the product's terms, other than its width.
-spec fn has_terms_of(item: Item, product: Product) -> Bool {
-  item.sku == product.sku
-    and item.price == product.price
-    and item.cost == product.cost
-    and item.packs_per_facing == product.packs_per_facing
-    and item.case_size == product.case_size
-    and item.delivery_days == product.delivery_days
-    and item.life_days == product.life_days
-    and item.recent_sales == product.recent_sales
-}
-
-// On every day, the item has as many whole facings as fit in the product's width, or none if it's
-// dropped.
-spec fn has_width_of(item: Item, product: Product, is_dropped: Bool) -> Bool {
-  item.facings == facings_of(product)
-    and if is_dropped { item.is_never_stocked() } else { item.change is none }
-}
-
-// The item has each day's facings, and takes deliveries on just the days that the product does.
-pub spec fn has_changing_width_of(item: Item, product: Product, change: RangeChange) -> Bool {
-  every day in 1..=Int.max_value() {
-    item.facings_on(day) == facings_on(product, change, day)
-      and item.takes_delivery(day) == takes_delivery(product, change, day)
-  }
-}
-
-spec fn has_sku_at(items: [Item], at: Int, sku: Text) -> Bool {
-  0 <= at < items.size and items[at].sku == sku
-}
-
-// The profile has all of the segment's numbers, and its positions stand for the SKUs that were
-// named.
-pub spec fn has_choices_of(profile: Profile, segment: Segment, items: [Item]) -> Bool {
-  profile.name == segment.name
-    and profile.share == segment.share
-    and profile.reach_percent == segment.reach_percent
-    and profile.min_days_left == segment.min_days_left
-    and has_sku_at(items, profile.favorite, segment.favorite)
-    and profile.fallbacks.size == segment.substitutes.size
-    and every rank, fallback in profile.fallbacks {
-      has_sku_at(items, fallback.product, segment.substitutes[rank].sku)
-        and fallback.accept_percent == segment.substitutes[rank].accept_percent
-    }
-}
-
-// The plan has the caller's own numbers, except that the dropped products have no width.
-pub spec fn Plan.is_for(self, scenario: Scenario, dropped_skus: [Text]) -> Bool {
-  @has_terms_of(scenario) and every at, product in scenario.products {
-    has_width_of(@items[at], product, dropped_skus.has(product.sku))
-  }
-}
-
-// The plan has the caller's own numbers, and its widths follow their change.
-pub spec fn Plan.is_for_change(self, scenario: Scenario, change: RangeChange) -> Bool {
-  @has_terms_of(scenario) and every at, product in scenario.products {
-    has_changing_width_of(@items[at], product, change)
-  }
-}
-
-pub spec fn Plan.has_terms_of(self, scenario: Scenario) -> Bool {
-  @items.size == scenario.products.size
-    and every at, product in scenario.products { has_terms_of(@items[at], product) }
-    and @profiles.size == scenario.segments.size
-    and every at, segment in scenario.segments { has_choices_of(@profiles[at], segment, @items) }
-    and @shoppers_per_day == scenario.shoppers_per_day
-    and @policy.forecast_days == scenario.forecast_days
-    and @policy.safety_days == scenario.safety_days
-    and @seed == scenario.seed
-    and every day: Int { @missed_days.has(day) == scenario.missed_days.has(day) }
-}
 
 // So a row's names say which segment and product it's about.
 pub spec fn Plan.has_distinct_names(self) -> Bool {
@@ -335,7 +265,7 @@ fn check_products(products: [Product]) -> List<Item> fails Problem {
   claim succeeds == every product in products { is_valid_product(product) }
   claim if succeeds {
     result.size == products.size and every at, product in products {
-      has_terms_of(result[at], product) and has_width_of(result[at], product, is_dropped: false)
+      result[at].has_terms_of(product) and result[at].has_width_of(product, is_dropped: false)
     }
   }
 
@@ -347,7 +277,7 @@ fn check_products(products: [Product]) -> List<Item> fails Problem {
 fn check_product(product: Product) -> Item fails Problem {
   claim succeeds == is_valid_product(product)
   claim if succeeds {
-    has_terms_of(result, product) and has_width_of(result, product, is_dropped: false)
+    result.has_terms_of(product) and result.has_width_of(product, is_dropped: false)
   }
 
   claim if succeeds { result.facings * product.pack_width <= product.shelf_width }
@@ -392,7 +322,7 @@ fn check_segments(segments: [Segment], catalog: Catalog) -> List<Profile> fails 
 
   claim if succeeds {
     result.size == segments.size
-      and every at, segment in segments { has_choices_of(result[at], segment, catalog.items) }
+      and every at, segment in segments { result[at].has_choices_of(segment, catalog.items) }
   }
 
   var profiles = List<Profile>()
@@ -402,7 +332,7 @@ fn check_segments(segments: [Segment], catalog: Catalog) -> List<Profile> fails 
 
 fn check_segment(segment: Segment, catalog: Catalog) -> Profile fails Problem {
   claim succeeds == is_valid_segment(segment, catalog.items.map(item => item.sku))
-  claim if succeeds { has_choices_of(result, segment, catalog.items) }
+  claim if succeeds { result.has_choices_of(segment, catalog.items) }
 
   owner = "segment \"{segment.name}\""
   skus = [segment.favorite] + segment.substitutes.map(substitute => substitute.sku)

@@ -2,7 +2,7 @@
 // terms.
 
 import ../line { Line }
-import ../plan { Plan, has_changing_width_of }
+import ../plan { Plan }
 import ../promises {
   accounts_for_drop, accounts_for_listing, arrives_on_time, cases_due, catches_up, is_caught_up,
   received_between, follows_change, is_consistent, is_sound, keeps_to_widths, later_buyers,
@@ -135,7 +135,7 @@ proof fn row_keeps_to_widths(
   product: Product,
   change: RangeChange,
 ) {
-  require line.is_reported_in(row), has_changing_width_of(line.item, product, change)
+  require line.is_reported_in(row), line.item.has_changing_width_of(product, change)
   require line.item.packs_per_facing == product.packs_per_facing,
     line.item.delivery_days == product.delivery_days
   require line.opened_with_order_if_it_could()
