@@ -1,5 +1,6 @@
 // Runs a chilled shelf through deliveries, expiry and choosy shoppers.
 
+import ./src/catalog { find_products }
 import ./src/crowd { Crowd }
 import ./src/plan { Plan }
 import ./src/problem { Problem, narrow }
@@ -85,7 +86,7 @@ export fn compare(scenario: Scenario, dropped_skus: [Text]) -> Comparison fails 
   }
 
   plan = Plan.new(scenario)
-  dropped = plan.find_products(dropped_skus, "the products to drop")
+  dropped = find_products(plan.items, dropped_skus, "the products to drop")
   reduced_plan = plan.without(dropped)
   prove reduced_plan.is_for(scenario, dropped_skus)
 

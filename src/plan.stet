@@ -3,7 +3,9 @@
 
 part plan_claims
 
-import ./numbers { Count, Percent, Positive, Total, max_input }
+import ./catalog { Catalog, find_products }
+import ./checks { count, in_range, positive, refuse_repeats, refuse_too_narrow }
+import ./numbers { Count, Percent, Positive, Total }
 import ./problem { Problem }
 import ./scenario {
   NewWidth, Product, RangeChange, Scenario, Segment, dropped_by, facings_of, facings_on, has_width,
@@ -137,19 +139,6 @@ pub fn Plan.new(scenario: Scenario) -> Plan fails Problem {
   }
 }
 
-// Returns the positions of the products in one of the caller's lists.
-pub fn Plan.find_products(self, skus: [Text], place: Str) -> List<Size> fails Problem {
-  claim succeeds
-    == (are_distinct(skus) and every sku in skus { @items.any(item => item.sku == sku) })
-  claim if succeeds {
-    result.size == skus.size and every at, sku in skus { has_sku_at(@items, result[at], sku) }
-  }
-
-  refuse_repeats(skus, place)
-  catalog = Catalog.new(@items)
-  skus.map(sku => catalog.find(sku, place))
-}
-
 // Takes those products off the shelf. Their width stays empty.
 pub fn Plan.without(self, dropped: [Size]) -> Plan {
   claim result == Plan { ..self, items: result.items }
@@ -194,7 +183,7 @@ pub fn Plan.changed(self, scenario: Scenario, change: RangeChange) -> Changeover
 
   day = in_range(change.day, 1, @shoppers_per_day.size, "the change day")
   run_down_days = count(change.run_down_days, "the number of run-down days")
-  named = @find_products(change.widths.map(given => given.sku), "the new widths")
+  named = find_products(@items, change.widths.map(given => given.sku), "the new widths")
   widths = check_widths(change.widths, named, scenario.products)
 
   needed = widths.sum()
@@ -305,16 +294,6 @@ fn check_product(product: Product) -> Item fails Problem {
   }
 }
 
-// This is likelier to be a mix-up of units than a way to say that the product isn't stocked.
-fn refuse_too_narrow(shelf_width: Int, pack_width: Int, owner: Str) fails Problem {
-  if 0 < shelf_width < pack_width {
-    fail Problem {
-      reason: :out_of_range,
-      message: "{owner}: a pack {pack_width} wide doesn't fit in a shelf width of {shelf_width}",
-    }
-  }
-}
-
 fn check_segments(segments: [Segment], catalog: Catalog) -> List<Profile> fails Problem {
   claim succeeds == every segment in segments {
     is_valid_segment(segment, catalog.items.map(item => item.sku))
@@ -365,57 +344,4 @@ fn check_missed_days(days: [Int], last_day: Int) -> MissedDays fails Problem {
   }
 
   Frozen.of(missed)
-}
-
-// Finds a product by its SKU, without searching through them all.
-type Catalog { items: [Item], positions: Map<Text, Size> }
-  claim every sku, at in @positions { has_sku_at(@items, at, sku) }
-  claim every item in @items { @positions.has(item.sku) }
-
-fn Catalog.new(items: [Item]) -> Catalog {
-  claim result.items == items
-
-  var positions = Map<Text, Size>()
-  for at, item in items { positions[item.sku] = at }
-  Catalog { items, positions }
-}
-
-fn Catalog.find(self, sku: Str, owner: Str) -> Size fails Problem {
-  claim fails == not @items.any(item => item.sku == sku)
-  claim if succeeds { result < @items.size and @items[result].sku == sku }
-
-  @positions.get(sku)
-    else fail Problem { reason: :unknown_product, message: "{owner}: there's no product \"{sku}\"" }
-}
-
-fn refuse_repeats(names: [Text], place: Str) fails Problem {
-  claim succeeds == are_distinct(names)
-
-  var seen = Set<Text>()
-  for at, name in names {
-    invariant every other in seen {
-      any earlier in 0..at { names[earlier] == other }
-    }
-
-    if seen.has(name) {
-      fail Problem { reason: :duplicate, message: "\"{name}\" appears twice in {place}" }
-    }
-
-    seen.add(name)
-  }
-}
-
-fn count(value: Int, what: Str) -> Count fails Problem { in_range(value, 0, max_input, what) }
-
-fn positive(value: Int, what: Str) -> Positive fails Problem { in_range(value, 1, max_input, what) }
-
-fn in_range(value: Int, low: Int, high: Int, what: Str) -> Int fails Problem {
-  claim fails == not (low <= value <= high)
-  claim if succeeds { result == value }
-
-  if low <= value <= high { return value }
-  fail Problem {
-    reason: :out_of_range,
-    message: "{what} is {value}, but has to be from {low} to {high}",
-  }
 }

@@ -1,3 +1,4 @@
+import ./numbers { max_input }
 import ./problem { Reason }
 import ./samples { change_on, fans_of, quiet_week, yogurt }
 
