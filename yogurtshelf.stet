@@ -1,6 +1,7 @@
 // Runs a chilled shelf through deliveries, expiry and choosy shoppers.
 
 import ./src/catalog { find_products }
+import ./src/changeover { Changeover }
 import ./src/crowd { Crowd }
 import ./src/plan { Plan }
 import ./src/problem { Problem, narrow }
@@ -142,7 +143,7 @@ export fn replan(scenario: Scenario, change: RangeChange) -> ReplanResult fails 
   }
 
   plan = Plan.new(scenario)
-  changeover = plan.changed(scenario, change)
+  changeover = Changeover.new(plan, scenario, change)
 
   trial = Trial.run(plan, changeover.plan)
   comparison = trial.compare(plan, changeover.dropped)
