@@ -3,7 +3,7 @@
 import ./src/catalog { find_products }
 import ./src/changeover { Changeover }
 import ./src/crowd { Crowd }
-import ./src/plan { Plan }
+import ./src/intake { check_scenario }
 import ./src/problem { Problem, narrow }
 import ./src/promises {
   accounts_for_drop, accounts_for_listing, counts_leftovers, explains_sold_change, follows_change,
@@ -35,7 +35,7 @@ export fn simulate(scenario: Scenario) -> Report fails Problem {
   claim before Crowd.new(_, seed) { seed == scenario.seed }
   claim before Shop.close_day(closing) { closing.has_served_today(scenario.shoppers_per_day) }
 
-  plan = Plan.new(scenario)
+  plan = check_scenario(scenario)
   var crowd = Crowd.new(plan.profiles, plan.seed), shop = Shop.new(plan)
   for day, shoppers in plan.shoppers_per_day {
     invariant shop.is_closed_after(day)
@@ -86,7 +86,7 @@ export fn compare(scenario: Scenario, dropped_skus: [Text]) -> Comparison fails 
     full.is_for(scenario, []) and reduced.is_for(scenario, dropped_skus)
   }
 
-  plan = Plan.new(scenario)
+  plan = check_scenario(scenario)
   dropped = find_products(plan.items, dropped_skus, "the products to drop")
   reduced_plan = plan.without(dropped)
   prove reduced_plan.is_for(scenario, dropped_skus)
@@ -142,7 +142,7 @@ export fn replan(scenario: Scenario, change: RangeChange) -> ReplanResult fails 
     unchanged.is_for(scenario, []) and changed.is_for_change(scenario, change)
   }
 
-  plan = Plan.new(scenario)
+  plan = check_scenario(scenario)
   changeover = Changeover.new(plan, scenario, change)
 
   trial = Trial.run(plan, changeover.plan)

@@ -1,9 +1,10 @@
+import ./intake { check_scenario }
 import ./numbers { max_input }
 import ./problem { Reason }
 import ./samples { change_on, quiet_week }
 
 fn changed_week(change: RangeChange) -> Plan {
-  Changeover.new(Plan.new(quiet_week()), quiet_week(), change).plan
+  Changeover.new(check_scenario(quiet_week()), quiet_week(), change).plan
 }
 
 fn change_refusal(change: RangeChange) -> (Reason, Text)? {

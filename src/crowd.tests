@@ -1,9 +1,9 @@
-import ./plan { Plan }
+import ./intake { check_scenario }
 import ./samples { fans_of, quiet_week }
 import ./scenario { Scenario, Segment, Substitute }
 
 fn draw(segments: [Segment], seed: Int = 1) -> List<Shopper> {
-  var crowd = Crowd.new(Plan.new(Scenario { ..quiet_week(), segments }).profiles, seed)
+  var crowd = Crowd.new(check_scenario(Scenario { ..quiet_week(), segments }).profiles, seed)
   var shoppers = List<Shopper>()
   for _ in 0..10_000 { shoppers.push(crowd.next()) }
   shoppers

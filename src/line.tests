@@ -1,4 +1,5 @@
-import ./plan { FacingChange, Item, Plan }
+import ./intake { check_scenario }
+import ./plan { FacingChange, Item }
 import ./samples { cases_ordered, discarded, in_stock, quiet_week, received, sold, yogurt }
 import ./scenario { Product, Scenario }
 
@@ -10,7 +11,7 @@ fn run_alone(
 ) -> ProductReport {
   var scenario = quiet_week()
   scenario.products[1] = product
-  plan = Plan.new(scenario)
+  plan = check_scenario(scenario)
 
   var line = Line.new(Item { ..plan.items[1], change }, plan.policy, plan.missed_days)
   for shoppers in shoppers_per_day {

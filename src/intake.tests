@@ -3,12 +3,12 @@ import ./problem { Reason }
 import ./samples { fans_of, quiet_week, yogurt }
 
 fn refusal(scenario: Scenario) -> (Reason, Text)? {
-  _ = Plan.new(scenario) catch problem { return (problem.reason, problem.message) }
+  _ = check_scenario(scenario) catch problem { return (problem.reason, problem.message) }
   none
 }
 
 test "widths become whole facings, and SKUs become positions" {
-  plan = Plan.new(quiet_week())
+  plan = check_scenario(quiet_week())
   expect plan.items[0].facings == 2
   expect plan.profiles[0].favorite == 1
   expect plan.profiles[0].fallbacks == [Fallback { product: 0, accept_percent: 100 }]
@@ -43,13 +43,13 @@ test "every number is checked at both ends" {
     else => scenario.safety_days = bad
   }
 
-  expect Plan.new(scenario) fails Problem { reason: :out_of_range, .. }
+  expect check_scenario(scenario) fails Problem { reason: :out_of_range, .. }
 }
 
 test "a product has no width at all, or room for a pack" {
   var scenario = quiet_week()
   scenario.products[0].shelf_width = 0
-  expect Plan.new(scenario).items[0].facings == 0
+  expect check_scenario(scenario).items[0].facings == 0
   scenario.products[0].shelf_width = 79
   expect refusal(scenario)
     == (:out_of_range, "product \"plain\": a pack 80 wide doesn't fit in a shelf width of 79")
