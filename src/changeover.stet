@@ -2,6 +2,7 @@
 
 import ./catalog { find_products }
 import ./checks { count, in_range, refuse_too_narrow }
+import ./numbers { Count, Total }
 import ./plan { FacingChange, Plan }
 import ./problem { Problem }
 import ./scenario {
@@ -38,46 +39,29 @@ pub fn Changeover.new(plan: Plan, scenario: Scenario, change: RangeChange) -> Ch
   run_down_days = count(change.run_down_days, "the number of run-down days")
   named = find_products(plan.items, change.widths.map(given => given.sku), "the new widths")
   widths = check_widths(change.widths, named, scenario.products)
+  refuse_wider_shelf(widths, scenario.products)
 
-  needed = widths.sum()
-  available = scenario.products.sum(product => product.shelf_width)
-  if needed > available {
-    fail Problem {
-      reason: :out_of_range,
-      message: "the changed shelf's widths add up to {needed}, but the scenario only has {available}",
-    }
+  (dropped, listed) = dropped_and_listed(plan, scenario, change.widths, named)
+  Changeover {
+    plan: with_widths(plan, scenario.products, widths, day, run_down_days),
+    dropped,
+    listed,
   }
-
-  var changed = plan
-  for at, edit item in changed.items {
-    facings = widths[at] / scenario.products[at].pack_width
-    item.change = FacingChange { day, facings, run_down_days }
-  }
-
-  var dropped = List<Size>(), listed = List<Size>()
-  for at, given in change.widths {
-    invariant plan.skus_at(dropped) == dropped_by(change.widths[..at], scenario.products)
-    invariant plan.skus_at(listed) == listed_by(change.widths[..at], scenario.products)
-
-    had_width = plan.items[named[at]].facings > 0
-    prove had_width == has_width(given.sku, scenario.products)
-    if had_width and given.shelf_width == 0 { dropped.push(named[at]) }
-    if not had_width and given.shelf_width > 0 { listed.push(named[at]) }
-  }
-
-  Changeover { plan: changed, dropped, listed }
 }
 
-// Returns every product's width after the change. `named` has the position of each new width's
-// product.
+// `named` has the position of each new width's product.
+spec fn are_positions_of(named: [Size], new_widths: [NewWidth], products: [Product]) -> Bool {
+  named.size == new_widths.size and every at, given in new_widths {
+    named[at] < products.size and products[named[at]].sku == given.sku
+  }
+}
+
+// Returns every product's width after the change.
 fn check_widths(new_widths: [NewWidth], named: [Size], products: [Product]) -> List<Int>
     fails Problem {
   proved require are_distinct(products.map(product => product.sku))
-    and named.size == new_widths.size
   proved require every product in products { is_valid_product(product) }
-  proved require every at, given in new_widths {
-    named[at] < products.size and products[named[at]].sku == given.sku
-  }
+  proved require are_positions_of(named, new_widths, products)
 
   claim succeeds
     == every at, given in new_widths { is_valid_width(given.shelf_width, products[named[at]]) }
@@ -101,4 +85,57 @@ fn check_widths(new_widths: [NewWidth], named: [Size], products: [Product]) -> L
   }
 
   widths
+}
+
+fn refuse_wider_shelf(widths: [Int], products: [Product]) fails Problem {
+  needed = widths.sum()
+  available = products.sum(product => product.shelf_width)
+  if needed > available {
+    fail Problem {
+      reason: :out_of_range,
+      message: "the changed shelf's widths add up to {needed}, but the scenario only has {available}",
+    }
+  }
+}
+
+// Gives each product the facings that fit its width, from that day on.
+fn with_widths(
+  take plan: Plan,
+  products: [Product],
+  widths: [Int],
+  day: Total,
+  run_down_days: Count,
+) -> Plan {
+  for at, edit item in plan.items {
+    item.change = FacingChange { day, facings: widths[at] / products[at].pack_width, run_down_days }
+  }
+
+  plan
+}
+
+// Returns the positions of the named products that leave the range, and of those that join it.
+fn dropped_and_listed(
+  plan: Plan,
+  scenario: Scenario,
+  new_widths: [NewWidth],
+  named: [Size],
+) -> (List<Size>, List<Size>) {
+  proved require is_valid(scenario) and plan.is_for(scenario, [])
+  proved require are_positions_of(named, new_widths, scenario.products)
+  claim every product in result.0 + result.1 { product < plan.items.size }
+  claim plan.skus_at(result.0) == dropped_by(new_widths, scenario.products)
+  claim plan.skus_at(result.1) == listed_by(new_widths, scenario.products)
+
+  var dropped = List<Size>(), listed = List<Size>()
+  for at, given in new_widths {
+    invariant plan.skus_at(dropped) == dropped_by(new_widths[..at], scenario.products)
+    invariant plan.skus_at(listed) == listed_by(new_widths[..at], scenario.products)
+
+    had_width = plan.items[named[at]].facings > 0
+    prove had_width == has_width(given.sku, scenario.products)
+    if had_width and given.shelf_width == 0 { dropped.push(named[at]) }
+    if not had_width and given.shelf_width > 0 { listed.push(named[at]) }
+  }
+
+  (dropped, listed)
 }
