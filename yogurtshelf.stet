@@ -10,15 +10,16 @@ import ./src/promises {
   is_consistent, is_sound, measures_whole_shelf, moves_explain_sales, moves_explain_tables,
   shows_fates, stock_after,
 }
-import ./src/proofs/moves { sales_are_explained }
-import ./src/proofs/reports {
-  day_is_served, drop_is_accounted_for, dropped_are_distinct, listed_had_no_width,
-  listing_is_accounted_for, origins_are_shown, report_follows_change, report_is_sound,
+import ./src/proofs/range {
+  drop_is_accounted_for, dropped_are_distinct, listed_had_no_width, listing_is_accounted_for,
+  origins_are_shown,
 }
+import ./src/proofs/reports { report_follows_change, report_is_sound }
+import ./src/proofs/sales { sales_are_explained }
 import ./src/proofs/whole_shelf { sold_change_is_explained }
 import ./src/report { Comparison, Leftover, ProductReport, ReplanResult, Report }
 import ./src/scenario { RangeChange, Scenario, dropped_by, listed_by }
-import ./src/shop { Shop }
+import ./src/shop { Shop, day_is_served }
 import ./src/trial { Trial }
 import ./src/valid { is_valid, is_valid_change, is_valid_drop }
 

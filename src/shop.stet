@@ -1,5 +1,7 @@
 // The whole shelf, and what each shopper left with.
 
+part proofs/shop
+
 import ./crowd { Shopper, is_drawn_from, may_buy }
 import ./line { Line }
 import ./plan { Plan, Profile }

@@ -5,9 +5,8 @@ import ./moves { Moves, count_displaced, count_gained }
 import ./plan { Plan }
 import ./problem { Problem, narrow }
 import ./promises { later_buyers, measures_whole_shelf, moves_explain_tables, shows_fates }
-import ./proofs/reports { day_is_served }
 import ./report { Comparison }
-import ./shop { Shop }
+import ./shop { Shop, day_is_served }
 
 pub data Trial { before: Shop, after: Shop, moves: Moves }
 

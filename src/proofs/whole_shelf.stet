@@ -2,7 +2,7 @@
 // comparison's other promises: every shopper buys one pack or leaves with nothing, and the moves
 // say who joins and who leaves those with nothing.
 
-import ./moves { moves_explain_purchase }
+import ./sales { moves_explain_purchase }
 import ../promises {
   buyers_of, displaced_in, empty_handed, explains_sold_change, former_buyers, gained_in,
   is_consistent, measures_whole_shelf, moves_explain_tables, packs_sold, shows_fates,
