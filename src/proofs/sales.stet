@@ -17,7 +17,7 @@ pub proof fn sales_are_explained(comparison: Comparison, scenario: Scenario) {
   claim moves_explain_sales(comparison)
 
   prove every sku: Text { explains_buyers(before, comparison.moves, after, sku) } by {
-    moves_explain_buyers(before, comparison.moves, after, sku)
+    moves_explain_purchase(before, comparison.moves, after, sku)
   }
 }
 
@@ -27,13 +27,6 @@ spec fn explains_buyers(before: [Switch], moves: [Move], after: [Switch], sku: T
   0 <= left <= buyers_of(before, sku)
     and joined >= 0
     and buyers_of(after, sku) == buyers_of(before, sku) - left + joined
-}
-
-proof fn moves_explain_buyers(before: [Switch], moves: [Move], after: [Switch], sku: Text) {
-  require moves_explain_tables(before, moves, after)
-  claim explains_buyers(before, moves, after, sku)
-
-  moves_explain_purchase(before, moves, after, sku)
 }
 
 pub spec fn all_with(switches: [Switch], bought: Text?) -> Int {
