@@ -1,5 +1,7 @@
 // The shoppers who bought one thing from the shelf as it is, and another from the changed one.
 
+part proofs/moves
+
 import ./plan { Plan }
 import ./promises { displaced_in, former_buyers, gained_in, later_buyers, moved_from, moved_to }
 import ./report { DroppedProduct, ListedProduct, Move }
@@ -56,6 +58,18 @@ pub spec fn Moves.taking_up(self, product: Int, is_new: Bool) -> Int {
     } else {
       0
     })
+}
+
+// The rows count the same shoppers by their names as the moves do by position.
+pub spec fn Moves.are_tabled_in(self, rows: [Move], plan: Plan) -> Bool {
+  every name: Text, sku: Text? { moved_from(rows, name, sku) == @leaving(plan, name, sku) }
+    and every name: Text, sku: Text? { moved_to(rows, name, sku) == @joining(plan, name, sku) }
+    and every product in 0..plan.items.size, is_lost: Bool {
+      former_buyers(rows, plan.items[product].sku, is_lost) == @giving_up(product, is_lost)
+    }
+    and every product in 0..plan.items.size, is_new: Bool {
+      later_buyers(rows, plan.items[product].sku, is_new) == @taking_up(product, is_new)
+    }
 }
 
 pub fn Moves.new() -> Moves { Moves { shoppers: Map() } }
@@ -123,16 +137,7 @@ pub fn Moves.origins(self, plan: Plan) -> List<ListedProduct> {
 pub fn Moves.rows(self, plan: Plan) -> List<Move> {
   proved require plan.has_distinct_names()
   claim every row in result { row.shoppers > 0 and row.before != row.after }
-  claim every name: Text, sku: Text? { moved_from(result, name, sku) == @leaving(plan, name, sku) }
-  claim every name: Text, sku: Text? { moved_to(result, name, sku) == @joining(plan, name, sku) }
-
-  claim every product in 0..plan.items.size, is_lost: Bool {
-    former_buyers(result, plan.items[product].sku, is_lost) == @giving_up(product, is_lost)
-  }
-
-  claim every product in 0..plan.items.size, is_new: Bool {
-    later_buyers(result, plan.items[product].sku, is_new) == @taking_up(product, is_new)
-  }
+  claim @are_tabled_in(result, plan)
 
   var entries = @shoppers.entry_list()
   entries.sort_by(
@@ -145,72 +150,7 @@ pub fn Moves.rows(self, plan: Plan) -> List<Move> {
     shoppers: entry.value,
   })
 
-  prove every name: Text, sku: Text? {
-    moved_from(rows, name, sku) == @leaving(plan, name, sku)
-  } by {
-    prove every at, entry in entries {
-      (rows[at].segment == name and rows[at].before == sku)
-        == plan.is_named(entry.key.segment, entry.key.before, name, sku)
-    }
-
-    prove moved_from(rows, name, sku)
-      == entries.sum(entry => if plan.is_named(entry.key.segment, entry.key.before, name, sku) {
-        entry.value
-      } else {
-        0
-      })
-  }
-
-  prove every name: Text, sku: Text? { moved_to(rows, name, sku) == @joining(plan, name, sku) } by {
-    prove every at, entry in entries {
-      (rows[at].segment == name and rows[at].after == sku)
-        == plan.is_named(entry.key.segment, entry.key.after, name, sku)
-    }
-
-    prove moved_to(rows, name, sku)
-      == entries.sum(entry => if plan.is_named(entry.key.segment, entry.key.after, name, sku) {
-        entry.value
-      } else {
-        0
-      })
-  }
-
-  prove every product in 0..plan.items.size, is_lost: Bool {
-    former_buyers(rows, plan.items[product].sku, is_lost) == @giving_up(product, is_lost)
-  } by {
-    prove every at, entry in entries {
-      (rows[at].before == plan.items[product].sku) == (entry.key.before == product)
-        and (rows[at].after is none) == (entry.key.after is none)
-    }
-
-    prove former_buyers(rows, plan.items[product].sku, is_lost)
-      == entries.sum(
-        entry => if entry.key.before == product and (entry.key.after is none) == is_lost {
-          entry.value
-        } else {
-          0
-        }
-      )
-  }
-
-  prove every product in 0..plan.items.size, is_new: Bool {
-    later_buyers(rows, plan.items[product].sku, is_new) == @taking_up(product, is_new)
-  } by {
-    prove every at, entry in entries {
-      (rows[at].after == plan.items[product].sku) == (entry.key.after == product)
-        and (rows[at].before is none) == (entry.key.before is none)
-    }
-
-    prove later_buyers(rows, plan.items[product].sku, is_new)
-      == entries.sum(
-        entry => if entry.key.after == product and (entry.key.before is none) == is_new {
-          entry.value
-        } else {
-          0
-        }
-      )
-  }
-
+  proof rows_table_moves(self, entries, rows, plan)
   rows
 }
 
