@@ -150,7 +150,7 @@ pub fn Moves.rows(self, plan: Plan) -> List<Move> {
     shoppers: entry.value,
   })
 
-  proof rows_table_moves(self, entries, rows, plan)
+  proof rows_count_moves(self, entries, rows, plan)
   rows
 }
 

@@ -289,24 +289,7 @@ fn Shop.switches(self) -> List<Switch> {
     shoppers: entry.value,
   })
 
-  prove every product, line in @lines { line.stock.sold == buyers_of(rows, line.item.sku) } by {
-    prove buyers_of(rows, line.item.sku)
-      == entries.sum(entry => if entry.key.bought == product { entry.value } else { 0 })
-  }
-
-  prove every plan: Plan, name: Text, sku: Text? {
-    if @has_names_of(plan) {
-      shoppers_with(rows, name, sku) == count_row(@outcomes, plan, name, sku)
-    }
-  } by {
-    prove shoppers_with(rows, name, sku)
-      == entries.sum(entry => if plan.is_named(entry.key.segment, entry.key.bought, name, sku) {
-        entry.value
-      } else {
-        0
-      })
-  }
-
+  proof rows_count_outcomes(self, entries, rows)
   rows
 }
 

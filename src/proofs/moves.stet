@@ -4,7 +4,7 @@ part of moves
 
 type Entry = MapEntry<OutcomePair, Int>
 
-proof fn rows_table_moves(moves: Moves, entries: [Entry], rows: [Move], plan: Plan) {
+proof fn rows_count_moves(moves: Moves, entries: [Entry], rows: [Move], plan: Plan) {
   require plan.has_distinct_names(), is_permutation(entries, moves.shoppers.entry_list())
   require rows.size == entries.size and every at, entry in entries {
     rows[at].shoppers == entry.value
