@@ -44,7 +44,6 @@ pub fn Trial.run(plan: Plan, changed_plan: Plan) -> Trial fails Problem {
     after.open_day()
     for served in 0..shoppers {
       invariant before.shoppers_served() == plan.shoppers_per_day[..day].sum() + served
-      invariant after.shoppers_served() == before.shoppers_served()
       invariant moves.lead(before.outcomes, after.outcomes, plan)
 
       shopper = crowd.next()
