@@ -22,8 +22,9 @@
 - Width that's left over after whole facings is unused. A width of 0 means not stocked, and any other width that can't hold a pack is refused.
 - Numbers other than the seed are at most 2,147,483,647.
 - SKUs are compared exactly, and can't be empty. A product, a segment, a segment's choice, a dropped SKU or a new width's SKU that's named twice is refused, and so is a scenario in which no segment has a share.
-- If several missed days are bad, the first in the list is the one that's named.
+- A missed day outside the run is out of range, and one that's given twice is a duplicate. The first such day in the list is the one that's named.
 - The tables leave out rows that have no shoppers.
 - A replan's widths are added up as they were given, with any part that's too narrow for another facing. A total above the scenario's is out of range.
+- In a replan, a shopper who buys a dropped product on both shelves is neither `Moved` nor `Lost`. The dropped and the listed products are in the order that their widths were given.
 - Only a product whose width goes to 0 is run down, and not one that's narrowed.
 - A run of no days has no change day, so every replan of it is refused.

@@ -7,7 +7,7 @@ import (
 	shelf "yogurtshelf"
 )
 
-// This is the example in README.md.
+// README.md's program makes the same comparison.
 func ExampleCompare() {
 	plain := shelf.Product{
 		SKU: "plain", Price: 89, Cost: 55, ShelfWidth: 320, PackWidth: 80, PacksPerFacing: 8,

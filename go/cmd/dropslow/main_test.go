@@ -7,7 +7,7 @@ import (
 	shelf "yogurtshelf"
 )
 
-// README.md quotes these lines.
+// README.md quotes this margin.
 const conclusion = `
 Without rhubarb, 126 sales move to its neighbors and 19 are lost.
 Without fig, 172 sales move to its neighbors and 98 are lost.
@@ -21,7 +21,12 @@ func TestTheThreeSlowestAreDroppedByDefault(t *testing.T) {
 	expectEnding(t, "", conclusion)
 }
 
-// README.md explains these figures.
+// README.md quotes this margin.
+func TestKeepingOatGains(t *testing.T) {
+	expectEnding(t, "rhubarb fig", "\nThe margin changes by 107.21.\n")
+}
+
+// README.md quotes this margin.
 func TestDroppingPeachDisplacesItsNeighborsBuyers(t *testing.T) {
 	expectEnding(t, "peach", `
 Without peach, 1436 sales move to its neighbors and 224 are lost.

@@ -10,7 +10,7 @@ import (
 	shelf "yogurtshelf"
 )
 
-// README.md quotes these lines.
+// README.md quotes this margin.
 func TestGreekTakesTheWidthOfRhubarbAndFig(t *testing.T) {
 	expectEnding(t, "replan -day 92 rhubarb=0 fig=0 greek=560", `
 Without rhubarb, 54 sales move to its neighbors and 9 are lost.
@@ -23,6 +23,7 @@ The margin changes by 64.39.
 `)
 }
 
+// README.md quotes this margin.
 func TestAWeekOfRunDownLeavesNothingBehind(t *testing.T) {
 	expectReplanLines(t, sampleShelf(), "-day 92 -rundown 7 rhubarb=0 fig=0 greek=560",
 		"On day 92, rhubarb has a leftover of 0 that cost 0.00.",
@@ -40,6 +41,7 @@ func TestAStoppageJustBeforeADropFlattersIt(t *testing.T) {
 		"The margin changes by 70.00.")
 }
 
+// README.md quotes this margin.
 func TestStrawberryTakesPeachsWidthFromTheFirstDay(t *testing.T) {
 	expectReplanLines(t, sampleShelf(), "-day 1 peach=0 strawberry=560",
 		"The number of packs sold changes by -135.",

@@ -13,7 +13,6 @@ func TestDroppingFigAlone(t *testing.T) {
 	expectEqual(t, [3]int64{comparison.Displaced, comparison.Gained, comparison.SoldChange}, [3]int64{9, 5, -67})
 }
 
-// README.md quotes these figures.
 func TestMissingTwoDaysOfDeliveries(t *testing.T) {
 	scenario := sampleShelf()
 	expectEqual(t, packsSold(mustCompare(t, scenario, "rhubarb", "fig").Before), 16032)
