@@ -97,7 +97,7 @@ The demo, `dropslow`, runs [an invented shelf](go/cmd/dropslow/shelf.go) of seve
 A product whose width goes to 0 is *dropped*, and one whose width was 0, and now isn't, is *listed*. So to try a new product, put it in the scenario with a `ShelfWidth` of 0 and an estimate in `RecentSales`, and add it to the choices of the segments that would buy it. Days with no width don't count in a forecast, so your estimate still stands when it's first ordered.
 
 - Each order is for the facings on the day that it's due, and nothing is ordered for a day with none. So a listed product arrives on the change day, unless that's too soon for its delivery days.
-- Nothing is ordered for a dropped product's *run-down days*, which come just before the change, and may reach back past day 1. It sells what it has until the change.
+- You can give the change some *run-down days*, which come just before it, and may reach back past day 1. A dropped product orders nothing for those days. It sells what it has until the change.
 - Packs that no longer fit go to the back room, freshest first. A dropped product's packs all go there, and become waste on their dates.
 
 The result has a comparison's figures for the whole run. `Leftovers` adds each dropped product's stock on the morning of the change, and its cost, which isn't an extra charge. `Listed` counts each listed product's buyers who bought something else on the unchanged shelf (`Taken`), and those who left it with nothing (`New`).
@@ -131,10 +131,10 @@ These promises are proved for every call that returns an answer:
 6. Both shelves get the same shoppers, and the moves account for every difference in what each segment bought. `Moved`, `Lost`, `Displaced` and `Gained` are what the moves show, and they account for `SoldChange`.
 
 So are these finer points:
-- Nothing is delivered on a missed day. Every other morning brings just what's due or late, unless a replan has stopped that product's deliveries. With no missed days, every order comes on time.
+- Nothing is delivered on a missed day. Each morning that isn't missed brings just what's due or late, unless a replan has stopped that product's deliveries. With no missed days, every order comes on time.
 - No day sells more of a product than its width holds. Nothing is ordered for, or delivered on, a run-down day or a day with no width.
 - Each order has your safety days, or the most that the product's life allows. No night orders more than is expected to sell before it expires, apart from a pack for each facing and the rounding up to a case. That leaves out the opening order.
-- A product's days add up to its totals, and a report's table adds up to your number of shoppers and to each product's sales.
+- The packs that a product received, sold and discarded each day add up to its totals, and a report's table adds up to your number of shoppers and to each product's sales.
 - A replan's dropped and listed products are just those that your widths make so. A leftover is the stock on the night before the change, and a listed product's `Taken` and `New` add up to what it sold.
 
 It's also proved that input that breaks the rules in [src/valid.stet](src/valid.stet) is refused. The only other refusal is for a total that doesn't fit in 64 bits, which is checked on every call.
